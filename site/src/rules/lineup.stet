@@ -1,0 +1,37 @@
+// What everyone knows before the voting starts, and how juries are known to behave.
+import ./countries { Border, Country }
+
+// A jury's mark for a song is the sum of four things: what the press made of it, a surprise that
+// all the juries share, a bonus if their countries are friends, and the jury's own taste. The two
+// spreads are standard deviations.
+pub const marks_per_star = 22
+pub const surprise_spread = 45.0
+pub const friendship_bonus = 130
+pub const taste_spread = 100.0
+
+pub type Stars = Int where 1 <= it <= 5
+
+pub data Lineup { press: [Stars; 12], friendships: List<Border> }
+
+pub fn Lineup.stars(self, country: Country) -> Stars { @press[Int(country)] }
+
+pub fn Lineup.are_friends(self, a: Country, b: Country) -> Bool {
+  @friendships.any(border => border.joins(a, b))
+}
+
+pub fn Lineup.friends_of(self, country: Country) -> List<Country> {
+  Country.all.filter(other => @are_friends(country, other))
+}
+
+// The part of a mark that anyone could work out.
+pub fn Lineup.expected_mark(self, jury: Country, singer: Country) -> Int {
+  @stars(singer) * marks_per_star + if @are_friends(jury, singer) { friendship_bonus } else { 0 }
+}
+
+test "a friendship raises the marks in both directions, and no others" {
+  lineup = Lineup { press: [2; 12], friendships: [Border { one: :aldmark, other: :elsinia }] }
+  expect lineup.expected_mark(:aldmark, :elsinia) == 174
+  expect lineup.expected_mark(:elsinia, :aldmark) == 174
+  expect lineup.expected_mark(:kestria, :aldmark) == 44
+  expect lineup.friends_of(:elsinia) == [:aldmark]
+}

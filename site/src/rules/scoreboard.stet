@@ -1,0 +1,95 @@
+// The public record of the voting: all that has been announced, and who is still to call.
+import ./ballots { Ballot, top_award }
+import ./countries { Country, Tally }
+import ./lineup { Lineup }
+
+pub type Scoreboard {
+  pub readonly lineup: Lineup,
+  pub readonly ballots: List<Ballot>,
+  pub readonly waiting: List<Country>,
+}
+  // Each jury has either voted once or is waiting to.
+  claim every jury: Country {
+    @ballots.count(ballot => ballot.jury == jury) + @waiting.count_of(jury) == 1
+  }
+
+// The juries are called in the order of their numbers in `draw`, lowest first.
+pub fn Scoreboard.new(lineup: Lineup, draw: Tally) -> Scoreboard {
+  claim result.ballots.is_empty() and result.waiting.size == 12
+
+  waiting = Country.all.sorted_by(jury => draw[Int(jury)])
+  prove every jury: Country { waiting.count_of(jury) == 1 } by {
+    permutation_count_of(waiting, Country.all, jury)
+    cases jury
+  }
+
+  Scoreboard { lineup, ballots: [], waiting }
+}
+
+pub fn Scoreboard.next_jury(self) -> Country? { @waiting.first() }
+
+pub fn Scoreboard.is_final(self) -> Bool { @waiting.is_empty() }
+
+pub fn Scoreboard.record(edit self, ballot: Ballot) {
+  require @next_jury() == ballot.jury
+  claim @ballots == old @ballots + [ballot]
+  claim every country: Country {
+    @points(country) == (old self).points(country) + ballot.points_for(country)
+  }
+
+  // A country that's out of the race never comes back.
+  claim every country: Country {
+    if @can_win(country) { (old self).can_win(country) }
+  }
+
+  _ = @waiting.remove(0)
+  @ballots.push(ballot)
+}
+
+pub fn Scoreboard.points(self, country: Country) -> Int {
+  @ballots.sum(ballot => ballot.points_for(country))
+}
+
+pub fn Scoreboard.twelves(self, country: Country) -> Int {
+  @ballots.count(ballot => ballot.points_for(country) == top_award)
+}
+
+// The leader comes first. A tie goes to the country with more twelves, and then to the one that
+// sang first.
+pub fn Scoreboard.standings(self) -> List<Country> {
+  claim is_permutation(result, Country.all)
+  claim every lower in 0..result.size {
+    every higher in 0..lower { @points(result[higher]) >= @points(result[lower]) }
+  }
+
+  Country.all.sorted_by(country => (-@points(country), -@twelves(country)))
+}
+
+pub fn Scoreboard.leader(self) -> Country {
+  claim every country: Country { @points(country) <= @points(result) }
+
+  ranked = @standings()
+  prove every country: Country { ranked.has(country) } by { prove Country.all.has(country) }
+  prove every country in ranked { @points(country) <= @points(ranked[0]) }
+  ranked[0]
+}
+
+pub fn Scoreboard.winner(self) -> Country? {
+  if @is_final() { @leader() } else { none }
+}
+
+// A country is out once twelve points from every jury that's left wouldn't catch the leader.
+pub fn Scoreboard.can_win(self, country: Country) -> Bool {
+  if @is_final() { country == @leader() } else { @reach(country) >= @points(@leader()) }
+}
+
+pub fn Scoreboard.contenders(self) -> List<Country> {
+  claim every country: Country { result.has(country) == @can_win(country) }
+  claim result.has(@leader())
+
+  Country.all.filter(country => @can_win(country))
+}
+
+fn Scoreboard.reach(self, country: Country) -> Int {
+  @points(country) + top_award * @waiting.count(jury => jury != country)
+}
