@@ -1,0 +1,48 @@
+// The secrets of one night: how good the songs really are, and how each jury has voted.
+// The code that sets prices never imports this file.
+import random { Rng }
+import ./ballots { Ballot }
+import ./countries { Country, Tally, borders }
+import ./lineup { Lineup, Stars, taste_spread }
+import ./scoreboard { Scoreboard }
+
+const friendships_a_night = 8
+
+// Stars and surprises are dealt like cards, so that every night has its favorites, its dark horses
+// and its flops.
+const star_deck: [Stars; 12] = [5, 5, 4, 4, 4, 3, 3, 3, 2, 2, 2, 1]
+const surprise_deck: Tally = [78, 55, 42, 28, 20, 15, -15, -20, -28, -42, -55, -78]
+
+// A night's number decides all that happens in it, so two friends can play the same one.
+pub type NightNumber = Int where 1 <= it <= 99_999, "Choose a number from 1 to 99999."
+
+pub data Night {
+  number: NightNumber,
+  opening: Scoreboard,
+  surprises: Tally,
+  ballots: List<Ballot>,  // These are in the order in which the juries are called.
+}
+
+pub fn Night.new(number: NightNumber) -> Night {
+  var rng = random.new(number), press = star_deck, surprises = surprise_deck, draw = [0; 12]
+  rng.shuffle(edit press)
+  rng.shuffle(edit surprises)
+  for edit lot in draw { lot = rng.below(1_000_000) }
+
+  opening =
+    Scoreboard(Lineup { press, friendships: rng.sample(borders, friendships_a_night) }, draw)
+  var cast = List<Ballot>()
+  for jury in opening.waiting { cast.push(judge(jury, opening.lineup, surprises, edit rng)) }
+
+  Night { number, opening, surprises, ballots: cast }
+}
+
+fn judge(jury: Country, songs: Lineup, surprises: Tally, edit rng: Rng) -> Ballot {
+  var marks = surprises
+  for singer in Country.all {
+    taste = (taste_spread * rng.normal()).round().to_int() else panic("a draw is finite")
+    marks[Int(singer)] += songs.expected_mark(jury, singer) + taste
+  }
+
+  Ballot(jury, marks)
+}

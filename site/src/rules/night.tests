@@ -1,0 +1,44 @@
+import ./lineup { surprise_spread }
+
+test "a number always gives the same night, and the next number gives another" {
+  expect Night(7) == Night(7)
+  expect Night(7).ballots != Night(8).ballots
+}
+
+test "a night's ballots fill its scoreboard with 12 times 58 points" (number: NightNumber) {
+  night = Night(number)
+  var board = copy night.opening
+  for ballot in night.ballots { board.record(ballot) }
+  expect board.is_final() and Country.all.sum(country => board.points(country)) == 696
+}
+
+test "the surprises have the spread that the market is told of" {
+  spread = (F64(surprise_deck.sum(surprise => surprise * surprise)) / 12.0).sqrt()
+  expect (spread - surprise_spread).abs() < 1.0
+}
+
+// The average award over 60 nights, among the juries and singers that `counts` picks.
+fn average_award(counts: fn(Night, Country, Country) -> Bool) -> F64 {
+  var given = List<Int>()
+  for number in 1..=60 {
+    night = Night(number)
+    for ballot in night.ballots {
+      for singer in Country.all {
+        if singer != ballot.jury and counts(night, ballot.jury, singer) {
+          given.push(ballot.points_for(singer))
+        }
+      }
+    }
+  }
+
+  F64(given.sum()) / F64(given.size)
+}
+
+// If juries voted at random, each of these would be 58 / 11, or about 5.3.
+test "juries favor friends and good songs" {
+  expect average_award((night, jury, singer) => night.opening.lineup.are_friends(jury, singer))
+    > 8.0
+  expect average_award((night, _, singer) => night.opening.lineup.stars(singer) == 5) > 6.0
+  expect average_award((night, _, singer) => night.surprises[Int(singer)] > 50) > 6.5
+  expect average_award((night, _, singer) => night.surprises[Int(singer)] < -50) < 4.0
+}
