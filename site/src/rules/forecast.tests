@@ -1,0 +1,55 @@
+import ./countries { Border }
+import ./night { Night }
+import ./samples { even_board, vote }
+
+test "songs that nobody can tell apart have about the same chance" {
+  expect forecast(even_board()).all(chance => 0.06 < chance < 0.11)
+}
+
+test "stars and friends raise a chance before any jury has voted" {
+  var press: [lineup.Stars; 12] = [3; 12]
+  press[Int(Country.galdova)] = 5
+  friendships: List<Border> = [
+    Border { one: :aldmark, other: :elsinia },
+    Border { one: :elsinia, other: :kestria },
+  ]
+  chances = forecast(Scoreboard(Lineup { press, friendships }, [0; 12]))
+  expect chances[Int(Country.galdova)] > 0.15 and chances[Int(Country.elsinia)] > 0.11
+}
+
+test "twelve points from a friend say less about a song than twelve from a stranger" {
+  friendships: List<Border> = [Border { one: :aldmark, other: :elsinia }]
+  var friendly = Scoreboard(Lineup { press: [3; 12], friendships }, [0; 12]), neutral = even_board()
+  vote(edit friendly, 1, [:elsinia])
+  vote(edit neutral, 1, [:elsinia])
+  expect 0.0 < belief_about(:elsinia, friendly).mean < belief_about(:elsinia, neutral).mean
+}
+
+test "chances add up to 1, and only a country that's out has none" {
+  played = Night(each(1..=3))
+  var board = copy played.opening
+  for ballot in played.ballots {
+    board.record(ballot)
+    chances = forecast(board)
+    expect (chances.sum() - 1.0).abs() < 1e-9
+    expect Country.all.all(country => (chances[Int(country)] > 0.0) == board.can_win(country))
+  }
+}
+
+test "with four juries to go, the favorite wins about as often as the forecast says" {
+  set_time_limit(120s)
+  var promised = 0.0, won = 0.0
+  for number in 1..=200 {
+    played = Night(number)
+    var board = copy played.opening
+    for ballot in played.ballots[..8] { board.record(ballot) }
+    chances = forecast(board)
+    best = chances.max() else 0.0
+    for ballot in played.ballots[8..] { board.record(ballot) }
+    promised += best
+    if chances[Int(board.leader())] == best { won += 1.0 }
+  }
+
+  // Luck alone moves the count by about 6.
+  expect (promised - won).abs() < 12.0
+}
