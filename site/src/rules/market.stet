@@ -37,25 +37,26 @@ pub fn charge(chances: Chances, tickets: Tally, order: Order) -> Int {
 
 // What a set of tickets is worth to the bookmaker, before any fee.
 pub fn value(chances: Chances, tickets: Tally) -> Int {
-  shortfall = F64(payout) * depth * weights(chances, tickets).sum().ln()
-  largest_holding(chances, tickets) * payout + rounded(shortfall)
+  claim never panics
+
+  to_money(F64(largest_holding(chances, tickets)) + depth * weights(chances, tickets).sum().ln())
 }
 
 // The going price of each country's ticket. Apart from rounding, they add up to one payout.
 pub fn prices(chances: Chances, tickets: Tally) -> Tally {
   shares = weights(chances, tickets)
   var going = [0; 12]
-  for index, share in shares { going[index] = rounded(F64(payout) * share / shares.sum()) }
+  for index, share in shares { going[index] = to_money(share / shares.sum()) }
   going
 }
 
 // These are relative to the largest holding, so that no power of e overflows.
-fn weights(chances: Chances, tickets: Tally) -> List<F64> {
+fn weights(chances: Chances, tickets: Tally) -> [F64; 12] {
   largest = largest_holding(chances, tickets)
-  var weighted: List<F64> = chances
+  var weighted = chances
   for index, chance in chances {
     if chance > 0.0 {
-      weighted[index] *= (F64(tickets[index] - largest) / depth).exp()
+      weighted[index] *= ((F64(tickets[index]) - F64(largest)) / depth).exp()
     }
   }
 
@@ -72,4 +73,4 @@ fn largest_holding(chances: Chances, tickets: Tally) -> Int {
   largest
 }
 
-fn rounded(amount: F64) -> Int { amount.round().to_int() else panic("an amount is finite") }
+fn to_money(payouts: F64) -> Int { (payouts * F64(payout)).round().to_int_clamped() }

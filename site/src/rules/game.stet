@@ -1,0 +1,127 @@
+// The player's evening at the bookmaker's. A Game holds no secrets: it learns each ballot only as
+// that's announced, so its prices can't draw on anything else.
+import ./ballots { Ballot }
+import ./countries { Country, Tally }
+import ./forecast { Chances }
+import ./market { Order, note, payout }
+import ./scoreboard { Scoreboard }
+
+pub const stake = 1000 * note
+
+pub type Refusal = closed | no_tickets | out_of_the_race | too_few_held | too_dear | worthless
+
+// `juries` is how many had voted when the trade was made.
+pub data Trade { juries: Size, order: Order, charge: Int }
+
+pub type Game {
+  pub readonly board: Scoreboard,
+  pub readonly chances: Chances,
+  pub readonly earlier_chances: List<Chances> = [],
+  pub readonly cash: Int = stake,
+  pub readonly tickets: Tally = [0; 12],
+  pub readonly trades: List<Trade> = [],
+}
+  claim identical(@chances, forecast.forecast(@board))
+  // The player never owes money or tickets, and the list of trades accounts for all the cash.
+  claim @cash >= 0
+  claim every count in @tickets { count >= 0 }
+  claim @cash == stake - @trades.sum(trade => trade.charge)
+
+pub fn Game.new(board: Scoreboard) -> Game { Game { board, chances: forecast.forecast(board) } }
+
+pub fn Game.held(self, country: Country) -> Int { @tickets[Int(country)] }
+
+pub fn Game.price(self, country: Country) -> Int { market.prices(@chances, @tickets)[Int(country)] }
+
+pub fn Game.quote(self, order: Order) -> Int { market.charge(@chances, @tickets, order) }
+
+// Why the bookmaker would turn an order down, or none if it would be taken.
+pub fn Game.refusal(self, order: Order) -> Refusal? {
+  if @board.is_final() { return :closed }
+  if not @board.can_win(order.country) { return :out_of_the_race }
+  if order.change == 0 { return :no_tickets }
+  if order.change < -@held(order.country) { return :too_few_held }
+
+  // No ticket is free, so the first test turns down a huge order before its price can overflow.
+  if order.change > @cash or @quote(order) > @cash { return :too_dear }
+  if order.change < 0 and @quote(order) >= 0 { return :worthless }
+  none
+}
+
+pub fn Game.trade(edit self, order: Order) {
+  claim fails == ((old self).refusal(order) is not none)
+  claim if fails { identical(self, old self) }
+  claim if succeeds { @cash == old @cash - (old self).quote(order) }
+  claim if succeeds { @tickets == order.applied_to(old @tickets) }
+  claim identical(@board, old @board) and identical(@chances, old @chances)
+  claim @wealth() <= (old self).wealth()
+
+  if @refusal(order) is some(reason) { fail reason }
+  charge = @quote(order)
+  @cash -= charge
+  @tickets = order.applied_to(@tickets)
+  @trades.push(Trade { juries: @board.ballots.size, order, charge })
+}
+
+pub fn Game.hear(edit self, ballot: Ballot) {
+  require @board.next_jury() == ballot.jury
+  claim @cash == old @cash and @tickets == old @tickets
+
+  // A sure profit is sure: no jury can make the worst case worse.
+  claim @worst_profit() >= (old self).worst_profit()
+
+  @earlier_chances.push(@chances)
+  @board.record(ballot)
+  @chances = forecast.forecast(@board)
+}
+
+// The game as it would be after all of these orders, or none if one would be refused.
+pub fn Game.after(self, orders: [Order]) -> Game? {
+  claim if result is some(end) {
+    end.wealth() <= @wealth() and identical(end.chances, @chances)
+  }
+
+  var next = self
+  for order in orders {
+    invariant next.wealth() <= @wealth() and identical(next.chances, @chances)
+
+    next.trade(order) catch _ { return none }
+  }
+
+  next
+}
+
+// The player's cash, and what the tickets would sell for if there were no fee.
+pub spec fn Game.wealth(self) -> Int { @cash + market.value(@chances, @tickets) }
+
+// What the player will have made by the end, if there are no more trades and this country wins.
+pub fn Game.profit_if(self, winner: Country) -> Int { @cash + @held(winner) * payout - stake }
+
+pub fn Game.worst_profit(self) -> Int {
+  claim every winner: Country {
+    if @board.can_win(winner) { result <= @profit_if(winner) }
+  }
+
+  claim any winner: Country { @board.can_win(winner) and result == @profit_if(winner) }
+
+  @profit_if(@board.contenders().min_by(country => @held(country)) else panic("someone can win"))
+}
+
+pub fn Game.best_profit(self) -> Int {
+  @profit_if(@board.contenders().max_by(country => @held(country)) else panic("someone can win"))
+}
+
+// The most tickets on a country that `budget` would buy.
+pub fn Game.affordable(self, country: Country, budget: Int) -> Int {
+  var enough = 0, too_many = budget + 1
+  while too_many - enough > 1 {
+    middle = (enough + too_many) / 2
+    if @quote(Order { country, change: middle }) <= budget {
+      enough = middle
+    } else {
+      too_many = middle
+    }
+  }
+
+  enough
+}

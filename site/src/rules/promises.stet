@@ -1,0 +1,28 @@
+// What the game promises its player. Each of these is proved for every game.
+import ./countries { Country }
+import ./game { Game }
+import ./market { Order }
+
+pub proof fn prices_need_only_the_scoreboard_and_trades(one: Game, other: Game, order: Order) {
+  require identical(one.board, other.board) and one.tickets == other.tickets
+  claim one.price(order.country) == other.price(order.country)
+  claim one.quote(order) == other.quote(order)
+}
+
+// Buying tickets and selling them straight back never makes money.
+pub fn gain_from_selling_back(start: Game, country: Country, count: Size) -> Int {
+  claim if succeeds { result <= 0 }
+
+  var player = start
+  player.trade(Order { country, change: count })
+  player.trade(Order { country, change: -count })
+  prove player.tickets == start.tickets
+  player.cash - start.cash
+}
+
+// Nor does any longer way round, through any countries, unless a jury speaks on the way.
+pub proof fn no_round_trip_makes_money(start: Game, orders: [Order]) {
+  claim if start.after(orders) is some(end) {
+    if end.tickets == start.tickets { end.cash <= start.cash }
+  }
+}
