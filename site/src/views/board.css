@@ -1,0 +1,40 @@
+.board { padding-inline: 8px; }
+header { display: grid; grid-template-columns: 1fr auto 134px; padding-inline: 8px; text-align: end; }
+header h2 { text-align: start; }
+header span { color: var(--muted-foreground); font-size: 12px; }
+
+ul { position: relative; flex: 1; min-height: 516px; margin: 0; padding: 0; list-style: none; }
+li { position: absolute; inset: 0 0 auto; height: calc(100% / 12); margin: 0; padding-block: 2px; transition: translate 0.6s ease-in-out; }
+
+.entry {
+  display: grid;
+  grid-template-columns: 16px 30px 1fr 36px 34px 58px 68px;
+  align-items: center;
+  gap: 8px;
+  width: 100%;
+  height: 100%;
+  padding: 0 8px;
+  border-radius: 8px;
+  background: var(--raised);
+  line-height: 1.15;
+  text-align: end;
+}
+.out > * { opacity: 0.55; }
+.place { color: var(--muted-foreground); font-size: 12px; }
+.name, .quote { display: grid; }
+.name { text-align: start; }
+.stars { color: var(--gold); font-size: 10px; }
+.points { font-size: 18px; font-weight: 800; }
+.change { font-size: 11px; }
+
+.award { display: block; padding-block: 3px; border-radius: 6px; background: #4a3d9e; font-size: 12px; font-weight: 700; text-align: center; animation: pop 0.4s; }
+.douze { background: var(--gold); color: var(--ink); box-shadow: 0 0 14px #ffd15c88; }
+
+.sparkline { fill: none; stroke: #a99bf5; stroke-width: 1.5; stroke-linecap: round; stroke-linejoin: round; }
+.sparkline path { stroke: white; stroke-width: 4; }
+
+@media (width < 460px) {
+  header { grid-template-columns: 1fr auto 68px; }
+  .entry { grid-template-columns: 16px 30px 1fr 36px 34px 68px; }
+  .sparkline { display: none; }
+}

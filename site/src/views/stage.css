@@ -1,0 +1,10 @@
+.stage { background: radial-gradient(90% 70% at 50% 55%, #27308a, transparent), var(--card); }
+.caption { text-align: center; }
+.caption p { --flag-width: 21px; display: flex; align-items: center; justify-content: center; gap: 8px; color: var(--muted-foreground); font-size: 13px; }
+.caption b { color: var(--foreground); }
+.caption h2 { margin-top: 2px; color: var(--gold); font-size: 20px; letter-spacing: 0; text-transform: none; }
+
+footer { display: grid; grid-template-columns: 1fr auto 1fr; align-items: center; gap: 8px; margin-top: auto; }
+footer .ghost { justify-self: end; }
+footer .primary { min-width: 190px; border-radius: 99px; font-weight: 700; }
+.progress { color: var(--muted-foreground); font-size: 12px; }

@@ -1,0 +1,39 @@
+import widgets/dialog
+import ../evening
+import ../rules/night { NightNumber }
+
+pub view TopBar() {
+  var is_choosing = false
+
+  <header class="top-bar">
+    <h1><em>"Douze Points"</em>" " <small>"Betting Night {evening.tonight.number}"</small></h1>
+    <nav aria-label="Game">
+      <button class="ghost small" on.click={@is_choosing = true}>"New night"</button>
+    </nav>
+  </header>
+  if @is_choosing { <NewNight on.close={@is_choosing = false}/> }
+}
+
+view NewNight(on.close) {
+  var number: NightNumber? = evening.random_number()
+
+  fn begin() {
+    evening.start(@number else return)
+    on.close()
+  }
+
+  <dialog.Dialog aria-label="Start a new night" on.close={on.close()}>
+    <form on.submit={begin()}>
+      <h2>"Start a new night"</h2>
+      <p>"This ends the night that you’re playing, and gives you a fresh ♪1,000."</p>
+      <label>"Night number" <input inputmode="numeric" value={edit @number}/></label>
+      <p class="muted">
+        "A friend who enters the same number gets the same songs, rumors and juries."
+      </p>
+      <footer>
+        <button type="button" on.click={on.close()}>"Cancel"</button>
+        <button class="primary" disabled={@number is none}>"Start"</button>
+      </footer>
+    </form>
+  </dialog.Dialog>
+}
