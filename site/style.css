@@ -25,7 +25,7 @@ body {
   font-variant-numeric: tabular-nums;
 }
 
-.arena { display: flex; flex-direction: column; gap: 12px; max-width: 1560px; min-height: min(100dvh, 1000px); margin-inline: auto; padding: 12px 16px 16px; }
+.arena { display: flex; flex-direction: column; gap: 12px; max-width: 1560px; min-height: min(100dvh, 1000px); margin-inline: auto; padding: 12px 16px 16px; background: none; }
 
 .floor {
   display: grid;

@@ -3,6 +3,7 @@
 //   Istrel    7  6  1  5  8  12  4  3  0  2  0  10
 import test_tabs { css, wait }
 import ./playing { hear_juries, open_night, shown, start_night }
+import ./views/atlas
 
 with test_tabs
 
@@ -59,4 +60,15 @@ test "a bad night number is refused, and canceling keeps the night" {
 
   tab.click("Cancel")
   expect tab.is_visible("Betting Night 7") and tab.is_visible("1 of 12 juries")
+}
+
+test "the map shows the friendships, and where the latest jury's points went" {
+  tab = open_night(7)
+  hear_juries(tab, 2)
+  expect shown(tab, ".given") == "7 | 6 | 1 | 5 | 8 | 12 | 4 | 3 | 2 | 10"
+  expect tab.attribute(css(".voting"), "id") == "land-istrel"
+  expect tab.attribute(css(".flight.douze"), "d") == atlas.flight(:istrel, :fjorland)
+  friendly = atlas.written(atlas.crossing(:brisavia, :drumlia) else panic("they're neighbors"))
+  expect tab.count(css(".heart")) == 8
+  expect tab.count(css(".heart[transform='translate({friendly})']")) == 1
 }

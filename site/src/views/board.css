@@ -30,11 +30,11 @@ li { position: absolute; inset: 0 0 auto; height: calc(100% / 12); margin: 0; pa
 .award { display: block; padding-block: 3px; border-radius: 6px; background: #4a3d9e; font-size: 12px; font-weight: 700; text-align: center; animation: pop 0.4s; }
 .douze { background: var(--gold); color: var(--ink); box-shadow: 0 0 14px #ffd15c88; }
 
-.sparkline { fill: none; stroke: #a99bf5; stroke-width: 1.5; stroke-linecap: round; stroke-linejoin: round; }
+.sparkline { display: block; fill: none; stroke: #a99bf5; stroke-width: 1.5; stroke-linecap: round; stroke-linejoin: round; }
 .sparkline path { stroke: white; stroke-width: 4; }
 
 @media (width < 460px) {
   header { grid-template-columns: 1fr auto 68px; }
   .entry { grid-template-columns: 16px 30px 1fr 36px 34px 68px; }
-  .sparkline { display: none; }
+  .trend { display: none; }
 }

@@ -37,7 +37,9 @@ view Entry(row: Row) {
       }
     </span>
     <span class="points">"{row.points}"</span>
-    <Sparkline prices={row.prices}/>
+    <span class="trend">
+      if row.prices.size > 1 { <Sparkline prices={row.prices}/> }
+    </span>
     <span class="quote">
       <b class="price">
         if @is_out { "out" } else { {money.exact(row.price())} }
@@ -56,7 +58,7 @@ view Sparkline(prices: [Int]) {
   // A long shot's line stays low, where scaling it to its own peak would make it look exciting.
   top = F64(max(30_00, prices.max() else 0))
   points = List.filled_by(prices.size, round => {
-    "{2 + round * 5},{(24.0 - 22.0 * F64(prices[round]) / top).to_fixed(1)}"
+    "{2 + round * 60 / (prices.size - 1)},{(24.0 - 22.0 * F64(prices[round]) / top).to_fixed(1)}"
   })
 
   <svg class="sparkline" viewBox="0 0 64 26" aria-hidden="true">

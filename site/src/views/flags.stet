@@ -17,12 +17,15 @@ pub table color(country: Country) -> Literal {
 }
 
 pub view Flag(country: Country) {
-  <svg class="flag" viewBox="0 0 30 20" aria-hidden="true">
-    <rect width="30" height="20" fill={color(country)}/>
-    for layer in layers(country) key layer.shape {
-      <path d={layer.shape} fill={layer.fill}/>
-    }
-  </svg>
+  <svg class="flag" viewBox="0 0 30 20" aria-hidden="true"><Cloth country={country}/></svg>
+}
+
+// A flag's shapes, 30 by 20, for use inside another drawing.
+pub view Cloth(country: Country) {
+  <rect width="30" height="20" fill={color(country)}/>
+  for layer in layers(country) key layer.shape {
+    <path d={layer.shape} fill={layer.fill}/>
+  }
 }
 
 data Layer { fill: Literal, shape: Literal }

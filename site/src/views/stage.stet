@@ -2,6 +2,7 @@
 import ../evening
 import ../rules/broadcast { Reading }
 import ../rules/countries { Country }
+import ./continent { Continent }
 import ./flags { Flag }
 
 pub view Stage() {
@@ -17,6 +18,7 @@ pub view Stage() {
         {evening.latest.map(reading => headline(reading)) else "Place your first bet"}
       </h2>
     </div>
+    <Continent/>
     <Controls/>
   </section>
 }
