@@ -2,7 +2,11 @@
 
 @palette { color: #d6247f }
 
-:root {
+/* The page is always dark, as the arena is. */
+:root:has(.arena), .arena {
+  --muted: #221b58;
+  --secondary: #2a2266;
+  --accent: #322a73;
   --background: #0c0926;
   --card: #171240;
   --popover: #1d174d;
@@ -38,10 +42,21 @@ body {
   gap: 12px;
 }
 .floor > .board { grid-area: board; }
+.floor > .slip { grid-area: slip; }
 .floor > .stage { grid-area: stage; }
 
 .panel { display: flex; flex-direction: column; gap: 8px; min-width: 0; padding: 12px 14px; border: 1px solid var(--border); border-radius: 14px; background: var(--card); }
 :where(.panel) h2 { font-size: 12px; font-weight: 700; letter-spacing: 0.1em; text-transform: uppercase; }
+
+.slip [role="tab"] { flex: 1; justify-content: center; }
+.slip [role="tabpanel"] { display: grid; flex: 1; margin: 0; padding: 4px 0 0; }
+.slip form { display: flex; flex-direction: column; align-items: stretch; justify-content: space-between; gap: 8px; max-width: none; }
+.presets { display: flex; gap: 6px; }
+.presets button { flex: 1; }
+.terms { min-height: 2lh; color: var(--muted-foreground); font-size: 13px; }
+.terms b { color: var(--foreground); }
+.deal { width: 100%; border: 0; background: var(--gold); color: var(--ink); font-weight: 700; }
+.deal:disabled { background: var(--border); color: var(--foreground); }
 
 .flag { flex: none; width: var(--flag-width, 30px); border-radius: 3px; }
 .gain { color: var(--gain); }

@@ -1,4 +1,5 @@
 import ./views/board { Board }
+import ./views/slip { Slip }
 import ./views/stage { Stage }
 import ./views/top_bar { TopBar }
 
@@ -8,6 +9,7 @@ view Page() {
     <main class="floor">
       <Stage/>
       <Board/>
+      <Slip/>
     </main>
   </div>
 }

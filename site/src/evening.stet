@@ -2,6 +2,7 @@
 import ./rules/ballots { awards }
 import ./rules/broadcast { Reading }
 import ./rules/game { Game }
+import ./rules/market { Order }
 import ./rules/night { Night, NightNumber }
 
 pub var tonight = Night(random_number())
@@ -17,6 +18,13 @@ pub fn start(number: NightNumber) {
   @speaking = none
   @tonight = Night(number)
   @play = Game(@tonight.opening)
+}
+
+// Makes all of the trades, or else none of them and returns false.
+pub fn trade(orders: [Order]) -> Bool {
+  if @speaking is not none { return false }
+  @play = @play.after(orders) else return false
+  true
 }
 
 pub fn call_jury() {

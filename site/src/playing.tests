@@ -22,3 +22,10 @@ pub fn hear_juries(tab: BrowserTab, count: Int) {
 
 // The texts of all that a selector matches, with a bar between them.
 pub fn shown(tab: BrowserTab, selector: Str) -> Text { tab.texts(css(selector)).join(" | ") }
+
+pub fn buy(tab: BrowserTab, country: Str, count: Int) {
+  tab.click("Buy")
+  tab.type("Country", country)
+  tab.type("Tickets", "{count}")
+  tab.click(css("#deal"))
+}

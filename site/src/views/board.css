@@ -19,10 +19,14 @@ li { position: absolute; inset: 0 0 auto; height: calc(100% / 12); margin: 0; pa
   line-height: 1.15;
   text-align: end;
 }
+.entry:hover { background: var(--border); }
+.entry[aria-current="true"] { box-shadow: inset 0 0 0 1.5px var(--pink); }
 .out > * { opacity: 0.55; }
 .place { color: var(--muted-foreground); font-size: 12px; }
-.name, .quote { display: grid; }
-.name { text-align: start; }
+.quote { display: grid; }
+.name { display: grid; grid-template-columns: auto 1fr; align-items: center; gap: 0 6px; min-width: 0; text-align: start; white-space: nowrap; }
+.name b { grid-column: 1 / -1; }
+.held { color: var(--pink); font-size: 11px; font-weight: 700; }
 .stars { color: var(--gold); font-size: 10px; }
 .points { font-size: 18px; font-weight: 800; }
 .change { font-size: 11px; }

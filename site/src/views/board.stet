@@ -1,8 +1,10 @@
 // The scoreboard, with each country's price.
+import ../draft
 import ../evening
 import ../rules/broadcast { Row }
 import ./flags { Flag }
 import ./money
+import ./slip
 
 pub view Board() {
   live rows = broadcast.rows(evening.play, evening.speaking)
@@ -23,13 +25,22 @@ pub view Board() {
 view Entry(row: Row) {
   live stars = evening.play.board.lineup.stars(row.country)
   live is_out = not evening.play.board.can_win(row.country)
+  live held = evening.play.held(row.country)
 
-  <div class="entry" class.out={@is_out}>
+  <button
+    class="plain entry"
+    class.out={@is_out}
+    aria-current={draft.country == row.country}
+    on.click={slip.open_for(row.country)}
+  >
     <span class="place">"{row.place}"</span>
     <Flag country={row.country}/>
     <span class="name">
       <b>{row.country.title}</b>
       <span class="stars" role="img" aria-label="{@stars} of 5 stars">{"★".repeat(@stars)}</span>
+      if @held > 0 {
+        <span class="held">{@held.with_noun("ticket", "tickets")}</span>
+      }
     </span>
     <span>
       if row.award > 0 {
@@ -51,7 +62,7 @@ view Entry(row: Row) {
         </small>
       }
     </span>
-  </div>
+  </button>
 }
 
 view Sparkline(prices: [Int]) {

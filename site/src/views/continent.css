@@ -4,6 +4,7 @@ small { position: absolute; bottom: -4px; color: var(--muted-foreground); font-s
 small span { color: var(--pink); }
 
 polygon { fill: color-mix(in oklab, currentColor 44%, #1b1650); stroke: #0f0b30; stroke-width: 2; stroke-linejoin: round; transition: fill 0.3s; }
+polygon:hover { fill: color-mix(in oklab, currentColor 65%, #1b1650); cursor: pointer; }
 polygon.voting { fill: color-mix(in oklab, currentColor 90%, #1b1650); }
 .heart { fill: var(--pink); stroke: var(--ink); }
 .heart, .flight, .marker { pointer-events: none; }

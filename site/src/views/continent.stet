@@ -4,6 +4,7 @@ import ../rules/broadcast { Reading }
 import ../rules/countries { Country }
 import ./atlas
 import ./flags { Cloth }
+import ./slip
 
 const heart = "M0 7C-12-1-7-10 0-4C7-10 12-1 0 7z"
 
@@ -17,10 +18,13 @@ pub view Continent() {
       aria-label="A map, with a heart between neighbors who are friends"
     >
       for country in Country.all {
+        // A click here is only a shortcut. The scoreboard's rows do the same for a keyboard.
         <polygon
           id="land-{country.name}"
           class.voting={@jury == country}
           points={atlas.outlines[Int(country)]}
+          role="presentation"
+          on.click={slip.open_for(country)}
           style.color={flags.color(country)}
         />
       }

@@ -1,4 +1,5 @@
 // The jury on the line, and the button that calls the next one.
+import ../draft
 import ../evening
 import ../rules/broadcast { Reading }
 import ../rules/countries { Country }
@@ -30,7 +31,7 @@ view Controls() {
     <span class="progress">"{evening.play.board.ballots.size} of 12 juries"</span>
     if evening.play.board.next_jury() is some(jury) {
       // A button that's disabled loses the focus, and this one is pressed twelve times running.
-      <button id="call" class="primary" aria-disabled={@is_speaking} on.click={evening.call_jury()}>
+      <button id="call" class="primary" aria-disabled={@is_speaking} on.click={call_jury()}>
         if @is_speaking { "{jury.title} is voting…" } else { "Call {jury.title}’s jury" }
       </button>
     }
@@ -38,6 +39,12 @@ view Controls() {
       <button class="ghost small" on.click={evening.skip_reading()}>"Skip"</button>
     }
   </footer>
+}
+
+// A slip that's half filled in was meant for the old prices.
+fn call_jury() {
+  draft.clear()
+  evening.call_jury()
 }
 
 fn headline(reading: Reading) -> Text {

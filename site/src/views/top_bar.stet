@@ -1,12 +1,15 @@
 import widgets/dialog
+import ../draft
 import ../evening
 import ../rules/night { NightNumber }
+import ./money
 
 pub view TopBar() {
   var is_choosing = false
 
   <header class="top-bar">
     <h1><em>"Douze Points"</em>" " <small>"Betting Night {evening.tonight.number}"</small></h1>
+    <Purse/>
     <nav aria-label="Game">
       <button class="ghost small" on.click={@is_choosing = true}>"New night"</button>
     </nav>
@@ -14,11 +17,31 @@ pub view TopBar() {
   if @is_choosing { <NewNight on.close={@is_choosing = false}/> }
 }
 
+view Purse() {
+  live worst = evening.play.worst_profit()
+  live best = evening.play.best_profit()
+
+  <dl class="purse">
+    <div><dt>"Cash"</dt><dd id="cash">{money.exact(evening.play.cash)}</dd></div>
+    <div class.sure={@worst > 0}>
+      <dt>
+        if @worst > 0 { "Sure profit" } else { "Worst case" }
+      </dt>
+      <dd id="worst" class={money.tone(@worst)}>{money.signed(@worst)}</dd>
+    </div>
+    <div>
+      <dt>"Best case"</dt><dd id="best" class={money.tone(@best)}>{money.signed(@best)}</dd>
+    </div>
+  </dl>
+}
+
 view NewNight(on.close) {
   var number: NightNumber? = evening.random_number()
 
   fn begin() {
     evening.start(@number else return)
+    draft.set_mode(:buy)
+    draft.clear()
     on.close()
   }
 

@@ -1,0 +1,50 @@
+// The betting slip that the player is filling in.
+import ./evening
+import ./rules/countries { Country }
+import ./rules/market { Order }
+
+pub table Mode | label: Str {
+  buy          | "Buy"
+  sell         | "Sell"
+}
+
+const usual_purchase = 10
+
+pub var mode = Mode.buy
+pub var country = Country.aldmark
+
+// This is what was typed, so that a slip that can't be read is never taken for an earlier one.
+pub var typed_count = ""
+
+pub live count = @typed_count.trim().parse_digits(10).map(typed => Int.of(typed) else 0) else 0
+
+pub live most = match @mode {
+  :buy => evening.play.affordable(@country, evening.play.cash)
+  else => evening.play.held(@country)
+}
+
+pub live order = Order { country: @country, change: if @mode == :sell { -@count } else { @count } }
+
+pub fn pick(chosen: Country) {
+  @country = chosen
+  can_sell = @mode == :sell and evening.play.held(chosen) > 0
+  set_mode(if can_sell { :sell } else { :buy })
+}
+
+pub fn set_mode(chosen: Mode) {
+  @mode = chosen
+  set_count(if chosen == :buy { min(usual_purchase, @most) } else { @most })
+}
+
+pub fn set_count(tickets: Int) {
+  @typed_count = if tickets == 0 { "" } else { "{tickets}" }
+}
+
+pub fn type_count(text: Str) { @typed_count = text }
+
+pub fn clear() { @typed_count = "" }
+
+// The slip is cleared afterward, so that a second click can't repeat the trade.
+pub fn submit() {
+  if evening.trade([@order]) { clear() }
+}

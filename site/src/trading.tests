@@ -1,0 +1,88 @@
+// The amounts here were worked out apart from the program, from the bookmaker's formula and night
+// 7's forecasts. Those give Fjorland 165 chances in 1,012 at first, then 476, and then 773.
+import test_tabs { css }
+import ./playing { buy, hear_juries, open_night, shown }
+
+with test_tabs
+
+test "a purchase costs what its button said, and moves the prices" {
+  tab = open_night(7)
+  expect shown(tab, "#row-fjorland .price, #row-kestria .price") == "♪16.30 | ♪13.83"
+  tab.click(css("#row-fjorland button"))
+  tab.type("Tickets", "20")
+  expect shown(tab, ".terms")
+    == "Pays ♪2,000.00 if Fjorland wins. That’s about ♪18.08 a ticket, with the fee."
+  tab.click("Buy 20 for ♪361.72")
+  expect shown(tab, ".purse dd") == "♪638.28 | −♪361.72 | +♪1,638.28"
+  expect shown(tab, "#row-fjorland .held") == "20 tickets"
+  expect shown(tab, "#row-fjorland .price, #row-kestria .price") == "♪19.22 | ♪13.35"
+  hear_juries(tab, 1)
+  expect shown(tab, "#row-fjorland .quote > *") == "♪52.03 | ▲ 32.81"
+}
+
+test "selling straight back loses the two fees" {
+  tab = open_night(7)
+  buy(tab, "Fjorland", 20)
+  tab.click("Sell")
+  tab.click("Sell 20 for ♪347.52")
+  expect shown(tab, ".purse dd") == "♪985.80 | −♪14.20 | −♪14.20"
+}
+
+test "selling half after good news leaves a sure profit" {
+  tab = open_night(7)
+  buy(tab, "Fjorland", 20)
+  hear_juries(tab, 2)
+  expect not tab.is_visible("Sure profit")
+  tab.click("Sell")
+  tab.click("Half")
+  tab.click("Sell 10 for ♪773.98")
+  expect tab.is_visible("Sure profit") and shown(tab, "#worst") == "+♪412.26"
+}
+
+test "the map, the presets and the slider fill in the slip" {
+  tab = open_night(7)
+  tab.click(css("#land-fjorland"))
+  expect shown(tab, ".friends") == "♥ Still to vote: Aldmark"
+  tab.click("♪100")
+  expect shown(tab, "#deal") == "Buy 5 for ♪84.92"
+  tab.click("All in")
+  expect shown(tab, "#deal") == "Buy 48 for ♪976.31"
+  tab.type("Slide to choose tickets", "6")
+  expect shown(tab, "#deal") == "Buy 6 for ♪102.33"
+}
+
+test "a slip that can't be taken says why, and Enter doesn't send it" {
+  tab = open_night(7)
+  tab.type("Country", "Fjorland")
+  for typed in ["0", "-3", "2.5", "abc", "49", "9999999"] {
+    tab.type("Tickets", typed)
+    tab.press("enter")
+    expect shown(tab, ".terms") == match typed {
+      "49" | "9999999" => "Your cash covers 48 tickets."
+      else => "Enter a whole number of tickets, from 1 up."
+    }
+  }
+
+  tab.click("Sell")
+  tab.type("Tickets", "1")
+  expect shown(tab, ".terms") == "That’s too many. You hold 0 tickets on Fjorland."
+  expect tab.is_disabled(css("#deal")) and shown(tab, "#cash") == "♪1,000.00"
+}
+
+test "a double click buys once" {
+  tab = open_night(7)
+  tab.type("Country", "Fjorland")
+  tab.double_click(css("#deal"))
+  expect shown(tab, ".held") == "10 tickets"
+}
+
+test "nobody can bet on points that the prices haven't taken in yet" {
+  tab = open_night(7)
+  tab.click(css("#call"))
+  tab.type("Tickets", "5")
+  tab.press("enter")
+  tab.fire_event(css(".slip form"), "submit")
+  expect tab.is_visible("Betting is closed while a jury speaks.")
+  tab.click("Skip")
+  expect shown(tab, "#cash") == "♪1,000.00" and tab.is_enabled(css("#deal"))
+}
