@@ -42,6 +42,7 @@ body {
   gap: 12px;
 }
 .floor > .board { grid-area: board; }
+.floor > .payoffs { grid-area: payoffs; }
 .floor > .slip { grid-area: slip; }
 .floor > .stage { grid-area: stage; }
 

@@ -1,4 +1,5 @@
 import ./views/board { Board }
+import ./views/payoff_chart { PayoffChart }
 import ./views/slip { Slip }
 import ./views/stage { Stage }
 import ./views/top_bar { TopBar }
@@ -10,6 +11,7 @@ view Page() {
       <Stage/>
       <Board/>
       <Slip/>
+      <PayoffChart/>
     </main>
   </div>
 }

@@ -25,6 +25,9 @@ pub live most = match @mode {
 
 pub live order = Order { country: @country, change: if @mode == :sell { -@count } else { @count } }
 
+// The game as it would be if the slip were sent now.
+pub live preview = if evening.speaking is none { evening.play.after([@order]) } else { none }
+
 pub fn pick(chosen: Country) {
   @country = chosen
   can_sell = @mode == :sell and evening.play.held(chosen) > 0

@@ -1,6 +1,6 @@
 // The amounts here were worked out apart from the program, from the bookmaker's formula and night
 // 7's forecasts. Those give Fjorland 165 chances in 1,012 at first, then 476, and then 773.
-import test_tabs { css }
+import test_tabs { BrowserTab, css }
 import ./playing { buy, hear_juries, open_night, shown }
 
 with test_tabs
@@ -85,4 +85,38 @@ test "nobody can bet on points that the prices haven't taken in yet" {
   expect tab.is_visible("Betting is closed while a jury speaks.")
   tab.click("Skip")
   expect shown(tab, "#cash") == "♪1,000.00" and tab.is_enabled(css("#deal"))
+}
+
+fn has_style(tab: BrowserTab, selector: Str, parts: [Str]) -> Bool {
+  style = (tab.attribute(css(selector), "style") else "").replace(" ", "")
+  parts.all(part => style.contains(part))
+}
+
+test "the chart previews a trade, and then shows the result under every winner" {
+  tab = open_night(7)
+  buy(tab, "Fjorland", 20)
+  tab.type("Country", "Elsinia")
+  tab.type("Tickets", "5")
+  results = "−384 | −384 | −384 | −384 | +116 | +1,616 | −384 | −384 | −384 | −384 | −384 | −384"
+  expect shown(tab, ".preview .result") == results and shown(tab, "#worst") == "−♪361.72"
+  expect has_style(tab, "#payoff-elsinia .outline", ["--start:1.1%", "--length:17.9%"])
+  tab.click("Buy 5 for ♪22.42")
+  expect shown(tab, ".result") == results and tab.count(css(".preview")) == 0
+
+  // The chart spans 2,000 notes, of which 384.14 are below zero.
+  expect has_style(tab, ".payoffs ul", ["--zero:19.2%"])
+  expect has_style(tab, "#payoff-aldmark .loss", ["--start:0%", "--length:19.2%"])
+  expect has_style(tab, "#payoff-elsinia .gain", ["--start:19.2%", "--length:5.8%"])
+  expect has_style(tab, "#payoff-fjorland .gain", ["--start:19.2%", "--length:80.8%"])
+}
+
+test "a country that can't catch the leader loses its price and its bar" {
+  tab = open_night(7)
+  buy(tab, "Jorvania", 20)
+
+  // Fjorland then has 68 points, and Jorvania has 6 with five juries to go.
+  hear_juries(tab, 7)
+  expect shown(tab, "#row-jorvania .price, #payoff-jorvania .result") == "out | out"
+  expect tab.count(css(".payoffs .out")) == 1 and shown(tab, "#best") == shown(tab, "#worst")
+  expect tab.is_visible("Jorvania can no longer win.")
 }

@@ -1,0 +1,43 @@
+// The player's result under each possible winner, laid out as a bar chart.
+import ./countries { Country }
+import ./game { Game }
+
+// `start` and `length` are percentages of the chart, measured from its lowest amount.
+pub data Bar { profit: Int, start: F64, length: F64 }
+
+// `planned` is how the bar would be after the trade on the slip.
+pub data Outcome { present: Bar, planned: Bar }
+
+// A country that can no longer win has no outcome.
+pub data Column { key winner: Country, outcome: Outcome? }
+
+pub data Chart { zero: F64, columns: List<Column> }
+
+pub fn chart(present: Game, planned: Game) -> Chart {
+  scale = Scale {
+    low: min(0, min(present.worst_profit(), planned.worst_profit())),
+    high: max(0, max(present.best_profit(), planned.best_profit())),
+  }
+
+  columns = Country.all.map(winner => {
+    outcome = Outcome {
+      present: scale.bar(present.profit_if(winner)),
+      planned: scale.bar(planned.profit_if(winner)),
+    }
+
+    Column { winner, outcome: if present.board.can_win(winner) { outcome } else { none } }
+  })
+
+  Chart { zero: scale.percent(0), columns }
+}
+
+pub data Scale { low: Int, high: Int }
+
+pub fn Scale.percent(self, amount: Int) -> F64 {
+  if @low == @high { 50.0 } else { 100.0 * F64(amount - @low) / F64(@high - @low) }
+}
+
+fn Scale.bar(self, profit: Int) -> Bar {
+  start = @percent(min(0, profit))
+  Bar { profit, start, length: @percent(max(0, profit)) - start }
+}
