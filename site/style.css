@@ -43,6 +43,7 @@ body {
 }
 .floor > .board { grid-area: board; }
 .floor > .payoffs { grid-area: payoffs; }
+.floor > .rumors { grid-area: rumors; }
 .floor > .slip { grid-area: slip; }
 .floor > .stage { grid-area: stage; }
 
@@ -58,6 +59,8 @@ body {
 .terms b { color: var(--foreground); }
 .deal { width: 100%; border: 0; background: var(--gold); color: var(--ink); font-weight: 700; }
 .deal:disabled { background: var(--border); color: var(--foreground); }
+
+.rumor { display: flex; align-items: center; justify-content: start; gap: 10px; padding: 8px 12px; border: 1px solid #67307c; border-radius: 14px 14px 14px 3px; background: #33164f; font-size: 13px; line-height: 1.25; text-align: start; white-space: normal; }
 
 .flag { flex: none; width: var(--flag-width, 30px); border-radius: 3px; }
 .gain { color: var(--gain); }

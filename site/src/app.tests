@@ -72,3 +72,19 @@ test "the map shows the friendships, and where the latest jury's points went" {
   expect tab.count(css(".heart")) == 8
   expect tab.count(css(".heart[transform='translate({friendly})']")) == 1
 }
+
+test "three rumors come at the start, and the leak after the sixth jury" {
+  tab = open_night(7)
+  hear_juries(tab, 5)
+  expect tab.texts(css(".whisper > *")) == [
+    "Corvenna is underrated. That high note was live.",
+    "A sound engineer · right 9 times in 10",
+    "Galdova is underrated. I had a juror singing it in the back.",
+    "A taxi driver · right 6 times in 10",
+    "Drumlia is overrated. The jurors have read the lyrics.",
+    "An interpreter · right 8 times in 10",
+  ]
+  hear_juries(tab, 1)
+  tab.click(css("q", text: "I saw the envelope. Kestria’s twelve goes to Elsinia."))
+  expect shown(tab, ".song i") == "“To Be With You or Not”"
+}

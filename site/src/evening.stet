@@ -4,11 +4,13 @@ import ./rules/broadcast { Reading }
 import ./rules/game { Game }
 import ./rules/market { Order }
 import ./rules/night { Night, NightNumber }
+import ./rules/rumors
 
 pub var tonight = Night(random_number())
 pub var play = Game(@tonight.opening)
 pub var speaking: Reading? = none
 
+pub live gossip = rumors.rumors_for(@tonight)
 pub live latest = broadcast.latest(@play, @speaking)
 
 pub fn random_number() -> NightNumber { 1 + Random.below(99_999) }
