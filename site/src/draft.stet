@@ -1,17 +1,21 @@
 // The betting slip that the player is filling in.
 import ./evening
 import ./rules/countries { Country }
+import ./rules/hedging { Percent }
 import ./rules/market { Order }
 
 pub table Mode | label: Str {
   buy          | "Buy"
   sell         | "Sell"
+  hedge        | "Hedge"
 }
 
 const usual_purchase = 10
+const usual_hedge = 50
 
 pub var mode = Mode.buy
 pub var country = Country.aldmark
+pub var hedge_percent: Percent = 0
 
 // This is what was typed, so that a slip that can't be read is never taken for an earlier one.
 pub var typed_count = ""
@@ -25,8 +29,18 @@ pub live most = match @mode {
 
 pub live order = Order { country: @country, change: if @mode == :sell { -@count } else { @count } }
 
+pub live orders: List<Order> = if @mode == :hedge {
+  hedging.plan(evening.play, @hedge_percent)
+} else {
+  [@order]
+}
+
 // The game as it would be if the slip were sent now.
-pub live preview = if evening.speaking is none { evening.play.after([@order]) } else { none }
+pub live preview = if evening.speaking is none and not @orders.is_empty() {
+  evening.play.after(@orders)
+} else {
+  none
+}
 
 pub fn pick(chosen: Country) {
   @country = chosen
@@ -36,6 +50,7 @@ pub fn pick(chosen: Country) {
 
 pub fn set_mode(chosen: Mode) {
   @mode = chosen
+  @hedge_percent = usual_hedge
   set_count(if chosen == :buy { min(usual_purchase, @most) } else { @most })
 }
 
@@ -45,9 +60,14 @@ pub fn set_count(tickets: Int) {
 
 pub fn type_count(text: Str) { @typed_count = text }
 
-pub fn clear() { @typed_count = "" }
+pub fn set_hedge(percent: Percent) { @hedge_percent = percent }
+
+pub fn clear() {
+  @typed_count = ""
+  @hedge_percent = 0
+}
 
 // The slip is cleared afterward, so that a second click can't repeat the trade.
 pub fn submit() {
-  if evening.trade([@order]) { clear() }
+  if evening.trade(@orders) { clear() }
 }

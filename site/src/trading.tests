@@ -120,3 +120,22 @@ test "a country that can't catch the leader loses its price and its bar" {
   expect tab.count(css(".payoffs .out")) == 1 and shown(tab, "#best") == shown(tab, "#worst")
   expect tab.is_visible("Jorvania can no longer win.")
 }
+
+test "a hedge locks in the profit that it names, once, and later juries can't take it away" {
+  tab = open_night(7)
+  tab.click("Hedge")
+  expect shown(tab, ".terms").ends_with("nothing to hedge.") and tab.is_disabled(css("#deal"))
+  buy(tab, "Fjorland", 20)
+  hear_juries(tab, 2)
+  tab.click("Hedge")
+  expect shown(tab, ".slip dd") == "−♪361.72 → +♪423.80 | +♪1,638.28 → +♪1,423.80"
+  expect shown(tab, ".terms") == "Buys 110 tickets across 11 countries. Fees are included."
+  tab.type("How much to hedge", "100")
+  expect shown(tab, "#deal") == "Lock in +♪1,191.94"
+  expect tab.texts(css(".preview .result")).all(text => text == "+1,192")
+  tab.type("How much to hedge", "50")
+  tab.double_click(css("#deal"))
+  expect shown(tab, ".purse dd") == "♪423.80 | +♪423.80 | +♪1,423.80"
+  hear_juries(tab, 9)
+  expect shown(tab, "#worst") == "+♪423.80" and tab.is_visible("All green. You win whoever wins.")
+}

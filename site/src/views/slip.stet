@@ -2,6 +2,7 @@
 import widgets/tabs
 import ../draft { Mode }
 import ../rules/countries { Country }
+import ./hedge_form { HedgeForm }
 import ./order_form { OrderForm }
 
 pub view Slip() {
@@ -15,7 +16,9 @@ pub view Slip() {
     >
       view label(mode) { {mode.label} }
     </tabs.Tabs>
-    <tabs.Panel id="mode"><OrderForm/></tabs.Panel>
+    <tabs.Panel id="mode">
+      if draft.mode == :hedge { <HedgeForm/> } else { <OrderForm/> }
+    </tabs.Panel>
   </section>
 }
 
