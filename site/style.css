@@ -16,6 +16,7 @@
   --ink: #1a1033;
   --gold: #ffd15c;
   --pink: #ff6fb8;
+  --sky: #7ccbff;
   --gain: #4fe3ac;
   --loss: #ff8791;
   --font-size: 14px;
@@ -53,6 +54,8 @@ body {
 .slip [role="tab"] { flex: 1; justify-content: center; }
 .slip [role="tabpanel"] { display: grid; flex: 1; margin: 0; padding: 4px 0 0; }
 .slip form { display: flex; flex-direction: column; align-items: stretch; justify-content: space-between; gap: 8px; max-width: none; }
+.payout { --flag-width: 120px; display: grid; justify-items: center; gap: 10px; margin: auto; text-align: center; animation: pop 0.5s; }
+.payout h3 { color: var(--gold); font-size: 26px; }
 .presets { display: flex; gap: 6px; }
 .presets button { flex: 1; }
 .terms { min-height: 2lh; color: var(--muted-foreground); font-size: 13px; }

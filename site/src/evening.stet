@@ -9,6 +9,7 @@ import ./rules/rumors
 pub var tonight = Night(random_number())
 pub var play = Game(@tonight.opening)
 pub var speaking: Reading? = none
+pub var is_reviewing = false
 
 pub live gossip = rumors.rumors_for(@tonight)
 pub live latest = broadcast.latest(@play, @speaking)
@@ -18,9 +19,12 @@ pub fn random_number() -> NightNumber { 1 + Random.below(99_999) }
 pub fn start(number: NightNumber) {
   read_out.stop()
   @speaking = none
+  @is_reviewing = false
   @tonight = Night(number)
   @play = Game(@tonight.opening)
 }
+
+pub fn set_reviewing(is_shown: Bool) { @is_reviewing = is_shown }
 
 // Makes all of the trades, or else none of them and returns false.
 pub fn trade(orders: [Order]) -> Bool {

@@ -14,10 +14,9 @@ pub data Column { key winner: Country, outcome: Outcome? }
 pub data Chart { zero: F64, columns: List<Column> }
 
 pub fn chart(present: Game, planned: Game) -> Chart {
-  scale = Scale {
-    low: min(0, min(present.worst_profit(), planned.worst_profit())),
-    high: max(0, max(present.best_profit(), planned.best_profit())),
-  }
+  scale = Scale.around([
+    present.worst_profit(), present.best_profit(), planned.worst_profit(), planned.best_profit(),
+  ])
 
   columns = Country.all.map(winner => {
     outcome = Outcome {
@@ -32,6 +31,11 @@ pub fn chart(present: Game, planned: Game) -> Chart {
 }
 
 pub data Scale { low: Int, high: Int }
+
+// The smallest scale that has room for zero and all of these amounts.
+pub fn Scale.around(amounts: [Int]) -> Scale {
+  Scale { low: min(0, amounts.min() else 0), high: max(0, amounts.max() else 0) }
+}
 
 pub fn Scale.percent(self, amount: Int) -> F64 {
   if @low == @high { 50.0 } else { 100.0 * F64(amount - @low) / F64(@high - @low) }

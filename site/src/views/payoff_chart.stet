@@ -52,6 +52,7 @@ view Bars(outcome: Outcome, is_preview: Bool) {
 
 fn advice(is_preview: Bool) -> Str {
   if is_preview { return "Preview: you haven’t made this trade yet" }
+  if evening.play.board.is_final() { return "The votes are in." }
   if evening.play.trades.is_empty() { return "Pick a country to see what a bet would do." }
   if evening.play.worst_profit() > 0 { return "All green. You win whoever wins." }
   "Turn every bar green, and you can’t lose."

@@ -34,6 +34,10 @@ view Controls() {
       <button id="call" class="primary" aria-disabled={@is_speaking} on.click={call_jury()}>
         if @is_speaking { "{jury.title} is voting…" } else { "Call {jury.title}’s jury" }
       </button>
+    } else {
+      <button class="primary" autofocus on.click={evening.set_reviewing(true)}>
+        "See how you did"
+      </button>
     }
     if @is_speaking {
       <button class="ghost small" on.click={evening.skip_reading()}>"Skip"</button>

@@ -1,20 +1,21 @@
 import widgets/dialog
-import ../draft
 import ../evening
 import ../rules/night { NightNumber }
 import ./money
 
-pub view TopBar() {
+pub view TopBar(on.start: NightNumber) {
   var is_choosing = false
 
   <header class="top-bar">
     <h1><em>"Douze Points"</em>" " <small>"Betting Night {evening.tonight.number}"</small></h1>
-    <Purse/>
+    if not evening.play.board.is_final() { <Purse/> }
     <nav aria-label="Game">
       <button class="ghost small" on.click={@is_choosing = true}>"New night"</button>
     </nav>
   </header>
-  if @is_choosing { <NewNight on.close={@is_choosing = false}/> }
+  if @is_choosing {
+    <NewNight on.start={on.start(value)} on.close={@is_choosing = false}/>
+  }
 }
 
 view Purse() {
@@ -35,13 +36,11 @@ view Purse() {
   </dl>
 }
 
-view NewNight(on.close) {
+view NewNight(on.start: NightNumber, on.close) {
   var number: NightNumber? = evening.random_number()
 
   fn begin() {
-    evening.start(@number else return)
-    draft.set_mode(:buy)
-    draft.clear()
+    on.start(@number else return)
     on.close()
   }
 

@@ -1,0 +1,57 @@
+// Night 7 ends with Fjorland on 103 points and Elsinia on 98. trading.tests explains the amounts.
+import test_tabs { BrowserTab, css }
+import ./playing { buy, hear_juries, open_night, shown }
+
+with test_tabs
+
+fn finish(tab: BrowserTab, juries_left: Int) {
+  hear_juries(tab, juries_left)
+  tab.click("See how you did")
+}
+
+fn line(heights: [Int]) -> Text {
+  List.filled_by(13, round => "{70 + 50 * round},{heights[round]}").join(" ")
+}
+
+test "selling half of the winner does worse than holding it" {
+  tab = open_night(7)
+  buy(tab, "Fjorland", 20)
+  hear_juries(tab, 2)
+  tab.click("Sell")
+  tab.click("Half")
+  tab.click("Sell 10 for ♪773.98")
+  finish(tab, 10)
+  expect tab.is_visible("Fjorland wins with 103 points")
+  expect shown(tab, ".champion p").ends_with(", 5 points ahead of Elsinia")
+  expect shown(tab, ".trading dd") == "+♪1,412.26 | After 2 trades, you go home with ♪2,412.26."
+  expect shown(tab, ".holding dd") == "+♪1,638.28 | That was 20 tickets on Fjorland, for ♪361.72."
+  expect tab.is_visible("Sitting on your hands would have left you ♪226.02 better off.")
+  expect shown(tab, ".rumor b") == "True | True | True | True"
+
+  traded = line([220, 143, 75, 62, 55, 52, 50, 56, 60, 53, 55, 79, 47])
+  held = line([220, 143, 73, 47, 35, 29, 25, 37, 44, 30, 35, 81, 20])
+  expect tab.attribute(css("polyline.trading"), "points") == traded
+  expect tab.attribute(css("polyline.holding"), "points") == held
+  expect shown(tab, ".course text") == "+1,638 | 0"
+
+  tab.click("See the scoreboard")
+  expect tab.is_visible("You collect ♪1,000.00 for 10 winning tickets.")
+}
+
+test "switching to the winner beats a first bet that lost" {
+  tab = open_night(7)
+  buy(tab, "Elsinia", 5)
+  buy(tab, "Fjorland", 20)
+  finish(tab, 12)
+  expect shown(tab, ".figure") == "+♪1,615.86 | −♪23.23"
+  expect tab.is_visible("Your trading beat your first bet by ♪1,639.09.")
+}
+
+test "someone who never bets keeps the stake, and can play again" {
+  tab = open_night(7)
+  finish(tab, 12)
+  expect tab.is_visible("You came for the music, and never placed a bet.")
+  expect shown(tab, ".figure") == "♪0.00"
+  tab.click("Play another night")
+  expect tab.is_visible("0 of 12 juries") and not tab.is_visible("Betting Night 7")
+}

@@ -1,0 +1,13 @@
+header { display: flex; flex-wrap: wrap; align-items: baseline; justify-content: space-between; gap: 0 16px; }
+header p { display: flex; gap: 16px; font-size: 12px; }
+svg { width: 100%; margin-block: auto; overflow: visible; }
+line { stroke: var(--border); }
+line.zero { stroke: #8479cc; }
+text { fill: var(--muted-foreground); font-size: 12px; text-anchor: end; }
+polyline { fill: none; stroke: currentColor; stroke-linecap: round; stroke-linejoin: round; }
+.trading { color: var(--gold); stroke-width: 4; }
+.holding { color: var(--sky); stroke-width: 2.5; stroke-dasharray: 4 7; }
+
+@media (width < 560px) {
+  text { font-size: 20px; }
+}

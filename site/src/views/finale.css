@@ -1,0 +1,34 @@
+.finale { display: grid; grid-template-columns: minmax(0, 2fr) minmax(0, 3fr); gap: 12px; }
+
+.champion {
+  --flag-width: 96px;
+  position: relative;
+  isolation: isolate;
+  grid-column: 1 / -1;
+  flex-flow: row wrap;
+  align-items: center;
+  gap: 16px 20px;
+  overflow: hidden;
+  padding: 28px;
+  background: linear-gradient(100deg, #611a6e, #222b8c);
+}
+.champion h2 { outline: 0; color: var(--gold); font-size: 30px; letter-spacing: 0; text-transform: none; }
+.champion footer { display: flex; flex-wrap: wrap; gap: 8px; margin-left: auto; }
+.confetti { position: absolute; top: -16px; z-index: -1; width: 6px; height: 10px; animation: fall 3s linear 3; }
+@keyframes fall { to { top: 100%; rotate: 1 1 1 720deg; } }
+
+.verdict { font-size: 22px; font-weight: 700; line-height: 1.25; }
+dl { display: grid; flex: 1; gap: 8px; }
+dl div { display: grid; align-content: center; padding: 10px 14px; border-radius: 10px; background: var(--raised); }
+dt { font-weight: 700; }
+.trading dt { color: var(--gold); }
+.holding dt { color: var(--sky); }
+dd { margin: 0; }
+.figure { font-size: 30px; font-weight: 800; line-height: 1.2; }
+.figure + dd { color: var(--muted-foreground); }
+
+@media (width < 820px) {
+  .finale { grid-template-columns: minmax(0, 1fr); }
+  .champion { padding: 18px; }
+  .champion footer { margin-left: 0; }
+}
