@@ -27,6 +27,10 @@ test "selling half of the winner does worse than holding it" {
   expect shown(tab, ".holding dd") == "+♪1,638.28 | That was 20 tickets on Fjorland, for ♪361.72."
   expect tab.is_visible("Sitting on your hands would have left you ♪226.02 better off.")
   expect shown(tab, ".rumor b") == "True | True | True | True"
+  expect tab.texts(css(".ledger td")) == [
+    "Bought 20 on Fjorland", "0", "−♪361.72", "+♪1,638.28",
+    "Sold 10 on Fjorland", "2", "+♪773.98", "−♪226.02",
+  ]
 
   traded = line([220, 143, 75, 62, 55, 52, 50, 56, 60, 53, 55, 79, 47])
   held = line([220, 143, 73, 47, 35, 29, 25, 37, 44, 30, 35, 81, 20])
@@ -51,7 +55,7 @@ test "someone who never bets keeps the stake, and can play again" {
   tab = open_night(7)
   finish(tab, 12)
   expect tab.is_visible("You came for the music, and never placed a bet.")
-  expect shown(tab, ".figure") == "♪0.00"
+  expect shown(tab, ".figure") == "♪0.00" and tab.is_visible("You made no trades.")
   tab.click("Play another night")
   expect tab.is_visible("0 of 12 juries") and not tab.is_visible("Betting Night 7")
 }

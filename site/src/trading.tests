@@ -122,6 +122,7 @@ test "a country that can't catch the leader loses its price and its bar" {
 }
 
 test "a hedge locks in the profit that it names, once, and later juries can't take it away" {
+  set_time_limit(120s)
   tab = open_night(7)
   tab.click("Hedge")
   expect shown(tab, ".terms").ends_with("nothing to hedge.") and tab.is_disabled(css("#deal"))

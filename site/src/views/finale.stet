@@ -5,6 +5,7 @@ import ../rules/game { stake }
 import ../rules/review { Review }
 import ./course_chart { CourseChart }
 import ./flags { Flag }
+import ./ledger { Ledger }
 import ./money
 import ./whispers { Whisper }
 
@@ -29,6 +30,7 @@ pub view Finale(winner: Country, on.back, on.again) {
     <Comparison summary={@summary}/>
     <CourseChart summary={@summary}/>
     <Truths/>
+    <Ledger winner={winner}/>
   </main>
 }
 

@@ -1,0 +1,51 @@
+// Every trade of the night, and what it turned out to be worth.
+import fields
+import extra/data_table { column }
+import ../evening
+import ../rules/countries { Country }
+import ../rules/game { Trade }
+import ../rules/review
+import ./money
+
+pub data Entry { number: Int, juries: Int, deal: Text, cash: Int, outcome: Int }
+pub Entry is fields.Fields
+
+fn Entry.new(number: Int, trade: Trade, winner: Country) -> Entry {
+  verb = if trade.order.change > 0 { "Bought" } else { "Sold" }
+  Entry {
+    number,
+    juries: trade.juries,
+    deal: "{verb} {trade.order.change.abs()} on {trade.order.country.title}",
+    cash: -trade.charge,
+    outcome: review.contribution(trade, winner),
+  }
+}
+
+pub view Ledger(winner: Country) {
+  live trades = evening.play.trades
+  live entries = List.filled_by(@trades.size, index => Entry(index, @trades[index], winner))
+  live columns = [
+    column("deal", "Trade"), column("juries", "Juries heard"), column("cash", "Cash"),
+    column("outcome", "In hindsight"),
+  ]
+  live table = data_table.table(@entries, entry => "{entry.number}", @columns, is_paged: false)
+
+  <section class="panel ledger">
+    <h2>"Your trades"</h2>
+    <data_table.Table
+      table={@table}
+      label="Your trades"
+      empty="You made no trades."
+      cards={false}
+      style.max-height="250px"
+    >
+      view cell(entry, field) {
+        match field {
+          "cash" => "{money.signed(entry.cash)}"
+          "outcome" => <b class={money.tone(entry.outcome)}>{money.signed(entry.outcome)}</b>
+          else => "{@table.cell_text(entry, field)}"
+        }
+      }
+    </data_table.Table>
+  </section>
+}
