@@ -1,6 +1,8 @@
 // The page's state, and all the ways in which it can change.
+import storage
 import ./rules/ballots { awards }
 import ./rules/broadcast { Reading }
+import ./rules/diary { Diary }
 import ./rules/game { Game }
 import ./rules/market { Order }
 import ./rules/night { Night, NightNumber }
@@ -11,17 +13,36 @@ pub var play = Game(@tonight.opening)
 pub var speaking: Reading? = none
 pub var is_reviewing = false
 
+live saved = storage.slot<Diary?>("douze-points-night", none, on.outside_change: resume())
+
 pub live gossip = rumors.rumors_for(@tonight)
 pub live latest = broadcast.latest(@play, @speaking)
 
 pub fn random_number() -> NightNumber { 1 + Random.below(99_999) }
 
 pub fn start(number: NightNumber) {
+  show(number, Game(Night(number).opening))
+  save()
+}
+
+task resume_on_load { resume() }
+
+// Takes up the saved night, which another tab may have just changed.
+fn resume() {
+  diary = @saved.value else return
+  show(diary.number, diary.replay() else return)
+}
+
+fn show(number: NightNumber, take played: Game) {
   read_out.stop()
   @speaking = none
-  @is_reviewing = false
   @tonight = Night(number)
-  @play = Game(@tonight.opening)
+  @is_reviewing = played.board.is_final()
+  @play = played
+}
+
+fn save() {
+  @saved.set(Diary(@tonight.number, @play, @speaking is not none))
 }
 
 pub fn set_reviewing(is_shown: Bool) { @is_reviewing = is_shown }
@@ -30,6 +51,7 @@ pub fn set_reviewing(is_shown: Bool) { @is_reviewing = is_shown }
 pub fn trade(orders: [Order]) -> Bool {
   if @speaking is not none { return false }
   @play = @play.after(orders) else return false
+  save()
   true
 }
 
@@ -37,6 +59,7 @@ pub fn call_jury() {
   if @speaking is not none { return }
   ballot = @tonight.ballots.get(@play.board.ballots.size) else return
   @speaking = Reading { ballot, count: 0 }
+  save()
   read_out()
 }
 

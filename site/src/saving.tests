@@ -1,0 +1,53 @@
+import test_tabs { css, open_tab, wait }
+import ./playing { buy, hear_juries, open_night, shown }
+
+with test_tabs
+
+const figures = "h1 small, .purse dd, .points, .quote, .held, .result, .progress"
+
+test "a reload brings back the night as it was" {
+  tab = open_night(7)
+  buy(tab, "Fjorland", 20)
+  hear_juries(tab, 2)
+  buy(tab, "Elsinia", 5)
+  before = shown(tab, figures)
+  tab.reload()
+  expect shown(tab, figures) == before
+}
+
+test "a reload doesn't take back a jury that has begun to speak" {
+  tab = open_night(7)
+  tab.click(css("#call"))
+  wait(4s)
+  tab.reload()
+  expect tab.is_visible("1 of 12 juries") and shown(tab, "#row-fjorland .points") == "12"
+}
+
+test "two tabs share one purse, and hear each jury once" {
+  first = open_night(7)
+  second = open_tab("/")
+  buy(first, "Fjorland", 20)
+  buy(second, "Elsinia", 5)
+  first.click(css("#call"))
+  wait(2s)
+  second.click(css("#call"))
+  wait(20s)
+  expect shown(first, "#cash, .progress") == "♪615.86 | 2 of 12 juries"
+  expect shown(first, figures) == shown(second, figures)
+}
+
+test "a save that's damaged or breaks the rules gives a fresh night" {
+  tab = open_night(7)
+  tab.store(
+    :local,
+    "douze-points-night",
+    each(
+      "nonsense",
+      `{"number":7,"juries_called":13,"trades":[]}`,
+      `{"number":7,"juries_called":1,"trades":[{"juries":0,"country":"istrel","change":-5}]}`,
+      `{"number":7,"juries_called":1,"trades":[{"juries":2,"country":"istrel","change":5}]}`,
+    ),
+  )
+  tab.reload()
+  expect shown(tab, "#cash, .progress") == "♪1,000.00 | 0 of 12 juries"
+}
