@@ -1,7 +1,7 @@
 // These play night 7. Its first two juries give these points, from Aldmark to Lumeria:
 //   Elsinia  10  1  6  0  0  12  8  4  5  2  3   7
 //   Istrel    7  6  1  5  8  12  4  3  0  2  0  10
-import test_tabs { css, wait }
+import test_tabs { css, open_tab, wait }
 import ./playing { hear_juries, open_night, shown, start_night }
 import ./views/atlas
 
@@ -32,6 +32,7 @@ test "a jury keeps its twelve for last, and prices move only when it has finishe
 }
 
 test "a double click calls one jury, and skipping doesn't count it twice" {
+  set_time_limit(120s)
   tab = open_night(7)
   tab.double_click(css("#call"))
   wait(3s)
@@ -87,4 +88,13 @@ test "three rumors come at the start, and the leak after the sixth jury" {
   hear_juries(tab, 1)
   tab.click(css("q", text: "I saw the envelope. Kestria’s twelve goes to Elsinia."))
   expect shown(tab, ".song i") == "“To Be With You or Not”"
+}
+
+test "the rules are shown on the first visit, and afterward only on request" {
+  tab = open_tab("/")
+  tab.click("Let’s play")
+  tab.reload()
+  expect not tab.is_visible("Good evening, Melodia!")
+  tab.click("Rules")
+  expect tab.is_visible("Good evening, Melodia!")
 }

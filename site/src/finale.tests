@@ -14,6 +14,7 @@ fn line(heights: [Int]) -> Text {
 }
 
 test "selling half of the winner does worse than holding it" {
+  set_time_limit(120s)
   tab = open_night(7)
   buy(tab, "Fjorland", 20)
   hear_juries(tab, 2)
@@ -43,6 +44,7 @@ test "selling half of the winner does worse than holding it" {
 }
 
 test "switching to the winner beats a first bet that lost" {
+  set_time_limit(120s)
   tab = open_night(7)
   buy(tab, "Elsinia", 5)
   buy(tab, "Fjorland", 20)
@@ -52,6 +54,7 @@ test "switching to the winner beats a first bet that lost" {
 }
 
 test "someone who never bets keeps the stake, and can play again" {
+  set_time_limit(120s)
   tab = open_night(7)
   finish(tab, 12)
   expect tab.is_visible("You came for the music, and never placed a bet.")

@@ -3,6 +3,7 @@ import test_tabs { BrowserTab, css, open_tab }
 
 pub fn open_night(number: Int) -> BrowserTab {
   tab = open_tab("/")
+  tab.click("Let’s play")
   start_night(tab, number)
   tab
 }

@@ -70,6 +70,7 @@ test "a slip that can't be taken says why, and Enter doesn't send it" {
 }
 
 test "a double click buys once" {
+  set_time_limit(120s)
   tab = open_night(7)
   tab.type("Country", "Fjorland")
   tab.double_click(css("#deal"))

@@ -81,7 +81,7 @@ pub fn Game.after(self, orders: [Order]) -> Game? {
     end.wealth() <= @wealth() and identical(end.chances, @chances)
   }
 
-  var next = self
+  var next = copy self
   for order in orders {
     invariant next.wealth() <= @wealth() and identical(next.chances, @chances)
 

@@ -1,18 +1,28 @@
 import widgets/dialog
 import ../evening
+import ../preferences
 import ../rules/night { NightNumber }
+import ./how_to_play { HowToPlay }
 import ./money
 
 pub view TopBar(on.start: NightNumber) {
   var is_choosing = false
+  var is_explaining = not preferences.has_read_rules
+
+  fn close_rules() {
+    @is_explaining = false
+    preferences.note_rules_read()
+  }
 
   <header class="top-bar">
     <h1><em>"Douze Points"</em>" " <small>"Betting Night {evening.tonight.number}"</small></h1>
     if not evening.play.board.is_final() { <Purse/> }
     <nav aria-label="Game">
+      <button class="ghost small" on.click={@is_explaining = true}>"Rules"</button>
       <button class="ghost small" on.click={@is_choosing = true}>"New night"</button>
     </nav>
   </header>
+  if @is_explaining { <HowToPlay on.close={close_rules()}/> }
   if @is_choosing {
     <NewNight on.start={on.start(value)} on.close={@is_choosing = false}/>
   }
