@@ -98,3 +98,11 @@ test "the rules are shown on the first visit, and afterward only on request" {
   tab.click("Rules")
   expect tab.is_visible("Good evening, Melodia!")
 }
+
+test "the sound stays off after a reload" {
+  tab = open_night(7)
+  expect tab.attribute("Mute", "aria-pressed") == "false"
+  tab.click("Mute")
+  tab.reload()
+  expect tab.attribute("Mute", "aria-pressed") == "true"
+}

@@ -1,5 +1,6 @@
 // The page's state, and all the ways in which it can change.
 import storage
+import ./chimes
 import ./rules/ballots { awards }
 import ./rules/broadcast { Reading }
 import ./rules/diary { Diary }
@@ -74,6 +75,7 @@ action read_out() {
   for award in awards {
     await sleep(pause_before(award))
     if edit @speaking is some(reading) { reading.count += 1 }
+    chimes.ring(award)
   }
 
   finish_reading()
