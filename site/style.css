@@ -37,8 +37,8 @@ body {
   flex: 1;
   grid-template:
     "rumors rumors rumors" auto
-    "board stage slip" 3fr
-    "board payoffs payoffs" minmax(230px, 1.6fr)
+    "board stage slip" 1fr
+    "board payoffs payoffs" clamp(200px, 28dvh, 290px)
     / minmax(420px, 1fr) minmax(0, 1.25fr) 330px;
   gap: 12px;
 }
@@ -49,6 +49,7 @@ body {
 .floor > .stage { grid-area: stage; }
 
 .panel { display: flex; flex-direction: column; gap: 8px; min-width: 0; padding: 12px 14px; border: 1px solid var(--border); border-radius: 14px; background: var(--card); }
+:where(.panel) :where(h2, p, dl), .purse, .rumor { margin: 0; }
 :where(.panel) h2 { font-size: 12px; font-weight: 700; letter-spacing: 0.1em; text-transform: uppercase; }
 
 .slip [role="tab"] { flex: 1; justify-content: center; }
@@ -65,6 +66,8 @@ body {
 
 .rumor { display: flex; align-items: center; justify-content: start; gap: 10px; padding: 8px 12px; border: 1px solid #67307c; border-radius: 14px 14px 14px 3px; background: #33164f; font-size: 13px; line-height: 1.25; text-align: start; white-space: normal; }
 
+.ledger { --background: var(--card); }
+
 .flag { flex: none; width: var(--flag-width, 30px); border-radius: 3px; }
 .gain { color: var(--gain); }
 .loss { color: var(--loss); }
@@ -72,11 +75,12 @@ body {
 @keyframes pop { from { opacity: 0; scale: 1.8; } }
 
 @media (width < 1180px) {
-  .floor { grid-template: "rumors rumors" "board stage" "board slip" "payoffs payoffs" / 420px minmax(0, 1fr); }
+  .floor { grid-template: "rumors rumors" "board stage" "board slip" "payoffs payoffs" 260px / 420px minmax(0, 1fr); }
 }
 
 @media (width < 820px) {
-  .arena { padding-inline: 8px; }
+  :root { scroll-padding-block: 72px; }
+  .arena { padding: 8px 8px 72px; }
   .floor { grid-template: "rumors" "stage" "board" "slip" "payoffs" / minmax(0, 1fr); }
 }
 

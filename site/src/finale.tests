@@ -62,3 +62,14 @@ test "someone who never bets keeps the stake, and can play again" {
   tab.click("Play another night")
   expect tab.is_visible("0 of 12 juries") and not tab.is_visible("Betting Night 7")
 }
+
+test "both screens fit a small phone" {
+  set_time_limit(120s)
+  tab = open_night(7)
+  tab.resize(360, 700)
+  buy(tab, "Jorvania", 300)
+  expect not tab.overflows_horizontally(css("html"))
+  finish(tab, 12)
+  expect not tab.overflows_horizontally(css("html"))
+  expect tab.is_visible("You made one bet, and held it to the end.")
+}

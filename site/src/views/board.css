@@ -3,7 +3,7 @@ header { display: grid; grid-template-columns: 1fr auto 134px; padding-inline: 8
 header h2 { text-align: start; }
 header span { color: var(--muted-foreground); font-size: 12px; }
 
-ul { position: relative; flex: 1; min-height: 516px; margin: 0; padding: 0; list-style: none; }
+ul { position: relative; flex: 1; min-height: 444px; margin: 0; padding: 0; list-style: none; }
 li { position: absolute; inset: 0 0 auto; height: calc(100% / 12); margin: 0; padding-block: 2px; transition: translate 0.6s ease-in-out; }
 
 .entry {

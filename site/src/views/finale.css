@@ -14,8 +14,8 @@
 }
 .champion h2 { outline: 0; color: var(--gold); font-size: 30px; letter-spacing: 0; text-transform: none; }
 .champion footer { display: flex; flex-wrap: wrap; gap: 8px; margin-left: auto; }
-.confetti { position: absolute; top: -16px; z-index: -1; width: 6px; height: 10px; animation: fall 3s linear 3; }
-@keyframes fall { to { top: 100%; rotate: 1 1 1 720deg; } }
+.confetti { position: absolute; z-index: -1; width: 5px; height: 9px; opacity: 0.45; animation: fall 2.5s ease-out backwards; }
+@keyframes fall { from { top: -16px; opacity: 1; transform: rotate3d(1, 1, 1, 720deg); } }
 
 .verdict { font-size: 22px; font-weight: 700; line-height: 1.25; }
 dl { display: grid; flex: 1; gap: 8px; }

@@ -46,7 +46,9 @@ view Confetti() {
     <i
       class="confetti"
       style.left="{piece * 37 % 100}%"
-      style.animation-delay="{piece * 530 % 3000}ms"
+      style.top="{piece * piece * 7 % 97}%"
+      style.rotate="{piece * 47}deg"
+      style.animation-delay="{piece * 530 % 1500}ms"
       style.background-color={flags.color(Country.all[piece % 12])}
     ></i>
   }

@@ -28,7 +28,7 @@ pub view Ledger(winner: Country) {
     column("deal", "Trade"), column("juries", "Juries heard"), column("cash", "Cash"),
     column("outcome", "In hindsight"),
   ]
-  live table = data_table.table(@entries, entry => "{entry.number}", @columns, is_paged: false)
+  live table = data_table.table(@entries, entry => "{entry.number}", @columns)
 
   <section class="panel ledger">
     <h2>"Your trades"</h2>
@@ -36,8 +36,7 @@ pub view Ledger(winner: Country) {
       table={@table}
       label="Your trades"
       empty="You made no trades."
-      cards={false}
-      style.max-height="250px"
+      style.max-height="300px"
     >
       view cell(entry, field) {
         match field {
@@ -47,5 +46,6 @@ pub view Ledger(winner: Country) {
         }
       }
     </data_table.Table>
+    if @table.page_count > 1 { <data_table.Footer table={@table}/> }
   </section>
 }

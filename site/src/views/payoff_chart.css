@@ -8,7 +8,7 @@ li { display: flex; flex-direction: column-reverse; margin: 0; }
 .out .winner, .out .result { opacity: 0.5; }
 
 /* The margins leave room for the labels of the longest bars. */
-.track { position: relative; flex: 1; min-height: 100px; margin-block: 18px 22px; }
+.track { position: relative; flex: 1; min-height: 60px; margin-block: 18px 22px; }
 .track::before { content: ""; position: absolute; inset: auto 0 var(--zero); border-top: 1px solid #8479cc; }
 .bar, .outline { position: absolute; inset: auto 18% var(--start); height: var(--length); border-radius: 3px; }
 .track::before, .bar, .outline { transition: inset 0.25s, height 0.25s, width 0.25s; }
@@ -19,6 +19,10 @@ li { display: flex; flex-direction: column-reverse; margin: 0; }
 .result { position: absolute; bottom: 100%; left: 50%; translate: -50%; font-size: 12px; font-weight: 700; }
 .loss .result { top: 100%; bottom: auto; }
 .out .result { bottom: var(--zero); font-weight: 400; }
+
+@media (width < 820px) {
+  .track { min-height: 120px; }
+}
 
 /* Twelve columns don't fit a phone, so there the bars lie on their sides. */
 @media (width < 700px) {

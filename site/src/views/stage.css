@@ -8,3 +8,8 @@ footer { display: grid; grid-template-columns: 1fr auto 1fr; align-items: center
 footer .ghost { justify-self: end; }
 footer .primary { min-width: 190px; border-radius: 99px; font-weight: 700; }
 .progress { color: var(--muted-foreground); font-size: 12px; }
+
+/* On a phone, the next jury can be called from anywhere on the page. */
+@media (width < 820px) {
+  footer { position: fixed; inset: auto 0 0; z-index: 1; padding: 10px; border-top: 1px solid var(--border); background: var(--background); }
+}
