@@ -1,3 +1,4 @@
+import widgets/tooltips
 import ./draft
 import ./evening
 import ./rules/night { NightNumber }
@@ -27,6 +28,7 @@ view Page() {
         <PayoffChart/>
       </main>
     }
+    <tooltips.Tooltips/>
   </div>
 }
 

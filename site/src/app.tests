@@ -15,6 +15,8 @@ test "the scoreboard adds up the juries' points, and ranks the countries" {
   expect shown(tab, ".board .award") == "+7 | +6 | +1 | +5 | +8 | +12 | +4 | +3 | +2 | +10"
   expect shown(tab, "#row-brisavia .stars") == "★★"
   expect tab.is_visible("2 of 12 juries")
+  expect shown(tab, ".roll li")
+    .starts_with("Elsinia has voted | Istrel has voted | Drumlia is still to vote")
 }
 
 test "a jury keeps its twelve for last, and prices move only when it has finished" {

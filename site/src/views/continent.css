@@ -1,4 +1,4 @@
-.sea { position: relative; flex: 1; min-height: min(220px, 52vw); }
+.sea { position: relative; flex: 1; min-height: min(200px, 52vw); }
 svg { position: absolute; width: 100%; height: 100%; overflow: visible; }
 small { position: absolute; bottom: -4px; color: var(--muted-foreground); font-size: 11px; }
 small span { color: var(--pink); }

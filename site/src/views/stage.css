@@ -1,4 +1,9 @@
 .stage { background: radial-gradient(90% 70% at 50% 55%, #27308a, transparent), var(--card); }
+.roll { --flag-width: 20px; display: flex; justify-content: center; gap: 6px; margin: 0; padding: 0; }
+.roll li { display: flex; margin: 0; border-radius: 3px; }
+.roll .voted { opacity: 0.25; }
+.roll [aria-current="true"] { outline: 2px solid white; }
+
 .caption { text-align: center; }
 .caption p { --flag-width: 21px; display: flex; align-items: center; justify-content: center; gap: 8px; color: var(--muted-foreground); font-size: 13px; }
 .caption b { color: var(--foreground); }

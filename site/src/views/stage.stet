@@ -8,6 +8,7 @@ import ./flags { Flag }
 
 pub view Stage() {
   <section class="panel stage" aria-label="The voting">
+    <RollCall/>
     <div class="caption">
       if evening.latest is some(reading) {
         jury = reading.ballot.jury
@@ -22,6 +23,21 @@ pub view Stage() {
     <Continent/>
     <Controls/>
   </section>
+}
+
+// The juries, in the order in which they're called.
+view RollCall() {
+  live board = evening.play.board
+
+  <ol class="roll" aria-label="Order of the juries">
+    for jury in @board.ballots.map(ballot => ballot.jury) + @board.waiting {
+      has_voted = not @board.waiting.has(jury)
+      status = "{jury.title} {if has_voted { "has voted" } else { "is still to vote" }}"
+      <li class.voted={has_voted} aria-current={@board.next_jury() == jury} data-tip={status}>
+        <Flag country={jury}/><span class="sr-only">{status}</span>
+      </li>
+    }
+  </ol>
 }
 
 view Controls() {
