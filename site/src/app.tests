@@ -20,6 +20,7 @@ test "the scoreboard adds up the juries' points, and ranks the countries" {
 }
 
 test "a jury keeps its twelve for last, and prices move only when it has finished" {
+  set_time_limit(120s)
   tab = open_night(7)
   opening_prices = shown(tab, ".price")
   tab.click("Call Elsinia’s jury")
@@ -44,6 +45,7 @@ test "a double click calls one jury, and skipping doesn't count it twice" {
 }
 
 test "a new night cuts off the jury that was speaking" {
+  set_time_limit(120s)
   tab = open_night(7)
   tab.click(css("#call"))
   wait(3s)

@@ -7,15 +7,15 @@ var audio: AudioContext? = none
 
 // These are semitones above middle C.
 table pitches(award: Int) -> List<Int> {
-  1 => [0]
-  2 => [2]
-  3 => [4]
-  4 => [5]
-  5 => [7]
-  6 => [9]
-  7 => [11]
-  8 => [5, 12]
-  10 => [7, 11, 14]
+  1    => [0]
+  2    => [2]
+  3    => [4]
+  4    => [5]
+  5    => [7]
+  6    => [9]
+  7    => [11]
+  8    => [5, 12]
+  10   => [7, 11, 14]
   else => [0, 12, 16, 19, 24]
 }
 

@@ -26,7 +26,10 @@ pub fn start(number: NightNumber) {
   save()
 }
 
-task resume_on_load { resume() }
+// A first night is saved at once, so that a reload doesn't deal new rumors.
+task resume_on_load {
+  if @saved.value is none { save() } else { resume() }
+}
 
 // Takes up the saved night, which another tab may have just changed.
 fn resume() {

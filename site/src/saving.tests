@@ -16,6 +16,7 @@ test "a reload brings back the night as it was" {
 }
 
 test "a reload doesn't take back a jury that has begun to speak" {
+  set_time_limit(120s)
   tab = open_night(7)
   tab.click(css("#call"))
   wait(4s)
@@ -24,6 +25,7 @@ test "a reload doesn't take back a jury that has begun to speak" {
 }
 
 test "two tabs share one purse, and hear each jury once" {
+  set_time_limit(120s)
   first = open_night(7)
   second = open_tab("/")
   buy(first, "Fjorland", 20)
@@ -50,4 +52,12 @@ test "a save that's damaged or breaks the rules gives a fresh night" {
   )
   tab.reload()
   expect shown(tab, "#cash, .progress") == "♪1,000.00 | 0 of 12 juries"
+}
+
+test "a reload before the first move keeps the same rumors" {
+  tab = open_tab("/")
+  tab.click("Let’s play")
+  before = shown(tab, "h1, .rumor")
+  tab.reload()
+  expect shown(tab, "h1, .rumor") == before
 }

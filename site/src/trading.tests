@@ -141,3 +141,11 @@ test "a hedge locks in the profit that it names, once, and later juries can't ta
   hear_juries(tab, 9)
   expect shown(tab, "#worst") == "+♪423.80" and tab.is_visible("All green. You win whoever wins.")
 }
+
+test "the slip warns when the fee makes a ticket cost more than it could pay" {
+  tab = open_night(7)
+  buy(tab, "Fjorland", 20)
+  hear_juries(tab, 6)
+  tab.type("Tickets", "1")
+  expect shown(tab, ".terms") == "Pays ♪100.00 if Fjorland wins. That’s less than it costs!"
+}

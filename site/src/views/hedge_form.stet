@@ -52,6 +52,7 @@ fn terms() -> Text {
   }
 
   if draft.orders.is_empty() {
+    if draft.hedge_percent == 100 { return "Hedging wouldn’t improve your worst case just now." }
     return "Slide right to give up some of your best case for a better worst case."
   }
 

@@ -97,11 +97,16 @@ view Preset(label: Str, count: Int) {
 }
 
 view Terms() {
-  price = money.exact(evening.play.quote(draft.order) / max(1, draft.count))
-  prize = money.exact(draft.count * payout)
+  charge = evening.play.quote(draft.order)
+  prize = draft.count * payout
 
   if draft.mode == :buy { "Pays " } else { "Gives up " }
-  <b>{prize}</b>" if {draft.country.title} wins. That’s about {price} a ticket, with the fee."
+  <b>{money.exact(prize)}</b>" if {draft.country.title} wins. "
+  if charge > prize {
+    <span class="loss">"That’s less than it costs!"</span>
+  } else {
+    "That’s about {money.exact(charge / max(1, draft.count))} a ticket, with the fee."
+  }
 }
 
 fn explanation(reason: Refusal) -> Text {

@@ -63,7 +63,7 @@ view Controls() {
 
 // A slip that's half filled in was meant for the old prices.
 fn call_jury() {
-  draft.clear()
+  if evening.speaking is none { draft.clear() }
   evening.call_jury()
 }
 

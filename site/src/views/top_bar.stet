@@ -21,7 +21,12 @@ pub view TopBar(on.start: NightNumber) {
     <nav aria-label="Game">
       <button class="ghost small" on.click={@is_explaining = true}>"Rules"</button>
       <button class="ghost small" on.click={@is_choosing = true}>"New night"</button>
-      <button class="ghost small icon" aria-label="Mute" aria-pressed={preferences.is_muted} on.click={preferences.toggle_sound()}>
+      <button
+        class="ghost small icon"
+        aria-label="Mute"
+        aria-pressed={preferences.is_muted}
+        on.click={preferences.toggle_sound()}
+      >
         <Icon name={if preferences.is_muted { icons.volume_x } else { icons.volume_2 }}/>
       </button>
     </nav>
