@@ -110,3 +110,17 @@ test "the sound stays off after a reload" {
   tab.reload()
   expect tab.attribute("Mute", "aria-pressed") == "true"
 }
+
+test "a row's line follows its price" {
+  tab = open_night(7)
+  hear_juries(tab, 2)
+
+  // Fjorland's price goes from 16.30 to 47.04, and then to 76.38 at the top of the box.
+  expect tab.attribute(css("#row-fjorland polyline"), "points") == "2,19.3 32,10.5 62,2.0"
+}
+
+test "clicking and typing at random breaks nothing" {
+  set_time_limit(120s)
+  tab = open_night(7)
+  tab.run_random_steps(80)
+}

@@ -73,3 +73,12 @@ test "both screens fit a small phone" {
   expect not tab.overflows_horizontally(css("html"))
   expect tab.is_visible("You made one bet, and held it to the end.")
 }
+
+test "a rumor that was wrong is exposed" {
+  set_time_limit(120s)
+
+  // On night 8, the taxi driver tips Galdova, whose song is really 55 marks worse than its stars.
+  tab = open_night(8)
+  finish(tab, 12)
+  expect shown(tab, ".rumor b") == "False | True | True | True"
+}

@@ -42,3 +42,16 @@ test "juries favor friends and good songs" {
   expect average_award((night, _, singer) => night.surprises[Int(singer)] > 50) > 6.5
   expect average_award((night, _, singer) => night.surprises[Int(singer)] < -50) < 4.0
 }
+
+test "the public lineup gives no hint of a song's surprise" {
+  var by_stars = [0; 6]
+  for number in 1..=1000 {
+    night = Night(number)
+    for country in Country.all {
+      by_stars[night.opening.lineup.stars(country)] += night.surprises[Int(country)]
+    }
+  }
+
+  // Luck alone moves each sum by up to about 2,200.
+  expect by_stars.all(sum => sum.abs() < 7000)
+}
