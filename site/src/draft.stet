@@ -20,7 +20,7 @@ pub var hedge_percent: Percent = 0
 // This is what was typed, so that a slip that can't be read is never taken for an earlier one.
 pub var typed_count = ""
 
-pub live count = @typed_count.trim().parse_digits(10).map(typed => Int.of(typed) else 0) else 0
+pub live count = @typed_count.trim().parse_digits(10) else 0
 
 pub live most = match @mode {
   :buy => evening.play.affordable(@country, evening.play.cash)

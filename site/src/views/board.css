@@ -26,7 +26,7 @@ li { position: absolute; inset: 0 0 auto; height: calc(100% / 12); margin: 0; pa
 .quote { display: grid; }
 .name { display: grid; grid-template-columns: auto 1fr; align-items: center; gap: 0 6px; min-width: 0; text-align: start; white-space: nowrap; }
 .name b { grid-column: 1 / -1; }
-.held { color: var(--pink); font-size: 11px; font-weight: 700; }
+.held { display: flex; align-items: center; gap: 3px; color: var(--pink); font-size: 11px; font-weight: 700; }
 .stars { color: var(--gold); font-size: 10px; }
 .points { font-size: 18px; font-weight: 800; }
 .change { font-size: 11px; }

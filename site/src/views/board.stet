@@ -1,4 +1,5 @@
 // The scoreboard, with each country's price.
+import icons { Icon }
 import ../draft
 import ../evening
 import ../rules/broadcast { Row }
@@ -39,7 +40,7 @@ view Entry(row: Row) {
       <b>{row.country.title}</b>
       <span class="stars" role="img" aria-label="{@stars} of 5 stars">{"★".repeat(@stars)}</span>
       if @held > 0 {
-        <span class="held">{@held.with_noun("ticket", "tickets")}</span>
+        <span class="held"><Icon name={icons.ticket}/>"{@held}"<span class="sr-only">" tickets"</span></span>
       }
     </span>
     <span>

@@ -42,7 +42,7 @@ table layers(country: Country) -> List<Layer> {
   :galdova  => [Layer("#c8322f", "M0 0l14 10L0 20z")]
   :halcyra  => [Layer("#fff", "M0 5q5-4 10 0t10 0 10 0v3q-5-4-10 0T10 8 0 8zM0 13q5-4 10 0t10 0 10 0v3q-5-4-10 0t-10 0-10 0z")]
   :istrel   => [Layer("#fff", "M0 7h30v6H0z"), Layer("#5a2a82", "M0 13h30v7H0z")]
-  :jorvania => [Layer("#221a3a", "M0 0h8v20H0z"), Layer("#fff", "M12 6h6l-3 9zM20 6h6l-3 9z")]
+  :jorvania => [Layer("#ffd75e", "M0 0h8v20H0z"), Layer("#fff", "M12 6h6l-3 9zM20 6h6l-3 9z")]
   :kestria  => [Layer("#fff", "M0 20L15 3l15 17h-7l-8-9-8 9z")]
   :lumeria  => [Layer("#fff", "M15 2l2 6 6 2-6 2-2 6-2-6-6-2 6-2z")]
 }
