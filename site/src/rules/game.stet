@@ -108,6 +108,12 @@ pub fn Game.worst_profit(self) -> Int {
 }
 
 pub fn Game.best_profit(self) -> Int {
+  claim every winner: Country {
+    if @board.can_win(winner) { result >= @profit_if(winner) }
+  }
+
+  claim any winner: Country { @board.can_win(winner) and result == @profit_if(winner) }
+
   @profit_if(@board.contenders().max_by(country => @held(country)) else panic("someone can win"))
 }
 

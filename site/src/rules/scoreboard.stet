@@ -75,6 +75,11 @@ pub fn Scoreboard.leader(self) -> Country {
 }
 
 pub fn Scoreboard.winner(self) -> Country? {
+  claim (result is none) == (@waiting.size > 0)
+  claim if result is some(winner) {
+    @can_win(winner) and every other: Country { @points(other) <= @points(winner) }
+  }
+
   if @is_final() { @leader() } else { none }
 }
 

@@ -40,7 +40,9 @@ view Entry(row: Row) {
       <b>{row.country.title}</b>
       <span class="stars" role="img" aria-label="{@stars} of 5 stars">{"★".repeat(@stars)}</span>
       if @held > 0 {
-        <span class="held"><Icon name={icons.ticket}/>"{@held}"<span class="sr-only">" tickets"</span></span>
+        <span class="held">
+          <Icon name={icons.ticket}/>"{@held}"<span class="sr-only">" tickets"</span>
+        </span>
       }
     </span>
     <span>
