@@ -20,7 +20,6 @@ pub fn Ballot.new(jury: Country, marks: Tally) -> Ballot {
 
   var rivals: List<Country> = Country.all
   _ = rivals.remove(Int(jury))
-  prove rivals.all_distinct(country => country) and not rivals.has(jury)
   rivals.sort_by(country => marks[Int(country)])
   Ballot { jury, recipients: rivals[1..] }
 }

@@ -83,6 +83,7 @@ pub fn Game.after(self, orders: [Order]) -> Game? {
 
   var next = copy self
   for order in orders {
+    // No single trade adds to wealth, which is why no run of them can.
     invariant next.wealth() <= @wealth() and identical(next.chances, @chances)
 
     next.trade(order) catch _ { return none }

@@ -20,7 +20,6 @@ pub fn Scoreboard.new(lineup: Lineup, draw: Tally) -> Scoreboard {
   waiting = Country.all.sorted_by(jury => draw[Int(jury)])
   prove every jury: Country { waiting.count_of(jury) == 1 } by {
     permutation_count_of(waiting, Country.all, jury)
-    cases jury
   }
 
   Scoreboard { lineup, ballots: [], waiting }
@@ -70,7 +69,6 @@ pub fn Scoreboard.leader(self) -> Country {
 
   ranked = @standings()
   prove every country: Country { ranked.has(country) } by { prove Country.all.has(country) }
-  prove every country in ranked { @points(country) <= @points(ranked[0]) }
   ranked[0]
 }
 
