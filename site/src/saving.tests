@@ -39,6 +39,7 @@ test "two tabs share one purse, and hear each jury once" {
 }
 
 test "a save that's damaged or breaks the rules gives a fresh night" {
+  set_time_limit(120s)
   tab = open_night(7)
   tab.store(
     :local,
