@@ -13,6 +13,11 @@ pub type Refusal = closed | no_tickets | out_of_the_race | too_few_held | too_de
 // `juries` is how many had voted when the trade was made.
 pub data Trade { juries: Size, order: Order, charge: Int }
 
+// How many tickets on a country these trades leave the player with.
+pub spec fn net_tickets(trades: [Trade], country: Country) -> Int {
+  trades.sum(trade => if trade.order.country == country { trade.order.change } else { 0 })
+}
+
 pub type Game {
   pub readonly board: Scoreboard,
   pub readonly chances: Chances,
@@ -22,10 +27,16 @@ pub type Game {
   pub readonly trades: List<Trade> = [],
 }
   claim identical(@chances, forecast.forecast(@board))
-  // The player never owes money or tickets, and the list of trades accounts for all the cash.
+  // The player never owes money or tickets.
   claim @cash >= 0
   claim every count in @tickets { count >= 0 }
+  // The list of trades accounts for all the cash and all the tickets.
   claim @cash == stake - @trades.sum(trade => trade.charge)
+  claim every country: Country { @tickets[Int(country)] == net_tickets(@trades, country) }
+  // It begins with a purchase, and is in order of time.
+  claim if @trades.first() is some(bet) { bet.order.change > 0 }
+  claim every trade in @trades { trade.juries <= @board.ballots.size }
+  claim every later in 1..@trades.size { @trades[later - 1].juries <= @trades[later].juries }
 
 pub fn Game.new(board: Scoreboard) -> Game { Game { board, chances: forecast.forecast(board) } }
 
@@ -53,6 +64,11 @@ pub fn Game.trade(edit self, order: Order) {
   claim if fails { identical(self, old self) }
   claim if succeeds { @cash == old @cash - (old self).quote(order) }
   claim if succeeds { @tickets == order.applied_to(old @tickets) }
+  claim if succeeds {
+    made = Trade { juries: @board.ballots.size, order, charge: (old self).quote(order) }
+    @trades == old @trades + [made]
+  }
+
   claim identical(@board, old @board) and identical(@chances, old @chances)
   claim @wealth() <= (old self).wealth()
 
@@ -65,7 +81,8 @@ pub fn Game.trade(edit self, order: Order) {
 
 pub fn Game.hear(edit self, ballot: Ballot) {
   require @board.next_jury() == ballot.jury
-  claim @cash == old @cash and @tickets == old @tickets
+  claim @cash == old @cash and @tickets == old @tickets and @trades == old @trades
+  claim @board.ballots == old @board.ballots + [ballot]
 
   // A sure profit is sure: no jury can make the worst case worse.
   claim @worst_profit() >= (old self).worst_profit()
