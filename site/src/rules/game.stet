@@ -27,6 +27,13 @@ pub type Game {
   pub readonly trades: List<Trade> = [],
 }
   claim identical(@chances, forecast.forecast(@board))
+  // Each jury that was heard left one forecast behind: that of the scoreboard just before it spoke.
+  claim @earlier_chances.size == @board.ballots.size
+  claim every juries, chances in @earlier_chances {
+    any earlier: Scoreboard {
+      @board.looked_like(earlier, juries) and identical(chances, forecast.forecast(earlier))
+    }
+  }
   // The player never owes money or tickets.
   claim @cash >= 0
   claim every count in @tickets { count >= 0 }
@@ -38,7 +45,11 @@ pub type Game {
   claim every trade in @trades { trade.juries <= @board.ballots.size }
   claim every later in 1..@trades.size { @trades[later - 1].juries <= @trades[later].juries }
 
-pub fn Game.new(board: Scoreboard) -> Game { Game { board, chances: forecast.forecast(board) } }
+pub fn Game.new(board: Scoreboard) -> Game {
+  require board.ballots.is_empty()
+
+  Game { board, chances: forecast.forecast(board) }
+}
 
 pub fn Game.held(self, country: Country) -> Int { @tickets[Int(country)] }
 

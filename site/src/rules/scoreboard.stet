@@ -36,6 +36,14 @@ pub fn Scoreboard.record(edit self, ballot: Ballot) {
     @points(country) == (old self).points(country) + ballot.points_for(country)
   }
 
+  // The past stays as it was.
+  claim @looked_like(old self, old @ballots.size)
+  claim every juries in 0..old @ballots.size {
+    every earlier: Scoreboard {
+      if (old self).looked_like(earlier, juries) { @looked_like(earlier, juries) }
+    }
+  }
+
   // A country that's out of the race never comes back.
   claim every country: Country {
     if @can_win(country) { (old self).can_win(country) }
@@ -43,6 +51,14 @@ pub fn Scoreboard.record(edit self, ballot: Ballot) {
 
   _ = @waiting.remove(0)
   @ballots.push(ballot)
+}
+
+// Whether `earlier` is this scoreboard as it stood when that many juries had voted.
+pub spec fn Scoreboard.looked_like(self, earlier: Scoreboard, juries: Int) -> Bool {
+  0 <= juries <= @ballots.size
+    and identical(earlier.lineup, @lineup)
+    and earlier.ballots == @ballots[..juries]
+    and earlier.waiting == @ballots[juries..].map(ballot => ballot.jury) + @waiting
 }
 
 pub fn Scoreboard.points(self, country: Country) -> Int {
