@@ -3,6 +3,7 @@ import ./ballots { Ballot, awards, top_award }
 import ./countries { Country }
 import ./game { Game }
 import ./history
+import ./market
 
 // A ballot, and how many of its awards have been read out.
 pub data Reading { ballot: Ballot, count: Size } where count <= awards.size
@@ -30,6 +31,14 @@ pub fn latest(played: Game, speaking: Reading?) -> Reading? {
 
 // A row for each country, in running order. The game hasn't yet heard the jury that's speaking.
 pub fn rows(played: Game, speaking: Reading?) -> List<Row> {
+  claim result.map(row => row.country) == Country.all
+
+  // The price on screen is the bookmaker's, whatever the jury that's speaking has said so far.
+  claim every row in result { row.price() == played.price(row.country) }
+  claim every row in result {
+    row.prices == history.closes(played, played.trades).map(close => close.prices[Int(row.country)])
+  }
+
   var points = [0; 12], twelves = [0; 12]
   for index, country in Country.all {
     award = speaking?.award_to(country) else 0
@@ -39,6 +48,11 @@ pub fn rows(played: Game, speaking: Reading?) -> List<Row> {
 
   ranked = Country.all.sorted_by(country => (-points[Int(country)], -twelves[Int(country)]))
   closes = history.closes(played, played.trades)
+  spec present = closes[closes.size - 1]
+  prove present.is_right(played, played.trades, played.board.ballots.size)
+  prove every country: Country { present.tickets[Int(country)] == played.held(country) }
+  prove present.tickets == played.tickets
+  prove present.prices == market.prices(played.chances, played.tickets)
   shown = latest(played, speaking)
   Country.all.map(country => Row {
     country,

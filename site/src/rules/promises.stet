@@ -1,12 +1,29 @@
 // What the game promises its player. Each of these is proved for every game.
+import ./broadcast { Reading }
 import ./countries { Country }
 import ./game { Game }
 import ./market { Order }
+import ./history
 
 pub proof fn prices_need_only_the_scoreboard_and_trades(one: Game, other: Game, order: Order) {
   require identical(one.board, other.board) and one.tickets == other.tickets
   claim one.price(order.country) == other.price(order.country)
   claim one.quote(order) == other.quote(order)
+}
+
+// The same goes for the prices on screen, and for the line of earlier prices beside each.
+pub proof fn shown_prices_need_only_the_scoreboard_and_trades(
+  one: Game,
+  one_reading: Reading?,
+  other: Game,
+  other_reading: Reading?,
+) {
+  require identical(one.board, other.board) and one.trades == other.trades
+  claim broadcast.rows(one, one_reading).map(row => row.prices)
+    == broadcast.rows(other, other_reading).map(row => row.prices)
+
+  prove identical(one.earlier_chances, other.earlier_chances)
+  prove history.closes(one, one.trades) == history.closes(other, other.trades)
 }
 
 // Buying tickets and selling them straight back never makes money.
