@@ -2,27 +2,28 @@
 import storage
 import ./chimes
 import ./rules/ballots { awards }
-import ./rules/broadcast { Reading }
+import ./rules/broadcast
 import ./rules/diary { Diary }
-import ./rules/game { Game }
 import ./rules/market { Order }
-import ./rules/night { Night, NightNumber }
+import ./rules/night { NightNumber }
 import ./rules/rumors
+import ./rules/shows { Show }
 
-pub var tonight = Night(random_number())
-pub var play = Game(@tonight.opening)
-pub var speaking: Reading? = none
+var show = Show(random_number())
 pub var is_reviewing = false
 
 live saved = storage.slot<Diary?>("douze-points-night", none, on.outside_change: resume())
 
+pub live tonight = @show.secrets
+pub live play = @show.play
+pub live speaking = @show.speaking
 pub live gossip = rumors.rumors_for(@tonight)
 pub live latest = broadcast.latest(@play, @speaking)
 
 pub fn random_number() -> NightNumber { 1 + Random.below(99_999) }
 
 pub fn start(number: NightNumber) {
-  show(number, Game(Night(number).opening))
+  put_on(Show(number))
   save()
 }
 
@@ -34,15 +35,13 @@ task resume_on_load {
 // Takes up the saved night, which another tab may have just changed.
 fn resume() {
   diary = @saved.value else return
-  show(diary.number, diary.replay() else return)
+  put_on(Show.resumed(diary) else return)
 }
 
-fn show(number: NightNumber, take played: Game) {
+fn put_on(take next: Show) {
   read_out.stop()
-  @speaking = none
-  @tonight = Night(number)
-  @is_reviewing = played.board.is_final()
-  @play = played
+  @is_reviewing = next.play.board.is_final()
+  @show = next
 }
 
 fn save() {
@@ -53,23 +52,20 @@ pub fn set_reviewing(is_shown: Bool) { @is_reviewing = is_shown }
 
 // Makes all of the trades, or else none of them and returns false.
 pub fn trade(orders: [Order]) -> Bool {
-  if @speaking is not none { return false }
-  @play = @play.after(orders) else return false
+  if not @show.trade(orders) { return false }
   save()
   true
 }
 
 pub fn call_jury() {
-  if @speaking is not none { return }
-  ballot = @tonight.ballots.get(@play.board.ballots.size) else return
-  @speaking = Reading { ballot, count: 0 }
+  if not @show.call_jury() { return }
   save()
   read_out()
 }
 
 pub fn skip_reading() {
   read_out.stop()
-  finish_reading()
+  @show.finish_reading()
 }
 
 action read_out() {
@@ -77,11 +73,11 @@ action read_out() {
 
   for award in awards {
     await sleep(pause_before(award))
-    if edit @speaking is some(reading) { reading.count += 1 }
+    @show.read_next_award()
     chimes.ring(award)
   }
 
-  finish_reading()
+  @show.finish_reading()
 }
 
 table pause_before(award: Int) -> Duration {
@@ -89,9 +85,4 @@ table pause_before(award: Int) -> Duration {
   8 or 10 => 900ms
   12      => 2s
   else    => 250ms
-}
-
-fn finish_reading() {
-  reading = @speaking.take() else return
-  @play.hear(reading.ballot)
 }

@@ -25,9 +25,14 @@ pub fn Diary.new(number: NightNumber, played: Game, is_jury_speaking: Bool) -> D
 
 // Returns none if the diary tells of something that the rules don't allow.
 pub fn Diary.replay(self) -> Game? {
+  claim if result is some(end) { end.board.ballots.is_prefix_of(Night(@number).ballots) }
+
   secrets = Night(@number)
   var played = Game(secrets.opening)
-  for juries in 0..=@juries_called {
+  for juries in 0..@juries_called + 1 {
+    invariant played.board.ballots.size == max(0, juries - 1)
+    invariant played.board.ballots.is_prefix_of(secrets.ballots)
+
     if juries > 0 { played.hear(try secrets.ballots.get(juries - 1)) }
     round = @trades.filter(entry => entry.juries == juries)
     played =

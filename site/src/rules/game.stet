@@ -109,6 +109,10 @@ pub fn Game.after(self, orders: [Order]) -> Game? {
     end.wealth() <= @wealth() and identical(end.chances, @chances)
   }
 
+  claim if result is some(end) {
+    identical(end.board, @board) and @trades.is_prefix_of(end.trades)
+  }
+
   var next = copy self
   for order in orders {
     // No single trade adds to wealth, which is why no run of them can.

@@ -1,0 +1,79 @@
+// A night in progress. This is the one place where its secrets meet the game, so it decides what
+// has been made public, and when the player may trade.
+import ./ballots { awards }
+import ./broadcast { Reading }
+import ./diary { Diary }
+import ./game { Game }
+import ./market { Order }
+import ./night { Night, NightNumber }
+
+pub type Show {
+  pub readonly secrets: Night,
+  pub readonly play: Game,
+  pub readonly speaking: Reading? = none,
+}
+  // The game has heard the night's first ballots, and only the next one can be being read out.
+  claim @play.board.ballots.is_prefix_of(@secrets.ballots)
+  claim if @speaking is some(reading) {
+    @secrets.ballots.get(@play.board.ballots.size) == reading.ballot
+  }
+
+  // No trade is made while a jury speaks.
+  claim every method {
+    if old @speaking is not none or @speaking is not none { @play.trades == old @play.trades }
+  }
+
+  // Neither a jury nor a trade is ever taken back.
+  claim every method {
+    @juries_called() >= (old self).juries_called() and (old @play.trades).is_prefix_of(@play.trades)
+  }
+
+pub fn Show.new(number: NightNumber) -> Show {
+  secrets = Night(number)
+  Show { secrets, play: Game(secrets.opening) }
+}
+
+// Returns none if the diary tells of something that the rules don't allow.
+pub fn Show.resumed(saved: Diary) -> Show? {
+  Show { secrets: Night(saved.number), play: try saved.replay() }
+}
+
+// The juries that have begun to speak, whether or not they've finished.
+pub spec fn Show.juries_called(self) -> Int {
+  @play.board.ballots.size + if @speaking is none { 0 } else { 1 }
+}
+
+// Makes all of the trades, or else none of them and returns false.
+pub fn Show.trade(edit self, orders: [Order]) -> Bool {
+  claim result == (old @speaking is none and (old @play).after(orders) is not none)
+  claim if result { identical(some(@play), (old @play).after(orders)) }
+  claim if not result { identical(self, old self) }
+
+  if @speaking is not none { return false }
+  @play = @play.after(orders) else return false
+  true
+}
+
+// Returns false if a jury is already speaking, or if there are no more.
+pub fn Show.call_jury(edit self) -> Bool {
+  claim @juries_called() == (old self).juries_called() + if result { 1 } else { 0 }
+  claim identical(@play, old @play)
+
+  if @speaking is not none { return false }
+  ballot = @secrets.ballots.get(@play.board.ballots.size) else return false
+  @speaking = Reading { ballot, count: 0 }
+  true
+}
+
+pub fn Show.read_next_award(edit self) {
+  claim @juries_called() == (old self).juries_called() and identical(@play, old @play)
+
+  if edit @speaking is some(reading) and reading.count < awards.size { reading.count += 1 }
+}
+
+pub fn Show.finish_reading(edit self) {
+  claim @speaking is none and @play.board.ballots.size == (old self).juries_called()
+
+  reading = @speaking.take() else return
+  @play.hear(reading.ballot)
+}
