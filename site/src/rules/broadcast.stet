@@ -5,15 +5,37 @@ import ./game { Game }
 import ./history
 import ./market
 
-// A ballot, and how many of its awards have been read out.
-pub data Reading { ballot: Ballot, count: Size } where count <= awards.size
+// What a jury has said so far: `named[i]` got `awards[i]`. The rest of its ballot isn't here, so
+// nothing that's drawn from a Reading can give that away.
+pub type Reading { pub readonly jury: Country, pub readonly named: List<Country> }
+  claim @named.size <= awards.size
 
-pub fn Reading.is_finished(self) -> Bool { @count == awards.size }
+// A ballot's first `count` awards.
+pub fn Reading.new(ballot: Ballot, count: Size) -> Reading {
+  require count <= awards.size
+  claim result.is_from(ballot) and result.named.size == count
 
-pub fn Reading.named(self) -> [Country] { @ballot.recipients[..@count] }
+  Reading { jury: ballot.jury, named: ballot.recipients[..count] }
+}
+
+pub spec fn Reading.is_from(self, ballot: Ballot) -> Bool {
+  @jury == ballot.jury and @named.is_prefix_of(ballot.recipients)
+}
+
+// A country's award, if it's among the first `count` to be read out, and otherwise nothing.
+pub spec fn read_out(ballot: Ballot, count: Int, country: Country) -> Int {
+  award = ballot.points_for(country)
+  turn = if award == 12 { 10 } else if award == 10 { 9 } else { award }
+  if turn <= count { award } else { 0 }
+}
 
 pub fn Reading.award_to(self, country: Country) -> Int {
-  if @named().has(country) { @ballot.points_for(country) } else { 0 }
+  claim every ballot: Ballot {
+    if @is_from(ballot) { result == read_out(ballot, @named.size, country) }
+  }
+
+  place = @named.find(country) else return 0
+  awards[place]
 }
 
 // `award` is from the latest jury, and `prices` has one price for each round so far.
@@ -25,13 +47,38 @@ pub fn Row.price_change(self) -> Int { @price() - @prices[max(0, @prices.size - 
 
 // The jury that's speaking, or else the one that spoke last.
 pub fn latest(played: Game, speaking: Reading?) -> Reading? {
+  claim if speaking is none and played.board.ballots.last() is some(ballot) {
+    result is some(reading) and reading.is_from(ballot) and reading.named.size == 10
+  } else {
+    result == speaking
+  }
+
   if speaking is not none { return speaking }
-  Reading { ballot: try played.board.ballots.last(), count: awards.size }
+  Reading(try played.board.ballots.last(), awards.size)
 }
 
 // A row for each country, in running order. The game hasn't yet heard the jury that's speaking.
 pub fn rows(played: Game, speaking: Reading?) -> List<Row> {
   claim result.map(row => row.country) == Country.all
+
+  // The points on screen are those of the juries heard, and the awards read out so far.
+  claim every row in result {
+    row.points == played.board.points(row.country) + (speaking?.award_to(row.country) else 0)
+  }
+
+  claim every row in result {
+    row.award == (latest(played, speaking)?.award_to(row.country) else 0)
+  }
+
+  // No country is placed below one with fewer points, and no two share a place.
+  claim every row in result { 1 <= row.place <= 12 }
+  claim every row in result {
+    every other in result {
+      if row.place <= other.place and row.country != other.country {
+        row.place < other.place and row.points >= other.points
+      }
+    }
+  }
 
   // The price on screen is the bookmaker's, whatever the jury that's speaking has said so far.
   claim every row in result { row.price() == played.price(row.country) }

@@ -8,7 +8,7 @@ test "the places on screen are the official standings, with ties broken the same
   secrets = Night(each(1..=5))
   var played = Game(secrets.opening)
   for ballot in secrets.ballots {
-    as_read_out = ranked(rows(played, Reading { ballot, count: awards.size }))
+    as_read_out = ranked(rows(played, Reading(ballot, awards.size)))
     played.hear(ballot)
     expect as_read_out == played.board.standings()
     expect ranked(rows(played, none)) == played.board.standings()

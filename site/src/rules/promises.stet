@@ -3,6 +3,7 @@ import ./broadcast { Reading }
 import ./countries { Country }
 import ./game { Game }
 import ./market { Order }
+import ./shows { Show }
 import ./history
 
 pub proof fn prices_need_only_the_scoreboard_and_trades(one: Game, other: Game, order: Order) {
@@ -24,6 +25,17 @@ pub proof fn shown_prices_need_only_the_scoreboard_and_trades(
 
   prove identical(one.earlier_chances, other.earlier_chances)
   prove history.closes(one, one.trades) == history.closes(other, other.trades)
+}
+
+pub proof fn shown_points_have_only_the_awards_read_out(show: Show) {
+  claim if show.speaking is some(reading) {
+    ballot = show.secrets.ballots[show.play.board.ballots.size]
+    every row in broadcast.rows(show.play, show.speaking) {
+      award = broadcast.read_out(ballot, reading.named.size, row.country)
+      heard = show.secrets.ballots[..show.play.board.ballots.size]
+      row.award == award and row.points == heard.sum(cast => cast.points_for(row.country)) + award
+    }
+  }
 }
 
 // Buying tickets and selling them straight back never makes money.

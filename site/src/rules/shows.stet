@@ -1,6 +1,6 @@
 // A night in progress. This is the one place where its secrets meet the game, so it decides what
 // has been made public, and when the player may trade.
-import ./ballots { awards }
+import ./ballots { Ballot, awards }
 import ./broadcast { Reading }
 import ./diary { Diary }
 import ./game { Game }
@@ -15,7 +15,7 @@ pub type Show {
   // The game has heard the night's first ballots, and only the next one can be being read out.
   claim @play.board.ballots.is_prefix_of(@secrets.ballots)
   claim if @speaking is some(reading) {
-    @secrets.ballots.get(@play.board.ballots.size) == reading.ballot
+    @secrets.ballots.get(@play.board.ballots.size) is some(ballot) and reading.is_from(ballot)
   }
 
   // No trade is made while a jury speaks.
@@ -60,20 +60,26 @@ pub fn Show.call_jury(edit self) -> Bool {
   claim identical(@play, old @play)
 
   if @speaking is not none { return false }
-  ballot = @secrets.ballots.get(@play.board.ballots.size) else return false
-  @speaking = Reading { ballot, count: 0 }
+  @speaking = Reading(@next_ballot() else return false, 0)
   true
 }
 
 pub fn Show.read_next_award(edit self) {
   claim @juries_called() == (old self).juries_called() and identical(@play, old @play)
+  claim if old @speaking is some(before) {
+    @speaking is some(now) and now.named.size == min(before.named.size + 1, 10)
+  }
 
-  if edit @speaking is some(reading) and reading.count < awards.size { reading.count += 1 }
+  reading = @speaking else return
+  ballot = @next_ballot() else panic("a jury that speaks has a ballot")
+  @speaking = Reading(ballot, min(reading.named.size + 1, awards.size))
 }
 
 pub fn Show.finish_reading(edit self) {
   claim @speaking is none and @play.board.ballots.size == (old self).juries_called()
 
-  reading = @speaking.take() else return
-  @play.hear(reading.ballot)
+  if @speaking.take() is none { return }
+  @play.hear(@next_ballot() else panic("a jury that speaks has a ballot"))
 }
+
+fn Show.next_ballot(self) -> Ballot? { @secrets.ballots.get(@play.board.ballots.size) }

@@ -9,7 +9,7 @@ import ./slip
 const heart = "M0 7C-12-1-7-10 0-4C7-10 12-1 0 7z"
 
 pub view Continent() {
-  live jury = evening.latest?.ballot.jury
+  live jury = evening.latest?.jury
 
   <div class="sea">
     <svg
@@ -32,7 +32,7 @@ pub view Continent() {
         middle = atlas.crossing(border.one, border.other) else continue
         <path class="heart" d={heart} transform="translate({atlas.written(middle)})"/>
       }
-      if evening.latest is some(reading) { <Flights key={reading.ballot.jury} reading={reading}/> }
+      if evening.latest is some(reading) { <Flights key={reading.jury} reading={reading}/> }
       for country in Country.all { <Marker country={country}/> }
     </svg>
     <small><span>"♥"</span>" friendly neighbors"</small>
@@ -40,13 +40,13 @@ pub view Continent() {
 }
 
 view Flights(reading: Reading) {
-  for country in reading.named() {
+  for country in reading.named {
     award = reading.award_to(country)
     <path
       class="flight"
       class.minor={award < 8}
       class.douze={award == 12}
-      d={atlas.flight(reading.ballot.jury, country)}
+      d={atlas.flight(reading.jury, country)}
       pathLength="1"
     />
   }

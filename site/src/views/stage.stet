@@ -11,7 +11,7 @@ pub view Stage() {
     <RollCall/>
     <div class="caption">
       if evening.latest is some(reading) {
-        jury = reading.ballot.jury
+        jury = reading.jury
         <p><Flag country={jury}/><span><b>"{jury.title}: "</b>"“{greeting(jury)}”"</span></p>
       } else {
         <p>"Twelve songs have been sung. Twelve juries are on the line."</p>
@@ -68,7 +68,7 @@ fn call_jury() {
 }
 
 fn headline(reading: Reading) -> Text {
-  named = reading.named().last() else return "{reading.ballot.jury.capital} calling!"
+  named = reading.named.last() else return "{reading.jury.capital} calling!"
   match reading.award_to(named) {
     8 => "Eight points to {named.title}"
     10 => "Ten to {named.title}. And twelve to…"
