@@ -14,6 +14,20 @@ pub data Column { key winner: Country, outcome: Outcome? }
 pub data Chart { zero: F64, columns: List<Column> }
 
 pub fn chart(present: Game, planned: Game) -> Chart {
+  claim result.columns.map(column => column.winner) == Country.all
+
+  // Every country that can still win has bars, and they're the player's results if it does.
+  claim every column in result.columns {
+    (column.outcome is not none) == present.board.can_win(column.winner)
+  }
+
+  claim every column in result.columns {
+    if column.outcome is some(bars) {
+      bars.present.profit == present.profit_if(column.winner)
+        and bars.planned.profit == planned.profit_if(column.winner)
+    }
+  }
+
   scale = Scale.around([
     present.worst_profit(), present.best_profit(), planned.worst_profit(), planned.best_profit(),
   ])

@@ -1,7 +1,7 @@
 // What the game promises its player. Each of these is proved for every game.
 import ./broadcast { Reading }
 import ./countries { Country }
-import ./game { Game }
+import ./game { Game, net_tickets }
 import ./market { Order }
 import ./shows { Show }
 import ./history
@@ -36,6 +36,12 @@ pub proof fn shown_points_have_only_the_awards_read_out(show: Show) {
       row.award == award and row.points == heard.sum(cast => cast.points_for(row.country)) + award
     }
   }
+}
+
+// The result under a winner is ♪100 for each ticket on it, less what all the trades cost.
+pub proof fn only_winning_tickets_pay(played: Game, winner: Country) {
+  claim played.profit_if(winner)
+    == 100_00 * net_tickets(played.trades, winner) - played.trades.sum(trade => trade.charge)
 }
 
 // Buying tickets and selling them straight back never makes money.
