@@ -44,9 +44,7 @@ fn put_on(take next: Show) {
   @show = next
 }
 
-fn save() {
-  @saved.set(Diary(@tonight.number, @play, @speaking is not none))
-}
+fn save() { @saved.set(@show.to_diary()) }
 
 pub fn set_reviewing(is_shown: Bool) { @is_reviewing = is_shown }
 

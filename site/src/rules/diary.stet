@@ -1,7 +1,7 @@
 // What's saved of a night. It holds no prices or cash, since those follow from playing it again.
 import json { Json }
 import ./countries { Country }
-import ./game { Game }
+import ./game { Game, Trade }
 import ./market { Order }
 import ./night { Night, NightNumber }
 
@@ -10,34 +10,141 @@ pub data Entry { juries: Int, country: Country, change: Int }
 pub data Diary { number: NightNumber, juries_called: Size, trades: List<Entry> }
 pub Diary is Json
 
+fn Entry.new(trade: Trade) -> Entry {
+  Entry { juries: trade.juries, country: trade.order.country, change: trade.order.change }
+}
+
+fn Entry.order(self) -> Order { Order { country: @country, change: @change } }
+
 // A jury counts as soon as it's called, so that a reload can't be used to bet on points once seen.
 pub fn Diary.new(number: NightNumber, played: Game, is_jury_speaking: Bool) -> Diary {
   Diary {
     number,
     juries_called: played.board.ballots.size + if is_jury_speaking { 1 } else { 0 },
-    trades: played.trades.map(trade => Entry {
-      juries: trade.juries,
-      country: trade.order.country,
-      change: trade.order.change,
-    }),
+    trades: played.trades.map(trade => Entry(trade)),
   }
 }
 
 // Returns none if the diary tells of something that the rules don't allow.
 pub fn Diary.replay(self) -> Game? {
-  claim if result is some(end) { end.board.ballots.is_prefix_of(Night(@number).ballots) }
+  claim identical(result, retold(Night(@number), @trades, @juries_called))
 
   secrets = Night(@number)
-  var played = Game(secrets.opening)
-  for juries in 0..@juries_called + 1 {
-    invariant played.board.ballots.size == max(0, juries - 1)
-    invariant played.board.ballots.is_prefix_of(secrets.ballots)
+  var played = try opening_game(secrets)
+  for at, entry in @trades {
+    invariant identical(some(played), after_entries(secrets, @trades[..at]))
 
-    if juries > 0 { played.hear(try secrets.ballots.get(juries - 1)) }
-    round = @trades.filter(entry => entry.juries == juries)
-    played =
-      try played.after(round.map(entry => Order { country: entry.country, change: entry.change }))
+    proof a_bad_entry_spoils_the_rest(secrets, @trades, at + 1)
+    played = try catch_up(played, secrets, entry.juries)
+    played = try played.after_order(entry.order())
   }
 
-  if played.trades.size == @trades.size { played } else { none }
+  catch_up(played, secrets, @juries_called)
+}
+
+// This is optional only so that a proof can call it without knowing that it returns.
+fn opening_game(secrets: Night) -> Game? { Game(secrets.opening) }
+
+// Hears the night's juries until this many have voted.
+fn catch_up(take played: Game, secrets: Night, juries: Int) -> Game? {
+  claim identical(result, caught_up(played, secrets, juries))
+
+  heard = played.board.ballots.size
+  if not (heard <= juries <= secrets.ballots.size) { return none }
+  var next = played
+  for turn in heard..juries {
+    invariant identical(some(next), caught_up(old played, secrets, turn))
+
+    next = try next.after_jury(secrets.ballots[turn])
+  }
+
+  next
+}
+
+// The rest of this file is only for proofs. It lets a Show keep the claim that it can be retold,
+// from which promises.stet proves that a saved night comes back.
+
+pub spec fn entries(trades: [Trade]) -> [Entry] { trades.map(trade => Entry(trade)) }
+
+// The game that these entries lead to, once this many juries have voted.
+pub spec fn retold(secrets: Night, trades: [Entry], juries: Int) -> Game? {
+  caught_up(try after_entries(secrets, trades), secrets, juries)
+}
+
+spec fn after_entries(secrets: Night, trades: [Entry]) -> Game? {
+  last = trades.last() else return opening_game(secrets)
+  before = try after_entries(secrets, trades[..trades.size - 1])
+  (try caught_up(before, secrets, last.juries)).after_order(last.order())
+}
+
+spec fn caught_up(played: Game, secrets: Night, juries: Int) -> Game? {
+  decreases juries
+
+  if not (played.board.ballots.size <= juries <= secrets.ballots.size) { return none }
+  if juries == played.board.ballots.size { return played }
+  (try caught_up(played, secrets, juries - 1)).after_jury(secrets.ballots[juries - 1])
+}
+
+// Whether playing a game's trades again, on this night, gives that very game.
+pub spec fn can_be_retold(secrets: Night, played: Game) -> Bool {
+  identical(retold(secrets, entries(played.trades), played.board.ballots.size), some(played))
+}
+
+pub proof fn an_order_can_be_retold(secrets: Night, played: Game, order: Order) {
+  require can_be_retold(secrets, played)
+  claim if played.after_order(order) returns some(next) { can_be_retold(secrets, next) }
+}
+
+pub proof fn orders_can_be_retold(secrets: Night, played: Game, orders: [Order]) {
+  require can_be_retold(secrets, played)
+  claim if played.after_each(orders) is some(end) { can_be_retold(secrets, end) }
+
+  if orders.last() is some(last) {
+    earlier = orders[..orders.size - 1]
+    orders_can_be_retold(secrets, played, earlier)
+    if played.after_each(earlier) is some(before) { an_order_can_be_retold(secrets, before, last) }
+  }
+}
+
+pub proof fn a_jury_can_be_retold(secrets: Night, played: Game) {
+  require can_be_retold(secrets, played) and played.board.ballots.size < secrets.ballots.size
+  claim if played.after_jury(secrets.ballots[played.board.ballots.size]) returns some(next) {
+    can_be_retold(secrets, next)
+  }
+}
+
+proof fn catching_up_only_hears_juries(played: Game, secrets: Night, juries: Int) {
+  require played.board.ballots.is_prefix_of(secrets.ballots)
+  claim if caught_up(played, secrets, juries) is some(end) {
+    end.trades == played.trades and end.board.ballots == secrets.ballots[..juries]
+  }
+
+  if juries > played.board.ballots.size {
+    catching_up_only_hears_juries(played, secrets, juries - 1)
+  }
+}
+
+pub proof fn retelling_is_faithful(secrets: Night, trades: [Entry], juries: Int) {
+  claim if retold(secrets, trades, juries) is some(end) {
+    entries(end.trades) == trades and end.board.ballots == secrets.ballots[..juries]
+  }
+
+  if trades.last() is some(last) {
+    retelling_is_faithful(secrets, trades[..trades.size - 1], last.juries)
+  }
+
+  if after_entries(secrets, trades) is some(played) {
+    catching_up_only_hears_juries(played, secrets, juries)
+  }
+}
+
+proof fn a_bad_entry_spoils_the_rest(secrets: Night, trades: [Entry], count: Int) {
+  require 0 <= count <= trades.size
+  claim if after_entries(secrets, trades[..count]) is none {
+    after_entries(secrets, trades) is none
+  }
+
+  if count < trades.size {
+    a_bad_entry_spoils_the_rest(secrets, trades[..trades.size - 1], count)
+  }
 }

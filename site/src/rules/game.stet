@@ -103,8 +103,28 @@ pub fn Game.hear(edit self, ballot: Ballot) {
   @chances = forecast.forecast(@board)
 }
 
+// These two are `hear` and `trade` in a form that a claim can call.
+pub fn Game.after_jury(take self, ballot: Ballot) -> Game? {
+  if @board.next_jury() != ballot.jury { return none }
+  var next = self
+  next.hear(ballot)
+  next
+}
+
+pub fn Game.after_order(take self, order: Order) -> Game? {
+  var next = self
+  next.trade(order) catch _ { return none }
+  next
+}
+
+pub spec fn Game.after_each(self, orders: [Order]) -> Game? {
+  last = orders.last() else return self
+  (try @after_each(orders[..orders.size - 1])).after_order(last)
+}
+
 // The game as it would be after all of these orders, or none if one would be refused.
 pub fn Game.after(self, orders: [Order]) -> Game? {
+  claim identical(result, @after_each(orders))
   claim if result is some(end) {
     end.wealth() <= @wealth() and identical(end.chances, @chances)
   }
@@ -114,11 +134,13 @@ pub fn Game.after(self, orders: [Order]) -> Game? {
   }
 
   var next = copy self
-  for order in orders {
+  for at, order in orders {
+    invariant identical(some(next), @after_each(orders[..at]))
+
     // No single trade adds to wealth, which is why no run of them can.
     invariant next.wealth() <= @wealth() and identical(next.chances, @chances)
 
-    next.trade(order) catch _ { return none }
+    next = try next.after_order(order)
   }
 
   next

@@ -24,6 +24,8 @@ pub data Night {
 }
 
 pub fn Night.new(number: NightNumber) -> Night {
+  claim result.number == number
+
   var rng = random.new(number), press = star_deck, surprises = surprise_deck, draw = [0; 12]
   rng.shuffle(edit press)
   rng.shuffle(edit surprises)

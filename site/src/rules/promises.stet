@@ -1,6 +1,8 @@
 // What the game promises its player. Each of these is proved for every game.
+import json
 import ./broadcast { Reading }
 import ./countries { Country }
+import ./diary { Diary }
 import ./game { Game, net_tickets }
 import ./market { Order }
 import ./shows { Show }
@@ -60,4 +62,18 @@ pub proof fn no_round_trip_makes_money(start: Game, orders: [Order]) {
   claim if start.after(orders) is some(end) {
     if end.tickets == start.tickets { end.cash <= start.cash }
   }
+}
+
+// A saved night comes back just as it was, except that a jury that was speaking has finished.
+pub fn survives_a_reload(before: Show) -> ProofOnly<Bool> {
+  claim result
+
+  var expected = copy before
+  expected.finish_reading()
+  reloaded = Show.resumed(before.to_diary())
+  proof_only(identical(reloaded, some(expected)))
+}
+
+pub proof fn a_diary_reads_back(written: Diary) {
+  claim json.try_decode<Diary>(json.encode(written)) == written
 }

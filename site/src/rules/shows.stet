@@ -18,6 +18,10 @@ pub type Show {
     @secrets.ballots.get(@play.board.ballots.size) is some(ballot) and reading.is_from(ballot)
   }
 
+  // The night's number and the list of trades are enough to play it all again.
+  claim identical(@secrets, Night(@secrets.number))
+  claim diary.can_be_retold(@secrets, @play)
+
   // No trade is made while a jury speaks.
   claim every method {
     if old @speaking is not none or @speaking is not none { @play.trades == old @play.trades }
@@ -35,8 +39,19 @@ pub fn Show.new(number: NightNumber) -> Show {
 
 // Returns none if the diary tells of something that the rules don't allow.
 pub fn Show.resumed(saved: Diary) -> Show? {
-  Show { secrets: Night(saved.number), play: try saved.replay() }
+  claim (result is none) == (saved.replay() is none)
+  claim if result is some(show) {
+    identical(show.secrets, Night(saved.number))
+      and identical(some(show.play), saved.replay())
+      and show.speaking is none
+  }
+
+  secrets = Night(saved.number)
+  proof diary.retelling_is_faithful(secrets, saved.trades, saved.juries_called)
+  Show { secrets, play: try saved.replay() }
 }
+
+pub fn Show.to_diary(self) -> Diary { Diary(@secrets.number, @play, @speaking is not none) }
 
 // The juries that have begun to speak, whether or not they've finished.
 pub spec fn Show.juries_called(self) -> Int {
@@ -50,6 +65,7 @@ pub fn Show.trade(edit self, orders: [Order]) -> Bool {
   claim if not result { identical(self, old self) }
 
   if @speaking is not none { return false }
+  proof diary.orders_can_be_retold(@secrets, @play, orders)
   @play = @play.after(orders) else return false
   true
 }
@@ -78,8 +94,11 @@ pub fn Show.read_next_award(edit self) {
 pub fn Show.finish_reading(edit self) {
   claim @speaking is none and @play.board.ballots.size == (old self).juries_called()
 
-  if @speaking.take() is none { return }
-  @play.hear(@next_ballot() else panic("a jury that speaks has a ballot"))
+  if @speaking is none { return }
+  ballot = @next_ballot() else panic("a jury that speaks has a ballot")
+  proof diary.a_jury_can_be_retold(@secrets, @play)
+  @play = @play.after_jury(ballot) else panic("a night's ballots are in the juries' order")
+  @speaking = none
 }
 
 fn Show.next_ballot(self) -> Ballot? { @secrets.ballots.get(@play.board.ballots.size) }
