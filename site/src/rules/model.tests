@@ -1,0 +1,167 @@
+// Plays whole nights at random, beside a plain model that keeps its own books. The model takes the
+// forecast from the program, and works out every amount from the README's words.
+import json
+import ./ballots { Ballot }
+import ./broadcast
+import ./countries { Country }
+import ./diary { Diary }
+import ./forecast { Chances }
+import ./hedging { Percent }
+import ./market { Order }
+import ./night { NightNumber }
+import ./payoffs
+import ./review { Review }
+import ./shows { Show }
+
+data Books { chances: Chances, cash: Int = 1000_00, tickets: [Int; 12] = [0; 12] }
+
+// What the scoring rule makes of the tickets, in payouts. It's 100 ln Σ chance × e^(tickets / 100).
+fn Books.score(self) -> F64 {
+  logs = List.filled_by(12, at => @chances[at].ln() + F64(@tickets[at]) / 100.0)
+  top = logs.max() else panic("there are twelve")
+  100.0 * (top + logs.sum(log => (log - top).exp()).ln())
+}
+
+fn money(payouts: F64) -> Int {
+  (payouts * 10_000.0).round().to_int() else panic("it's finite")
+}
+
+fn Books.price(self, country: Country) -> Int {
+  at = Int(country)
+  money((@chances[at].ln() + (F64(@tickets[at]) - @score()) / 100.0).exp())
+}
+
+fn Books.profit_if(self, winner: Country) -> Int {
+  @cash + 100_00 * @tickets[Int(winner)] - 1000_00
+}
+
+// None if the bookmaker should refuse the order.
+fn Books.after(self, order: Order) -> Books? {
+  at = Int(order.country)
+  if order.change == 0 or @chances[at] == 0.0 or @tickets[at] + order.change < 0 { return none }
+  var next = self
+  next.tickets[at] += order.change
+  amount = (money(next.score()) - money(@score())).abs()
+  fee = (amount + 49) / 50
+  next.cash += if order.change > 0 { -max(amount + fee, order.change) } else { amount - fee }
+  if next.cash < 0 or next.cash == @cash { none } else { next }
+}
+
+// A purchase spends a share of the cash, and a sale is a share of the largest holding.
+type Share = Int where 0 <= it <= 120
+type Move = buy(Country, Share) | sell(Share) | hedge(Percent)
+type Turn = Int where 0 <= it <= 12
+
+fn orders_for(move: Move, show: Show) -> List<Order> {
+  match move {
+    :buy(country, share) => {
+      [Order { country, change: show.play.affordable(country, show.play.cash * share / 100) }]
+    }
+    :sell(share) => {
+      country = Country.all.max_by(held => show.play.held(held)) else panic("there are twelve")
+      [Order { country, change: -show.play.held(country) * share / 100 }]
+    }
+    :hedge(percent) => hedging.plan(show.play, percent)
+  }
+}
+
+fn check_chart(show: Show, books: Books) {
+  alive = Country.all.filter(country => books.chances[Int(country)] > 0.0)
+  amounts = (alive.map(winner => books.profit_if(winner)) + [0]).sorted()
+  span = F64(amounts[amounts.size - 1] - amounts[0])
+  chart = payoffs.chart(show.play, show.play)
+  for winner in alive {
+    bar = chart.columns[Int(winner)].outcome?.planned else panic("a contender has a bar")
+    expect bar.profit == books.profit_if(winner)
+    expect (bar.length * span - 100.0 * F64(bar.profit.abs())).abs() < 0.01
+    foot = if bar.profit < 0 { bar.start + bar.length } else { bar.start }
+    expect (foot - chart.zero).abs() < 1e-9 and bar.start >= 0.0
+    expect bar.start + bar.length < 100.0 + 1e-9
+  }
+}
+
+fn check_full_hedge(show: Show) {
+  hedged = show.play.after(hedging.plan(show.play, 100)) else panic("a plan can be carried out")
+  expect hedged.worst_profit() == hedged.best_profit()
+}
+
+fn hear_jury(edit show: Show, ballot: Ballot, edit points: [Int; 12], books: Books) {
+  expect show.call_jury()
+  for turn, award in [1, 2, 3, 4, 5, 6, 7, 8, 10, 12] {
+    show.read_next_award()
+    points[Int(ballot.recipients[turn])] += award
+    shown = broadcast.rows(show.play, show.speaking)
+    expect shown.map(row => row.points) == points
+    expect shown.map(row => row.price()) == Country.all.map(country => books.price(country))
+  }
+
+  show.finish_reading()
+}
+
+// Returns the night as it ended.
+fn play_beside_the_model(number: NightNumber, moves: [(Turn, Move)]) -> Show {
+  var show = Show(number)
+  var board = copy show.secrets.opening, points = [0; 12]
+  var books = Books { chances: forecast.forecast(board) }
+  var idle = copy books  // This player stops after the first bet.
+  var prices = List<List<Int>>(), course = List<Int>(), idle_course = List<Int>()
+  for juries in 0..=12 {
+    for (_, move) in moves.filter(((turn, _)) => turn == juries) {
+      orders = orders_for(move, show)
+      var next = some(books)
+      for order in orders {
+        next = if juries < 12 { next?.after(order) } else { none }
+      }
+
+      expect show.trade(orders) == (next is not none)
+      books = next else books
+      if idle.tickets.sum() == 0 { idle = copy books }
+      expect show.play.cash == books.cash and show.play.tickets == books.tickets
+    }
+
+    check_chart(show, books)
+    check_full_hedge(show)
+    prices.push(Country.all.map(country => books.price(country)))
+    course.push(books.cash + money(books.score()) - 1000_00)
+    idle_course.push(idle.cash + money(idle.score()) - 1000_00)
+    ballot = copy show.secrets.ballots.get(juries) else break
+    hear_jury(edit show, ballot, edit points, books)
+    board.record(ballot)
+    books.chances = forecast.forecast(board)
+    idle.chances = books.chances
+  }
+
+  for row in broadcast.rows(show.play, none) {
+    expect row.prices == prices.map(round => round[Int(row.country)])
+  }
+
+  winner = board.winner() else panic("every jury has voted")
+  summary = Review(show.play, winner)
+  expect summary.trading.course == course and summary.holding.course == idle_course
+  expect summary.trading.profit == books.profit_if(winner) and summary.trading.profit == course[12]
+  expect summary.holding.profit == idle.profit_if(winner)
+  expect show.play.trades.sum(trade => review.contribution(trade, winner)) == course[12]
+  expect Show.resumed(json.decode<Diary>(json.encode(show.to_diary()))) == show
+  show
+}
+
+test "any night agrees with the model" (number: NightNumber, moves: [(Turn, Move); 24]) {
+  set_time_limit(120s)
+  _ = play_beside_the_model(number, moves)
+}
+
+test "a night with purchases, sales and hedges agrees with the model" {
+  set_time_limit(120s)
+  moves: List<(Turn, Move)> = [
+    (1, :buy(:fjorland, 30)), (1, :buy(:jorvania, 10)), (2, :sell(50)), (3, :buy(:kestria, 20)),
+    (4, :hedge(50)), (6, :sell(120)), (7, :buy(:elsinia, 110)), (9, :hedge(100)), (11, :sell(100)),
+    (12, :sell(100)),
+  ]
+  trades = play_beside_the_model(each(1..=8), moves).play.trades
+  expect trades.size > 5 and trades.any(trade => trade.order.change < 0)
+}
+
+test "the winner can't be bought once it has won" {
+  ended = play_beside_the_model(17, [(12, :buy(:corvenna, 11))]).play
+  expect ended.board.winner() == :corvenna and ended.trades.is_empty()
+}
