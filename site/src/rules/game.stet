@@ -59,6 +59,17 @@ pub fn Game.quote(self, order: Order) -> Int { market.charge(@chances, @tickets,
 
 // Why the bookmaker would turn an order down, or none if it would be taken.
 pub fn Game.refusal(self, order: Order) -> Refusal? {
+  // While betting is open on a country, the player can buy what the cash covers, and sell what's
+  // held if that fetches anything. Nothing else is taken.
+  claim (result is none)
+    == (@board.waiting.size > 0
+      and @board.can_win(order.country)
+      and if order.change > 0 {
+        order.change <= @cash and @quote(order) <= @cash
+      } else {
+        0 < -order.change <= @held(order.country) and @quote(order) < 0
+      })
+
   if @board.is_final() { return :closed }
   if not @board.can_win(order.country) { return :out_of_the_race }
   if order.change == 0 { return :no_tickets }

@@ -77,11 +77,22 @@ pub fn Scoreboard.standings(self) -> List<Country> {
     every higher in 0..lower { @points(result[higher]) >= @points(result[lower]) }
   }
 
+  claim every lower in 0..result.size {
+    every higher in 0..lower { @is_ahead(result[higher], result[lower]) }
+  }
+
   Country.all.sorted_by(country => (-@points(country), -@twelves(country)))
+}
+
+pub spec fn Scoreboard.is_ahead(self, one: Country, other: Country) -> Bool {
+  if @points(one) != @points(other) { return @points(one) > @points(other) }
+  if @twelves(one) != @twelves(other) { return @twelves(one) > @twelves(other) }
+  Int(one) < Int(other)
 }
 
 pub fn Scoreboard.leader(self) -> Country {
   claim every country: Country { @points(country) <= @points(result) }
+  claim every country: Country { country == result or @is_ahead(result, country) }
 
   ranked = @standings()
   prove every country: Country { ranked.has(country) } by { prove Country.all.has(country) }
@@ -92,6 +103,10 @@ pub fn Scoreboard.winner(self) -> Country? {
   claim (result is none) == (@waiting.size > 0)
   claim if result is some(winner) {
     @can_win(winner) and every other: Country { @points(other) <= @points(winner) }
+  }
+
+  claim if result is some(winner) {
+    every other: Country { other == winner or @is_ahead(winner, other) }
   }
 
   if @is_final() { @leader() } else { none }
