@@ -27,16 +27,15 @@ pub fn start(number: NightNumber) {
   save()
 }
 
-// A first night is saved at once, so that a reload doesn't deal new rumors.
+// A fresh night is saved at once, so that a reload doesn't deal new rumors.
 task resume_on_load {
-  if @saved.value is none { save() } else { resume() }
+  if saved_show() is some(earlier) { put_on(earlier) } else { save() }
 }
 
-// Takes up the saved night, which another tab may have just changed.
-fn resume() {
-  diary = @saved.value else return
-  put_on(Show.resumed(diary) else return)
-}
+// Takes up the saved night, which another tab has just changed.
+fn resume() { put_on(saved_show() else return) }
+
+fn saved_show() -> Show? { Show.resumed(try @saved.value) }
 
 fn put_on(take next: Show) {
   read_out.stop()

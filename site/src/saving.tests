@@ -47,12 +47,16 @@ test "a save that's damaged or breaks the rules gives a fresh night" {
     each(
       "nonsense",
       `{"number":7,"juries_called":13,"trades":[]}`,
+      `{"number":7,"juries_called":72057594037927936,"trades":[]}`,
       `{"number":7,"juries_called":1,"trades":[{"juries":0,"country":"istrel","change":-5}]}`,
       `{"number":7,"juries_called":1,"trades":[{"juries":2,"country":"istrel","change":5}]}`,
     ),
   )
   tab.reload()
   expect shown(tab, "#cash, .progress") == "♪1,000.00 | 0 of 12 juries"
+  fresh = shown(tab, "h1, .rumor")
+  tab.reload()
+  expect shown(tab, "h1, .rumor") == fresh
 }
 
 test "a reload before the first move keeps the same rumors" {
