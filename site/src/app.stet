@@ -2,6 +2,7 @@ import widgets/tooltips
 import ./draft
 import ./evening
 import ./rules/night { NightNumber }
+import ./rules/shows { Show }
 import ./views/board { Board }
 import ./views/finale { Finale }
 import ./views/payoff_chart { PayoffChart }
@@ -9,6 +10,10 @@ import ./views/slip { Slip }
 import ./views/stage { Stage }
 import ./views/top_bar { TopBar }
 import ./views/whispers { Whispers }
+
+// Every handler makes its trades, and calls its juries, through the functions that then save them.
+claim never uses Show.trade except [evening.trade]
+claim never uses Show.call_jury except [evening.call_jury]
 
 view Page() {
   <div class="dark arena">

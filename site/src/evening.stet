@@ -49,12 +49,16 @@ pub fn set_reviewing(is_shown: Bool) { @is_reviewing = is_shown }
 
 // Makes all of the trades, or else none of them and returns false.
 pub fn trade(orders: [Order]) -> Bool {
+  claim after Show.trade(_, _) returned true { save called }
+
   if not @show.trade(orders) { return false }
   save()
   true
 }
 
 pub fn call_jury() {
+  claim after Show.call_jury(_) returned true { save called }
+
   if not @show.call_jury() { return }
   save()
   read_out()

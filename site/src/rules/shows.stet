@@ -27,6 +27,13 @@ pub type Show {
     if old @speaking is not none or @speaking is not none { @play.trades == old @play.trades }
   }
 
+  // Only a jury can add to what the player's cash and tickets are worth.
+  claim every method {
+    if @play.board.ballots.size == old @play.board.ballots.size {
+      @play.wealth() <= (old @play).wealth()
+    }
+  }
+
   // Neither a jury nor a trade is ever taken back.
   claim every method {
     @juries_called() >= (old self).juries_called() and (old @play.trades).is_prefix_of(@play.trades)
