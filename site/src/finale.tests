@@ -53,6 +53,29 @@ test "switching to the winner beats a first bet that lost" {
   expect tab.is_visible("Your trading beat your first bet by ♪1,639.09.")
 }
 
+// Reads an amount such as "−♪1,234.50", in hundredths.
+fn amount(text: Str) -> Int {
+  digits = text.replace("−", "-").replace("♪", "").replace(",", "").replace(".", "")
+  digits.to_int() else panic("that isn't an amount")
+}
+
+test "a hedge's trades add up to what it gave away, before and after a reload" {
+  set_time_limit(120s)
+  tab = open_night(7)
+  buy(tab, "Fjorland", 20)
+  hear_juries(tab, 2)
+  tab.click("Hedge")
+  tab.click("Lock in +♪423.80")
+  finish(tab, 10)
+  expect shown(tab, ".figure") == "+♪1,423.80 | +♪1,638.28"
+  expect tab.is_visible("Sitting on your hands would have left you ♪214.48 better off.")
+  hindsight = tab.texts(css(".ledger td b")).map(text => amount(text))
+  expect hindsight.size == 12 and hindsight[0] == 1638_28 and hindsight.sum() == 1423_80
+  before = shown(tab, ".finale")
+  tab.reload()
+  expect shown(tab, ".finale") == before
+}
+
 test "someone who never bets keeps the stake, and can play again" {
   set_time_limit(120s)
   tab = open_night(7)

@@ -15,6 +15,27 @@ test "a reload brings back the night as it was" {
   expect shown(tab, figures) == before
 }
 
+test "a sale and a hedge each survive a reload, and so do the lines of prices" {
+  set_time_limit(120s)
+  tab = open_night(7)
+  buy(tab, "Fjorland", 20)
+  hear_juries(tab, 2)
+  tab.click("Sell")
+  tab.click("Half")
+  tab.click(css("#deal"))
+  tab.reload()
+  expect shown(tab, "#cash, .held") == "♪1,412.26 | 10 tickets"
+
+  hear_juries(tab, 1)
+  tab.click("Hedge")
+  tab.click(css("#deal"))
+  before = shown(tab, figures)
+  line = tab.attribute(css("#row-fjorland polyline"), "points")
+  tab.reload()
+  expect shown(tab, figures) == before and tab.count(css(".held")) == 12
+  expect tab.attribute(css("#row-fjorland polyline"), "points") == line
+}
+
 test "a reload doesn't take back a jury that has begun to speak" {
   set_time_limit(120s)
   tab = open_night(7)
@@ -36,6 +57,21 @@ test "two tabs share one purse, and hear each jury once" {
   wait(20s)
   expect shown(first, "#cash, .progress") == "♪615.86 | 2 of 12 juries"
   expect shown(first, figures) == shown(second, figures)
+}
+
+test "a second tab can't bet at the old prices while the first hears a jury" {
+  set_time_limit(120s)
+  first = open_night(7)
+  second = open_tab("/")
+  first.click(css("#call"))
+  wait(1s)
+  expect shown(first, "#row-fjorland .price") == "♪16.30"
+  expect shown(second, "#row-fjorland .price") == "♪47.04"
+
+  // At 476 chances in 1,012, one ticket is worth 47.16, and its fee is 0.95.
+  buy(second, "Fjorland", 1)
+  wait(20s)
+  expect shown(first, "#cash, .progress") == "♪951.89 | 1 of 12 juries"
 }
 
 test "a save that's damaged or breaks the rules gives a fresh night" {
