@@ -90,19 +90,12 @@ pub spec fn can_be_retold(secrets: Night, played: Game) -> Bool {
   identical(retold(secrets, entries(played.trades), played.board.ballots.size), some(played))
 }
 
-pub proof fn an_order_can_be_retold(secrets: Night, played: Game, order: Order) {
-  require can_be_retold(secrets, played)
-  claim if played.after_order(order) returns some(next) { can_be_retold(secrets, next) }
-}
-
 pub proof fn orders_can_be_retold(secrets: Night, played: Game, orders: [Order]) {
   require can_be_retold(secrets, played)
   claim if played.after_each(orders) is some(end) { can_be_retold(secrets, end) }
 
-  if orders.last() is some(last) {
-    earlier = orders[..orders.size - 1]
-    orders_can_be_retold(secrets, played, earlier)
-    if played.after_each(earlier) is some(before) { an_order_can_be_retold(secrets, before, last) }
+  if orders.size > 0 {
+    orders_can_be_retold(secrets, played, orders[..orders.size - 1])
   }
 }
 

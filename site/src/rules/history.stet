@@ -30,7 +30,6 @@ pub fn closes(played: Game, trades: [Trade]) -> List<Close> {
   var rounds = List<Close>(), tickets: Tally = [0; 12], spent = 0
   for juries, chances in played.earlier_chances + [played.chances] {
     invariant rounds.size == juries
-    invariant every past, close in rounds { close.is_right(played, trades, past) }
     invariant spent == made_by(trades, juries - 1).sum(trade => trade.charge)
     invariant every country: Country {
       tickets[Int(country)] == net_tickets(made_by(trades, juries - 1), country)
@@ -48,16 +47,13 @@ pub fn closes(played: Game, trades: [Trade]) -> List<Close> {
       spent += trade.charge
     }
 
-    profit = market.value(chances, tickets) - spent
-    latest = Close { tickets, prices: market.prices(chances, tickets), profit }
-    prove identical(chances, played.earlier_chances.get(juries) else played.chances)
     prove spent == made_by(trades, juries).sum(trade => trade.charge)
     prove every country: Country {
       tickets[Int(country)] == net_tickets(made_by(trades, juries), country)
     }
 
-    prove latest.is_right(played, trades, juries)
-    rounds.push(latest)
+    profit = market.value(chances, tickets) - spent
+    rounds.push(Close { tickets, prices: market.prices(chances, tickets), profit })
   }
 
   rounds

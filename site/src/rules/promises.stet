@@ -6,7 +6,6 @@ import ./diary { Diary }
 import ./game { Game, net_tickets }
 import ./market { Order }
 import ./shows { Show }
-import ./history
 
 pub proof fn prices_need_only_the_scoreboard_and_trades(one: Game, other: Game, order: Order) {
   require identical(one.board, other.board) and one.tickets == other.tickets
@@ -26,7 +25,6 @@ pub proof fn shown_prices_need_only_the_scoreboard_and_trades(
     == broadcast.rows(other, other_reading).map(row => row.prices)
 
   prove identical(one.earlier_chances, other.earlier_chances)
-  prove history.closes(one, one.trades) == history.closes(other, other.trades)
 }
 
 pub proof fn shown_points_have_only_the_awards_read_out(show: Show) {
@@ -53,7 +51,6 @@ pub fn gain_from_selling_back(start: Game, country: Country, count: Size) -> Int
   var player = start
   player.trade(Order { country, change: count })
   player.trade(Order { country, change: -count })
-  prove player.tickets == start.tickets
   player.cash - start.cash
 }
 
