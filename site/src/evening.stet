@@ -6,19 +6,22 @@ import ./rules/broadcast
 import ./rules/diary { Diary }
 import ./rules/market { Order }
 import ./rules/night { NightNumber }
-import ./rules/rumors
+import ./rules/rumors { Rumor }
 import ./rules/shows { Show }
 
+// This is private, so that no view can read a ballot before it's announced.
 var show = Show(random_number())
 pub var is_reviewing = false
 
 live saved = storage.slot<Diary?>("douze-points-night", none, on.outside_change: resume())
 
-pub live tonight = @show.secrets
+pub live number = @show.secrets.number
 pub live play = @show.play
 pub live speaking = @show.speaking
-pub live gossip = rumors.rumors_for(@tonight)
+pub live gossip = rumors.rumors_for(@show.secrets)
 pub live latest = broadcast.latest(@play, @speaking)
+
+pub fn is_true(rumor: Rumor) -> Bool { rumor.is_true(@show.secrets) }
 
 pub fn random_number() -> NightNumber { 1 + Random.below(99_999) }
 

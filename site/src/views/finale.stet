@@ -106,7 +106,7 @@ view Truths() {
     for rumor in evening.gossip {
       <p class="rumor">
         <Whisper rumor={rumor}>
-          if rumor.is_true(evening.tonight) {
+          if evening.is_true(rumor) {
             <b class="gain">"True"</b>
           } else {
             <b class="loss">"False"</b>

@@ -16,7 +16,7 @@ pub view TopBar(on.start: NightNumber) {
   }
 
   <header class="top-bar">
-    <h1><em>"Douze Points"</em>" " <small>"Betting Night {evening.tonight.number}"</small></h1>
+    <h1><em>"Douze Points"</em>" " <small>"Betting Night {evening.number}"</small></h1>
     if not evening.play.board.is_final() { <Purse/> }
     <nav aria-label="Game">
       <button class="ghost small" on.click={@is_explaining = true}>"Rules"</button>
