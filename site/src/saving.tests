@@ -3,6 +3,7 @@ import ./playing { buy, hear_juries, open_night, shown }
 
 with test_tabs
 
+const save_key = "douze-points-night"
 const figures = "h1 small, .purse dd, .points, .quote, .held, .result, .progress"
 
 test "a reload brings back the night as it was" {
@@ -74,12 +75,39 @@ test "a second tab can't bet at the old prices while the first hears a jury" {
   expect shown(first, "#cash, .progress") == "♪951.89 | 1 of 12 juries"
 }
 
+test "a tab that slept through two juries can't bet at the old prices, or erase a bet" {
+  tab = open_night(7)
+  tab.type("Country", "Fjorland")
+  later = `{"number":7,"juries_called":2,"trades":[{"juries":0,"country":"elsinia","change":5}]}`
+  tab.store(:local, save_key, later, is_heard: false)
+  tab.click(css("#deal"))
+  expect shown(tab, "#cash, .progress") == "♪976.77 | 2 of 12 juries"
+  expect tab.stored(:local, save_key) == later and tab.is_disabled(css("#deal"))
+}
+
+test "a tab catches up as soon as it's looked at" {
+  tab = open_night(7)
+  tab.hide()
+  tab.store(:local, save_key, `{"number":7,"juries_called":2,"trades":[]}`, is_heard: false)
+  tab.show()
+  expect tab.is_visible("2 of 12 juries")
+}
+
+test "a slip that was filled in at the old prices is cleared when another tab calls a jury" {
+  first = open_night(7)
+  second = open_tab("/")
+  first.type("Country", "Fjorland")
+  expect first.is_enabled(css("#deal"))
+  hear_juries(second, 1)
+  expect first.is_disabled(css("#deal"))
+}
+
 test "a save that's damaged or breaks the rules gives a fresh night" {
   set_time_limit(120s)
   tab = open_night(7)
   tab.store(
     :local,
-    "douze-points-night",
+    save_key,
     each(
       "nonsense",
       `{"number":7,"juries_called":13,"trades":[]}`,
