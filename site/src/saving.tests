@@ -1,4 +1,4 @@
-import test_tabs { css, open_tab, wait }
+import test_tabs { css, open_tab, role, wait }
 import ./playing { buy, hear_juries, open_night, shown }
 
 with test_tabs
@@ -83,6 +83,46 @@ test "a tab that slept through two juries can't bet at the old prices, or erase 
   tab.click(css("#deal"))
   expect shown(tab, "#cash, .progress") == "♪976.77 | 2 of 12 juries"
   expect tab.stored(:local, save_key) == later and tab.is_disabled(css("#deal"))
+}
+
+test "no move in a tab that slept overwrites what was saved meanwhile" {
+  set_time_limit(120s)
+  tab = open_night(7)
+  buy(tab, "Fjorland", 20)
+  bet = `{"juries":0,"country":"fjorland","change":20}`
+  later = each(
+    `{"number":7,"juries_called":0,"trades":[` + "{bet},{bet}]}",
+    `{"number":7,"juries_called":1,"trades":[` + "{bet}]}",
+    `{"number":8,"juries_called":0,"trades":[` + "{bet}]}",
+  )
+  (juries, opener, move) = each(
+    (0, "Sell", css("#deal")),
+    (0, "Hedge", css("#deal")),
+    (0, "Buy", css("#call")),
+    (0, "New night", Text("Start")),
+    (12, "See how you did", Text("Play another night")),
+  )
+  hear_juries(tab, juries)
+  tab.click(opener)
+  tab.store(:local, save_key, later, is_heard: false)
+  tab.click(move)
+  expect tab.stored(:local, save_key) == later
+  expect shown(tab, figures) == shown(open_tab("/"), figures)
+}
+
+test "with no room to save, the night goes on and the player is told" {
+  tab = open_night(7)
+  tab.set_storage_full(true)
+  buy(tab, "Fjorland", 20)
+  hear_juries(tab, 2)
+  tab.hide()
+  tab.show()
+  expect shown(tab, ".held, .progress") == "2 of 12 juries | 20 tickets"
+  expect tab.has_text(role(:alert), "couldn't be saved")
+  tab.set_storage_full(false)
+  hear_juries(tab, 1)
+  tab.reload()
+  expect shown(tab, ".held, .progress") == "3 of 12 juries | 20 tickets"
 }
 
 test "a tab catches up as soon as it's looked at" {
