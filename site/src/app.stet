@@ -15,6 +15,11 @@ import ./views/whispers { Whispers }
 claim never uses Show.trade except [evening.trade]
 claim never uses Show.call_jury except [evening.call_jury]
 
+// None of them moves until it has looked for a save that this tab missed, and found none.
+claim before evening.trade(_) { evening.was_up_to_date returned true }
+claim before evening.call_jury() { evening.was_up_to_date returned true }
+claim before evening.start(_) { evening.was_up_to_date returned true }
+
 view Page() {
   <div class="dark arena">
     <TopBar on.start={start(value)}/>
@@ -38,6 +43,7 @@ view Page() {
 }
 
 fn start(number: NightNumber) {
+  if not evening.was_up_to_date() { return }
   evening.start(number)
   draft.set_mode(:buy)
   draft.clear()

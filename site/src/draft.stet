@@ -67,7 +67,14 @@ pub fn clear() {
   @hedge_percent = 0
 }
 
+// A slip was meant for the prices that this tab had before another tab's move.
+task clear_on_resuming {
+  restart on evening.times_resumed
+
+  clear()
+}
+
 // The slip is cleared afterward, so that a second click can't repeat the trade.
 pub fn submit() {
-  if evening.trade(@orders) { clear() }
+  if evening.was_up_to_date() and evening.trade(@orders) { clear() }
 }

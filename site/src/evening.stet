@@ -13,6 +13,9 @@ import ./rules/shows { Show }
 var show = Show(random_number())
 pub var is_reviewing = false
 
+// How many times this tab has taken up another tab's save.
+pub var times_resumed = 0
+
 live saved = storage.slot<Diary?>("douze-points-night", none, on.outside_change: resume())
 
 pub live number = @show.secrets.number
@@ -35,8 +38,27 @@ task resume_on_load {
   if saved_show() is some(earlier) { put_on(earlier) } else { save() }
 }
 
-// Takes up the saved night, which another tab has just changed.
-fn resume() { put_on(saved_show() else return) }
+// A tab isn't told of other tabs' saves while it's frozen, or in the back/forward cache.
+task catch_up_on_waking {
+  loop {
+    await Window.wait_for(["visibilitychange", "pageshow"])
+    @saved.read_again()
+  }
+}
+
+// Takes up any save that this tab has missed. If there was one, the caller drops its move, since
+// the player chose that without seeing it.
+pub fn was_up_to_date() -> Bool {
+  before = copy @times_resumed
+  @saved.read_again()
+  @times_resumed == before
+}
+
+// Takes up the saved night, which another tab has changed.
+fn resume() {
+  put_on(saved_show() else return)
+  @times_resumed += 1
+}
 
 fn saved_show() -> Show? { Show.resumed(try @saved.value) }
 

@@ -133,6 +133,14 @@ test "a tab catches up as soon as it's looked at" {
   expect tab.is_visible("2 of 12 juries")
 }
 
+test "looking away and back doesn't cut a jury short" {
+  tab = open_night(7)
+  tab.click(css("#call"))
+  tab.hide()
+  tab.show()
+  expect tab.is_visible("Elsinia is voting…")
+}
+
 test "a slip that was filled in at the old prices is cleared when another tab calls a jury" {
   first = open_night(7)
   second = open_tab("/")

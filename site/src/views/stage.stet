@@ -63,6 +63,7 @@ view Controls() {
 
 // A slip that's half filled in was meant for the old prices.
 fn call_jury() {
+  if not evening.was_up_to_date() { return }
   if evening.speaking is none { draft.clear() }
   evening.call_jury()
 }
