@@ -9,6 +9,31 @@ test "a save from the first version still gives the same cash and tickets" {
   expect played.cash == 1412_26 and played.held(:fjorland) == 10 and played.board.ballots.size == 3
 }
 
+fn replayed(text: Str) -> Game {
+  json.decode<Diary>(text).replay() else panic("it was allowed")
+}
+
+// A sum that changes with any chance or any award on the first sixty nights.
+fn fingerprint(last_fields: Str) -> Int {
+  var sum = 0
+  for number in 1..=60 {
+    played = replayed(`{"juries_called":12,"trades":[],"number":` + "{number}{last_fields}}")
+    chances = played.earlier_chances.flat_map(round => round.map(chance => chance * 1e6))
+    named = played.board.ballots.flat_map(ballot => ballot.recipients.map(country => Int(country)))
+    for part in chances.map(chance => chance.to_int_clamped()) + named {
+      sum = (sum * 31 + part) % 1_000_000_007
+    }
+  }
+
+  sum
+}
+
+// If this fails, people's saves would be repriced or refused.
+test "a saved night keeps its juries and its prices" {
+  set_time_limit(120s)
+  expect fingerprint("") == 912_989_160
+}
+
 test "a diary is refused if its trades couldn't have been made" {
   impossible: List<List<Entry>> = [
     [fjorland(-1, 5)],
