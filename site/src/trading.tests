@@ -149,3 +149,14 @@ test "the slip warns when the fee makes a ticket cost more than it could pay" {
   tab.type("Tickets", "1")
   expect shown(tab, ".terms") == "Pays ♪100.00 if Fjorland wins. That’s less than it costs!"
 }
+
+test "a country that could only tie, and would lose the tiebreak, is out" {
+  set_time_limit(120s)
+  tab = open_night(11)
+  buy(tab, "Istrel", 20)
+
+  // Istrel then has 91 points and three twelves, and Brisavia has 79 and one.
+  hear_juries(tab, 11)
+  expect shown(tab, "#row-brisavia .price, #payoff-brisavia .result") == "out | out"
+  expect tab.is_visible("Sure profit") and shown(tab, "#worst") == shown(tab, "#best")
+}

@@ -1,5 +1,5 @@
 import ./countries { Border }
-import ./night { Night }
+import ./night { Night, NightNumber }
 import ./samples { even_board, vote }
 
 test "songs that nobody can tell apart have about the same chance" {
@@ -34,6 +34,19 @@ test "chances add up to 1, and only a country that's out has none" {
     expect (chances.sum() - 1.0).abs() < 1e-9
     expect Country.all.all(country => (chances[Int(country)] > 0.0) == board.can_win(country))
   }
+}
+
+fn board_after(number: NightNumber, juries: Int) -> Scoreboard {
+  played = Night(number)
+  var board = copy played.opening
+  for ballot in played.ballots[..juries] { board.record(ballot) }
+  board
+}
+
+test "a country that would win on the tiebreak isn't priced as hopeless" {
+  // Kestria leads by 12 points and one twelve, and its own jury is last. If that gives Drumlia the
+  // twelve, as it would about one time in eight, Drumlia wins by the alphabet.
+  expect 0.08 < forecast(board_after(54, 11))[Int(Country.drumlia)] < 0.16
 }
 
 test "with four juries to go, the favorite wins about as often as the forecast says" {
