@@ -49,6 +49,39 @@ test "a country that would win on the tiebreak isn't priced as hopeless" {
   expect 0.08 < forecast(board_after(54, 11))[Int(Country.drumlia)] < 0.16
 }
 
+// One trial, played out with real ballots on a real scoreboard.
+fn play_out(take board: Scoreboard, surprises: [F64], edit rng: random.Rng) -> Country {
+  var rest = board
+  while rest.next_jury() is some(jury) {
+    var marks = [0; 12]
+    for singer in Country.all.filter(country => country != jury) {
+      luck = surprises[Int(singer)] + taste_spread * rng.normal()
+      mark = F64(rest.lineup.expected_mark(jury, singer)) + luck
+      marks[Int(singer)] = (mark * 1e12).to_int() else panic("a mark is finite")
+    }
+
+    rest.record(Ballot(jury, marks))
+  }
+
+  rest.winner() else panic("every jury has voted")
+}
+
+type Juries = Int where 0 <= it <= 12
+
+test "each trial has the winner that the scoreboard would name" (
+  number: NightNumber,
+  juries: Juries,
+) {
+  set_time_limit(120s)
+  board = board_after(number, juries)
+  outlook = Outlook(board)
+  surprises = Night(number).surprises.map(surprise => F64(surprise))
+  var rng = random.new(number), twin = random.new(number)
+  for _ in 0..50 {
+    expect outlook.imagine_winner(surprises, edit rng) == play_out(board, surprises, edit twin)
+  }
+}
+
 test "with four juries to go, the favorite wins about as often as the forecast says" {
   set_time_limit(120s)
   var promised = 0.0, won = 0.0

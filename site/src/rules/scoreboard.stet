@@ -114,7 +114,19 @@ pub fn Scoreboard.winner(self) -> Country? {
 
 // A country is out once twelve points from every jury that's left wouldn't catch the leader.
 pub fn Scoreboard.can_win(self, country: Country) -> Bool {
+  claim result == every rival: Country { rival == country or @could_end_ahead(country, rival) }
+
   if @is_final() { country == @leader() } else { @reach(country) >= @points(@leader()) }
+}
+
+// Whether a country would end ahead of a rival that got no more, if it got every twelve that it can.
+spec fn Scoreboard.could_end_ahead(self, country: Country, rival: Country) -> Bool {
+  to_come = @waiting.count(jury => jury != country)
+  lead = @points(country) + 12 * to_come - @points(rival)
+  lead_in_twelves = @twelves(country) + to_come - @twelves(rival)
+  if lead != 0 { return lead > 0 }
+  if lead_in_twelves != 0 { return lead_in_twelves > 0 }
+  Int(country) < Int(rival)
 }
 
 pub fn Scoreboard.contenders(self) -> List<Country> {
