@@ -115,8 +115,8 @@ test "a row's line follows its price" {
   tab = open_night(7)
   hear_juries(tab, 2)
 
-  // Fjorland's price goes from 16.30 to 47.04, and then to 76.38 at the top of the box.
-  expect tab.attribute(css("#row-fjorland polyline"), "points") == "2,19.3 32,10.5 62,2.0"
+  // Fjorland's price goes from 16.30 to 46.15, and then to 75.99 at the top of the box.
+  expect tab.attribute(css("#row-fjorland polyline"), "points") == "2,19.3 32,10.6 62,2.0"
 }
 
 test "clicking and typing at random breaks nothing" {

@@ -20,21 +20,21 @@ test "selling half of the winner does worse than holding it" {
   hear_juries(tab, 2)
   tab.click("Sell")
   tab.click("Half")
-  tab.click("Sell 10 for ♪773.98")
+  tab.click("Sell 10 for ♪770.40")
   finish(tab, 10)
   expect tab.is_visible("Fjorland wins with 103 points")
   expect shown(tab, ".champion p").ends_with(", 5 points ahead of Elsinia")
-  expect shown(tab, ".trading dd") == "+♪1,412.26 | After 2 trades, you go home with ♪2,412.26."
+  expect shown(tab, ".trading dd") == "+♪1,408.68 | After 2 trades, you go home with ♪2,408.68."
   expect shown(tab, ".holding dd") == "+♪1,638.28 | That was 20 tickets on Fjorland, for ♪361.72."
-  expect tab.is_visible("Sitting on your hands would have left you ♪226.02 better off.")
+  expect tab.is_visible("Sitting on your hands would have left you ♪229.60 better off.")
   expect shown(tab, ".rumor b") == "True | True | True | True"
   expect tab.texts(css(".ledger td")) == [
     "Bought 20 on Fjorland", "0", "−♪361.72", "+♪1,638.28",
-    "Sold 10 on Fjorland", "2", "+♪773.98", "−♪226.02",
+    "Sold 10 on Fjorland", "2", "+♪770.40", "−♪229.60",
   ]
 
-  traded = line([220, 143, 75, 62, 55, 52, 50, 56, 60, 53, 55, 79, 47])
-  held = line([220, 143, 73, 47, 35, 29, 25, 37, 44, 30, 35, 81, 20])
+  traded = line([220, 145, 76, 62, 56, 53, 50, 57, 61, 54, 56, 79, 48])
+  held = line([220, 145, 74, 47, 35, 29, 25, 37, 46, 31, 35, 81, 20])
   expect tab.attribute(css("polyline.trading"), "points") == traded
   expect tab.attribute(css("polyline.holding"), "points") == held
   expect shown(tab, ".course text") == "+1,638 | 0"
@@ -49,8 +49,8 @@ test "switching to the winner beats a first bet that lost" {
   buy(tab, "Elsinia", 5)
   buy(tab, "Fjorland", 20)
   finish(tab, 12)
-  expect shown(tab, ".figure") == "+♪1,615.86 | −♪23.23"
-  expect tab.is_visible("Your trading beat your first bet by ♪1,639.09.")
+  expect shown(tab, ".figure") == "+♪1,615.36 | −♪23.75"
+  expect tab.is_visible("Your trading beat your first bet by ♪1,639.11.")
 }
 
 // Reads an amount such as "−♪1,234.50", in hundredths.
@@ -65,12 +65,12 @@ test "a hedge's trades add up to what it gave away, before and after a reload" {
   buy(tab, "Fjorland", 20)
   hear_juries(tab, 2)
   tab.click("Hedge")
-  tab.click("Lock in +♪423.80")
+  tab.click("Lock in +♪420.08")
   finish(tab, 10)
-  expect shown(tab, ".figure") == "+♪1,423.80 | +♪1,638.28"
-  expect tab.is_visible("Sitting on your hands would have left you ♪214.48 better off.")
+  expect shown(tab, ".figure") == "+♪1,420.08 | +♪1,638.28"
+  expect tab.is_visible("Sitting on your hands would have left you ♪218.20 better off.")
   hindsight = tab.texts(css(".ledger td b")).map(text => amount(text))
-  expect hindsight.size == 12 and hindsight[0] == 1638_28 and hindsight.sum() == 1423_80
+  expect hindsight.size == 12 and hindsight[0] == 1638_28 and hindsight.sum() == 1420_08
   before = shown(tab, ".finale")
   tab.reload()
   expect shown(tab, ".finale") == before

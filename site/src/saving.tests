@@ -25,7 +25,7 @@ test "a sale and a hedge each survive a reload, and so do the lines of prices" {
   tab.click("Half")
   tab.click(css("#deal"))
   tab.reload()
-  expect shown(tab, "#cash, .held") == "♪1,412.26 | 10 tickets"
+  expect shown(tab, "#cash, .held") == "♪1,408.68 | 10 tickets"
 
   hear_juries(tab, 1)
   tab.click("Hedge")
@@ -56,7 +56,7 @@ test "two tabs share one purse, and hear each jury once" {
   wait(2s)
   second.click(css("#call"))
   wait(20s)
-  expect shown(first, "#cash, .progress") == "♪615.86 | 2 of 12 juries"
+  expect shown(first, "#cash, .progress") == "♪615.36 | 2 of 12 juries"
   expect shown(first, figures) == shown(second, figures)
 }
 
@@ -67,12 +67,12 @@ test "a second tab can't bet at the old prices while the first hears a jury" {
   first.click(css("#call"))
   wait(1s)
   expect shown(first, "#row-fjorland .price") == "♪16.30"
-  expect shown(second, "#row-fjorland .price") == "♪47.04"
+  expect shown(second, "#row-fjorland .price") == "♪46.15"
 
-  // At 476 chances in 1,012, one ticket is worth 47.16, and its fee is 0.95.
+  // At 467 chances in 1,012, one ticket is worth 46.27, and its fee is 0.93.
   buy(second, "Fjorland", 1)
   wait(20s)
-  expect shown(first, "#cash, .progress") == "♪951.89 | 1 of 12 juries"
+  expect shown(first, "#cash, .progress") == "♪952.80 | 1 of 12 juries"
 }
 
 test "a tab that slept through two juries can't bet at the old prices, or erase a bet" {
@@ -148,6 +148,20 @@ test "a slip that was filled in at the old prices is cleared when another tab ca
   expect first.is_enabled(css("#deal"))
   hear_juries(second, 1)
   expect first.is_disabled(css("#deal"))
+}
+
+test "a night from the first edition is played to its end at that edition's prices" {
+  set_time_limit(120s)
+  tab = open_night(7)
+
+  // Today these tickets would cost far more than the stake.
+  bet = `{"juries":11,"country":"drumlia","change":400}`
+  tab.store(:local, save_key, `{"number":54,"juries_called":11,"trades":[` + "{bet}]}")
+  tab.reload()
+  expect shown(tab, "#cash, .held") == "♪468.47 | 400 tickets"
+  hear_juries(tab, 1)
+  tab.reload()
+  expect shown(tab, ".holding dd").ends_with("That was 400 tickets on Drumlia, for ♪531.53.")
 }
 
 test "a save that's damaged or breaks the rules gives a fresh night" {

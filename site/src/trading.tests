@@ -1,5 +1,5 @@
 // The amounts here were worked out apart from the program, from the bookmaker's formula and night
-// 7's forecasts. Those give Fjorland 165 chances in 1,012 at first, then 476, and then 773.
+// 7's forecasts. Those give Fjorland 165 chances in 1,012 at first, then 467, and then 769.
 import test_tabs { BrowserTab, css }
 import ./playing { buy, hear_juries, open_night, shown }
 
@@ -17,7 +17,7 @@ test "a purchase costs what its button said, and moves the prices" {
   expect shown(tab, "#row-fjorland .held") == "20 tickets"
   expect shown(tab, "#row-fjorland .price, #row-kestria .price") == "♪19.22 | ♪13.35"
   hear_juries(tab, 1)
-  expect shown(tab, "#row-fjorland .quote > *") == "♪52.03 | ▲ 32.81"
+  expect shown(tab, "#row-fjorland .quote > *") == "♪51.14 | ▲ 31.92"
 }
 
 test "selling straight back loses the two fees" {
@@ -35,8 +35,8 @@ test "selling half after good news leaves a sure profit" {
   expect not tab.is_visible("Sure profit")
   tab.click("Sell")
   tab.click("Half")
-  tab.click("Sell 10 for ♪773.98")
-  expect tab.is_visible("Sure profit") and shown(tab, "#worst") == "+♪412.26"
+  tab.click("Sell 10 for ♪770.40")
+  expect tab.is_visible("Sure profit") and shown(tab, "#worst") == "+♪408.68"
 }
 
 test "the map, the presets and the slider fill in the slip" {
@@ -98,13 +98,13 @@ test "the chart previews a trade, and then shows the result under every winner" 
   buy(tab, "Fjorland", 20)
   tab.type("Country", "Elsinia")
   tab.type("Tickets", "5")
-  results = "−384 | −384 | −384 | −384 | +116 | +1,616 | −384 | −384 | −384 | −384 | −384 | −384"
+  results = "−385 | −385 | −385 | −385 | +115 | +1,615 | −385 | −385 | −385 | −385 | −385 | −385"
   expect shown(tab, ".preview .result") == results and shown(tab, "#worst") == "−♪361.72"
   expect has_style(tab, "#payoff-elsinia .outline", ["--start:1.1%", "--length:17.9%"])
-  tab.click("Buy 5 for ♪22.42")
+  tab.click("Buy 5 for ♪22.92")
   expect shown(tab, ".result") == results and tab.count(css(".preview")) == 0
 
-  // The chart spans 2,000 notes, of which 384.14 are below zero.
+  // The chart spans 2,000 notes, of which 384.64 are below zero.
   expect has_style(tab, ".payoffs ul", ["--zero:19.2%"])
   expect has_style(tab, "#payoff-aldmark .loss", ["--start:0%", "--length:19.2%"])
   expect has_style(tab, "#payoff-elsinia .gain", ["--start:19.2%", "--length:5.8%"])
@@ -130,16 +130,16 @@ test "a hedge locks in the profit that it names, once, and later juries can't ta
   buy(tab, "Fjorland", 20)
   hear_juries(tab, 2)
   tab.click("Hedge")
-  expect shown(tab, ".slip dd") == "−♪361.72 → +♪423.80 | +♪1,638.28 → +♪1,423.80"
+  expect shown(tab, ".slip dd") == "−♪361.72 → +♪420.08 | +♪1,638.28 → +♪1,420.08"
   expect shown(tab, ".terms") == "Buys 110 tickets across 11 countries. Fees are included."
   tab.type("How much to hedge", "100")
-  expect shown(tab, "#deal") == "Lock in +♪1,191.94"
-  expect tab.texts(css(".preview .result")).all(text => text == "+1,192")
+  expect shown(tab, "#deal") == "Lock in +♪1,184.30"
+  expect tab.texts(css(".preview .result")).all(text => text == "+1,184")
   tab.type("How much to hedge", "50")
   tab.double_click(css("#deal"))
-  expect shown(tab, ".purse dd") == "♪423.80 | +♪423.80 | +♪1,423.80"
+  expect shown(tab, ".purse dd") == "♪420.08 | +♪420.08 | +♪1,420.08"
   hear_juries(tab, 9)
-  expect shown(tab, "#worst") == "+♪423.80" and tab.is_visible("All green. You win whoever wins.")
+  expect shown(tab, "#worst") == "+♪420.08" and tab.is_visible("All green. You win whoever wins.")
 }
 
 test "the slip warns when the fee makes a ticket cost more than it could pay" {

@@ -4,6 +4,7 @@ import ./countries { Country }
 import ./game { Game }
 import ./history
 import ./market
+import ./scoreboard { rank }
 
 // What a jury has said so far: `named[i]` got `awards[i]`. The rest of its ballot isn't here, so
 // nothing that's drawn from a Reading can give that away.
@@ -93,7 +94,8 @@ pub fn rows(played: Game, speaking: Reading?) -> List<Row> {
     twelves[index] = played.board.twelves(country) + if award == top_award { 1 } else { 0 }
   }
 
-  ranked = Country.all.sorted_by(country => (-points[Int(country)], -twelves[Int(country)]))
+  ranked =
+    Country.all.sorted_by(country => rank(country, points[Int(country)], twelves[Int(country)]))
   closes = history.closes(played, played.trades)
   spec present = closes[closes.size - 1]
   prove present.is_right(played, played.trades, played.board.ballots.size)

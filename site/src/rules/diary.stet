@@ -2,12 +2,19 @@
 import json { Json }
 import ./countries { Country }
 import ./game { Game, Trade }
+import ./lineup { Edition }
 import ./market { Order }
 import ./night { Night, NightNumber }
 
 pub data Entry { juries: Int, country: Country, change: Int }
 
-pub data Diary { number: NightNumber, juries_called: Size, trades: List<Entry> }
+pub data Diary {
+  number: NightNumber,
+  juries_called: Size,
+  trades: List<Entry>,
+  edition: Edition = :first,  // The first edition's saves didn't say.
+}
+
 pub Diary is Json
 
 fn Entry.new(trade: Trade) -> Entry {
@@ -17,19 +24,20 @@ fn Entry.new(trade: Trade) -> Entry {
 fn Entry.order(self) -> Order { Order { country: @country, change: @change } }
 
 // A jury counts as soon as it's called, so that a reload can't be used to bet on points once seen.
-pub fn Diary.new(number: NightNumber, played: Game, is_jury_speaking: Bool) -> Diary {
+pub fn Diary.new(secrets: Night, played: Game, is_jury_speaking: Bool) -> Diary {
   Diary {
-    number,
+    number: secrets.number,
     juries_called: played.board.ballots.size + if is_jury_speaking { 1 } else { 0 },
     trades: played.trades.map(trade => Entry(trade)),
+    edition: secrets.edition(),
   }
 }
 
 // Returns none if the diary tells of something that the rules don't allow.
 pub fn Diary.replay(self) -> Game? {
-  claim identical(result, retold(Night(@number), @trades, @juries_called))
+  claim identical(result, retold(Night(@number, @edition), @trades, @juries_called))
 
-  secrets = Night(@number)
+  secrets = Night(@number, @edition)
   var played = try opening_game(secrets)
   for at, entry in @trades {
     invariant identical(some(played), after_entries(secrets, @trades[..at]))

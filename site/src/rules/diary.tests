@@ -28,10 +28,11 @@ fn fingerprint(last_fields: Str) -> Int {
   sum
 }
 
-// If this fails, people's saves would be repriced or refused.
+// If this fails, people's saves would be repriced or refused. Make the change in a new Edition.
 test "a saved night keeps its juries and its prices" {
   set_time_limit(120s)
   expect fingerprint("") == 912_989_160
+  expect fingerprint(`,"edition":"second"`) == 981_304_342
 }
 
 test "a diary is refused if its trades couldn't have been made" {
@@ -46,7 +47,8 @@ test "a diary is refused if its trades couldn't have been made" {
     [fjorland(0, Int.max_value())],
     [fjorland(0, Int.min_value())],
   ]
+  edition = each(Edition.all)
   for trades in impossible {
-    expect Diary { number: 7, juries_called: 12, trades }.replay() is none
+    expect Diary { number: 7, juries_called: 12, trades, edition }.replay() is none
   }
 }

@@ -2,8 +2,8 @@
 import random
 import ./ballots { Ballot, awards }
 import ./countries { Country }
-import ./lineup { Lineup, surprise_spread, taste_spread }
-import ./scoreboard { Scoreboard }
+import ./lineup { Edition, Lineup, surprise_spread, taste_spread }
+import ./scoreboard { Scoreboard, rank }
 
 const trials = 1000
 
@@ -66,13 +66,20 @@ fn unexplained_mark(singer: Country, ballot: Ballot, songs: Lineup) -> F64 {
 data Mark { singer: Country, value: F64 }
 
 // What every trial starts from. `expected` has a list of marks for each jury that's waiting.
-data Outlook { points: List<Int>, contenders: List<Country>, expected: List<List<Mark>> }
+data Outlook {
+  edition: Edition,
+  points: List<Int>,
+  twelves: List<Int>,
+  contenders: List<Country>,
+  expected: List<List<Mark>>,
+}
 
 fn Outlook.new(board: Scoreboard) -> Outlook {
   Outlook {
+    edition: board.lineup.edition,
     points: Country.all.map(country => board.points(country)),
-    // Ties are rare, so a trial settles them by the twelves that have already been given.
-    contenders: board.contenders().sorted_by(country => -board.twelves(country)),
+    twelves: Country.all.map(country => board.twelves(country)),
+    contenders: board.contenders(),
     expected: board.waiting.map(jury => expected_marks(jury, board.lineup)),
   }
 }
@@ -83,7 +90,7 @@ fn expected_marks(jury: Country, songs: Lineup) -> List<Mark> {
 }
 
 fn Outlook.imagine_winner(self, surprises: [F64], edit rng: random.Rng) -> Country {
-  var totals = copy @points
+  var totals = copy @points, twelves = copy @twelves
   for expected in @expected {
     var marks = copy expected
     for edit mark in marks {
@@ -92,7 +99,9 @@ fn Outlook.imagine_winner(self, surprises: [F64], edit rng: random.Rng) -> Count
 
     marks.sort_with((a, b) => a.value < b.value)
     for place, mark in marks[1..] { totals[Int(mark.singer)] += awards[place] }
+    if @edition != :first { twelves[Int(marks[marks.size - 1].singer)] += 1 }
   }
 
-  @contenders.min_by(country => -totals[Int(country)]) else panic("someone can always win")
+  @contenders.min_by(country => rank(country, totals[Int(country)], twelves[Int(country)]))
+    else panic("someone can always win")
 }

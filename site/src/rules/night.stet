@@ -3,7 +3,7 @@
 import random { Rng }
 import ./ballots { Ballot }
 import ./countries { Country, Tally, borders }
-import ./lineup { Lineup, Stars, taste_spread }
+import ./lineup { Edition, Lineup, Stars, latest_edition, taste_spread }
 import ./scoreboard { Scoreboard }
 
 const friendships_a_night = 8
@@ -23,21 +23,23 @@ pub data Night {
   ballots: List<Ballot>,  // These are in the order in which the juries are called.
 }
 
-pub fn Night.new(number: NightNumber) -> Night {
-  claim result.number == number
+pub fn Night.new(number: NightNumber, edition: Edition = latest_edition) -> Night {
+  claim result.number == number and result.edition() == edition
 
   var rng = random.new(number), press = star_deck, surprises = surprise_deck, draw = [0; 12]
   rng.shuffle(edit press)
   rng.shuffle(edit surprises)
   for edit lot in draw { lot = rng.below(1_000_000) }
 
-  opening =
-    Scoreboard(Lineup { press, friendships: rng.sample(borders, friendships_a_night) }, draw)
+  friendships = rng.sample(borders, friendships_a_night)
+  opening = Scoreboard(Lineup { press, friendships, edition }, draw)
   var cast = List<Ballot>()
   for jury in opening.waiting { cast.push(judge(jury, opening.lineup, surprises, edit rng)) }
 
   Night { number, opening, surprises, ballots: cast }
 }
+
+pub fn Night.edition(self) -> Edition { @opening.lineup.edition }
 
 fn judge(jury: Country, songs: Lineup, surprises: Tally, edit rng: Rng) -> Ballot {
   var marks = surprises

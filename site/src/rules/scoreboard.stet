@@ -36,6 +36,11 @@ pub fn Scoreboard.record(edit self, ballot: Ballot) {
     @points(country) == (old self).points(country) + ballot.points_for(country)
   }
 
+  claim every country: Country {
+    @twelves(country)
+      == (old self).twelves(country) + if ballot.points_for(country) == 12 { 1 } else { 0 }
+  }
+
   // The past stays as it was.
   claim @looked_like(old self, old @ballots.size)
   claim every juries in 0..old @ballots.size {
@@ -69,8 +74,12 @@ pub fn Scoreboard.twelves(self, country: Country) -> Int {
   @ballots.count(ballot => ballot.points_for(country) == top_award)
 }
 
-// The leader comes first. A tie goes to the country with more twelves, and then to the one that
-// sang first.
+// What countries are sorted by, with the leader first. A tie goes to the country with more twelves,
+// and then to the one that sang first.
+pub fn rank(country: Country, points: Int, twelves: Int) -> (Int, Int, Int) {
+  (-points, -twelves, Int(country))
+}
+
 pub fn Scoreboard.standings(self) -> List<Country> {
   claim is_permutation(result, Country.all)
   claim every lower in 0..result.size {
@@ -81,7 +90,7 @@ pub fn Scoreboard.standings(self) -> List<Country> {
     every higher in 0..lower { @is_ahead(result[higher], result[lower]) }
   }
 
-  Country.all.sorted_by(country => (-@points(country), -@twelves(country)))
+  Country.all.sorted_by(country => rank(country, @points(country), @twelves(country)))
 }
 
 pub spec fn Scoreboard.is_ahead(self, one: Country, other: Country) -> Bool {
@@ -112,14 +121,22 @@ pub fn Scoreboard.winner(self) -> Country? {
   if @is_final() { @leader() } else { none }
 }
 
-// A country is out once twelve points from every jury that's left wouldn't catch the leader.
+// A country is out once twelve points from every jury that's left wouldn't take it past the leader.
 pub fn Scoreboard.can_win(self, country: Country) -> Bool {
-  claim result == every rival: Country { rival == country or @could_end_ahead(country, rival) }
+  spec has_hope = every rival: Country { rival == country or @could_end_ahead(country, rival) }
+  claim if has_hope { result }
+  claim if result and @lineup.edition != :first { has_hope }
 
-  if @is_final() { country == @leader() } else { @reach(country) >= @points(@leader()) }
+  leader = @leader()
+  if @is_final() { return country == leader }
+  to_come = @waiting.count(jury => jury != country)
+  reach = @points(country) + top_award * to_come
+  if @lineup.edition == :first { return reach >= @points(leader) }
+  rank(country, reach, @twelves(country) + to_come)
+    <= rank(leader, @points(leader), @twelves(leader))
 }
 
-// Whether a country would end ahead of a rival that got no more, if it got every twelve that it can.
+// Whether every twelve that a country can still get would put it ahead of a rival who got nothing.
 spec fn Scoreboard.could_end_ahead(self, country: Country, rival: Country) -> Bool {
   to_come = @waiting.count(jury => jury != country)
   lead = @points(country) + 12 * to_come - @points(rival)
@@ -134,8 +151,4 @@ pub fn Scoreboard.contenders(self) -> List<Country> {
   claim result.has(@leader())
 
   Country.all.filter(country => @can_win(country))
-}
-
-fn Scoreboard.reach(self, country: Country) -> Int {
-  @points(country) + top_award * @waiting.count(jury => jury != country)
 }

@@ -28,10 +28,18 @@ test "a tie goes to the country with more twelves" {
   expect board.winner() == :brisavia
 }
 
-test "a country that can only draw level is still in the race" {
+test "a country that can only draw level is out if it has too few twelves" {
   var board = even_board()
   vote(edit board, 10, [:aldmark, :brisavia])
   vote(edit board, 1, [:brisavia, :corvenna, :aldmark])
+  expect board.points(:aldmark) - board.points(:brisavia) == 12
+  expect not board.can_win(:brisavia)
+}
+
+test "a country that can only draw level is still in the race if it would win the tie" {
+  var board = even_board()
+  vote(edit board, 8, [:brisavia, :aldmark])
+  vote(edit board, 3, [:aldmark, :corvenna, :drumlia, :elsinia, :fjorland, :galdova, :brisavia])
   expect board.points(:aldmark) - board.points(:brisavia) == 12
   expect board.can_win(:brisavia)
 }

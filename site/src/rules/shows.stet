@@ -19,7 +19,7 @@ pub type Show {
   }
 
   // The night's number and the list of trades are enough to play it all again.
-  claim identical(@secrets, Night(@secrets.number))
+  claim identical(@secrets, Night(@secrets.number, @secrets.edition()))
   claim diary.can_be_retold(@secrets, @play)
 
   // No trade is made while a jury speaks.
@@ -48,17 +48,17 @@ pub fn Show.new(number: NightNumber) -> Show {
 pub fn Show.resumed(saved: Diary) -> Show? {
   claim (result is none) == (saved.replay() is none)
   claim if result is some(show) {
-    identical(show.secrets, Night(saved.number))
+    identical(show.secrets, Night(saved.number, saved.edition))
       and identical(some(show.play), saved.replay())
       and show.speaking is none
   }
 
-  secrets = Night(saved.number)
+  secrets = Night(saved.number, saved.edition)
   proof diary.retelling_is_faithful(secrets, saved.trades, saved.juries_called)
   Show { secrets, play: try saved.replay() }
 }
 
-pub fn Show.to_diary(self) -> Diary { Diary(@secrets.number, @play, @speaking is not none) }
+pub fn Show.to_diary(self) -> Diary { Diary(@secrets, @play, @speaking is not none) }
 
 // The juries that have begun to speak, whether or not they've finished.
 pub spec fn Show.juries_called(self) -> Int {
