@@ -96,6 +96,10 @@ pub fn rows(played: Game, speaking: Reading?) -> List<Row> {
 
   ranked =
     Country.all.sorted_by(country => rank(country, points[Int(country)], twelves[Int(country)]))
+  prove every lower in 0..ranked.size {
+    every higher in 0..lower { points[Int(ranked[higher])] >= points[Int(ranked[lower])] }
+  }
+
   closes = history.closes(played, played.trades)
   spec present = closes[closes.size - 1]
   prove present.is_right(played, played.trades, played.board.ballots.size)

@@ -90,7 +90,12 @@ pub fn Scoreboard.standings(self) -> List<Country> {
     every higher in 0..lower { @is_ahead(result[higher], result[lower]) }
   }
 
-  Country.all.sorted_by(country => rank(country, @points(country), @twelves(country)))
+  ranked = Country.all.sorted_by(country => rank(country, @points(country), @twelves(country)))
+  prove every lower in 0..ranked.size {
+    every higher in 0..lower { ranked[higher] != ranked[lower] }
+  }
+
+  ranked
 }
 
 pub spec fn Scoreboard.is_ahead(self, one: Country, other: Country) -> Bool {
