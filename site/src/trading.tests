@@ -160,3 +160,14 @@ test "a country that could only tie, and would lose the tiebreak, is out" {
   expect shown(tab, "#row-brisavia .price, #payoff-brisavia .result") == "out | out"
   expect tab.is_visible("Sure profit") and shown(tab, "#worst") == shown(tab, "#best")
 }
+
+test "arrowing from one holding to another doesn't turn a sale into a purchase" {
+  set_time_limit(120s)
+  tab = open_night(7)
+  buy(tab, "Corvenna", 5)
+  buy(tab, "Aldmark", 3)
+  tab.click("Sell")
+  tab.press_in("Country", "down")
+  tab.press("down")
+  expect tab.value("Country") == "corvenna" and shown(tab, "#deal").starts_with("Sell 5 for")
+}
