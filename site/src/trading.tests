@@ -2,6 +2,7 @@
 // 7's forecasts. Those give Fjorland 165 chances in 1,012 at first, then 467, and then 769.
 import test_tabs { BrowserTab, css }
 import ./playing { buy, hear_juries, open_night, shown }
+import ./rules/countries { Country }
 
 with test_tabs
 
@@ -170,4 +171,17 @@ test "arrowing from one holding to another doesn't turn a sale into a purchase" 
   tab.press_in("Country", "down")
   tab.press("down")
   expect tab.value("Country") == "corvenna" and shown(tab, "#deal").starts_with("Sell 5 for")
+}
+
+test "the slip is the same whichever countries were passed on the way" (passed: [Country; 3]) {
+  set_time_limit(120s)
+  tab = open_night(7)
+  buy(tab, "Corvenna", 5)
+  for mode in ["Sell", "Buy"] {
+    tab.click(mode)
+    direct = shown(tab, ".terms, #deal")
+    for country in passed { tab.type("Country", country.title) }
+    tab.type("Country", "Corvenna")
+    expect shown(tab, ".terms, #deal") == direct
+  }
 }
