@@ -48,6 +48,12 @@ pub fn pick(chosen: Country) {
   set_mode(if can_sell { :sell } else { :buy })
 }
 
+// This keeps the kind of trade, since the arrow keys choose every country that they pass.
+pub fn set_country(chosen: Country) {
+  @country = chosen
+  set_mode(@mode)
+}
+
 pub fn set_mode(chosen: Mode) {
   @mode = chosen
   @hedge_percent = usual_hedge

@@ -33,7 +33,7 @@ pub view OrderForm() {
 view Song(country: Country) {
   <div class="song">
     <Flag country={country}/>
-    <select aria-label="Country" value={country} on.change={draft.pick(value)}>
+    <select aria-label="Country" value={country} on.change={draft.set_country(value)}>
       for choice in Country.all { <option value={choice.name}>{choice.title}</option> }
     </select>
     <p><i>"“{country.song}”"</i>" by {country.artist}"</p>
