@@ -2,7 +2,7 @@
 //   Elsinia  10  1  6  0  0  12  8  4  5  2  3   7
 //   Istrel    7  6  1  5  8  12  4  3  0  2  0  10
 import test_tabs { css, open_tab, wait }
-import ./playing { hear_juries, open_night, shown, start_night }
+import ./playing { buy, hear_juries, open_night, shown, start_night }
 import ./views/atlas
 
 with test_tabs
@@ -117,6 +117,17 @@ test "a row's line follows its price" {
 
   // Fjorland's price goes from 16.30 to 46.15, and then to 75.99 at the top of the box.
   expect tab.attribute(css("#row-fjorland polyline"), "points") == "2,19.3 32,10.6 62,2.0"
+}
+
+test "a jury's award doesn't hide the tickets held on a narrow phone" {
+  set_time_limit(120s)
+  tab = open_night(7)
+  tab.resize(320, 640)
+  buy(tab, "Fjorland", 20)
+  hear_juries(tab, 1)
+  wait(2s)
+  award = tab.bounding_box(css("#row-fjorland .award"))
+  expect not tab.bounding_box(css("#row-fjorland .held")).overlaps(award)
 }
 
 test "clicking and typing at random breaks nothing" {
