@@ -130,6 +130,21 @@ test "a jury's award doesn't hide the tickets held on a narrow phone" {
   expect not tab.bounding_box(css("#row-fjorland .held")).overlaps(award)
 }
 
+test "names, holdings, prices and the order of juries have room at every width" {
+  set_time_limit(120s)
+  tab = open_night(7)
+  hear_juries(tab, 2)
+  buy(tab, "Drumlia", 100)  // It has five stars, which leave the least room.
+  wait(2s)
+  for width in [320, 340, 360, 379, 380, 459, 460, 819, 820, 1179, 1180, 1600] {
+    tab.resize(width, 700)
+    cramped = ["html", ".entry", ".name", ".quote", ".roll", ".purse dd"].filter(
+      part => tab.overflows_horizontally(css(part))
+    )
+    expect "{width}: {cramped.join(" ")}" == "{width}: "
+  }
+}
+
 test "clicking and typing at random breaks nothing" {
   set_time_limit(120s)
   tab = open_night(7)
