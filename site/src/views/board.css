@@ -42,3 +42,7 @@ li { position: absolute; inset: 0 0 auto; height: calc(100% / 12); margin: 0; pa
   .entry { grid-template-columns: 16px 30px 1fr 36px 34px 68px; }
   .trend { display: none; }
 }
+
+@media (width < 380px) {
+  .entry { --flag-width: 20px; grid-template-columns: 16px 20px 1fr 30px 34px 68px; gap: 4px; padding: 0 4px; }
+}

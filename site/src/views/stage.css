@@ -1,5 +1,5 @@
 .stage { background: radial-gradient(90% 70% at 50% 55%, #27308a, transparent), var(--card); }
-.roll { --flag-width: 20px; display: flex; justify-content: center; gap: 6px; margin: 0; padding: 0; }
+.roll { --flag-width: 20px; display: flex; justify-content: center; gap: min(6px, 0.9vw); margin: 0; padding: 0; }
 .roll li { display: flex; margin: 0; border-radius: 3px; }
 .roll .voted { opacity: 0.25; }
 .roll [aria-current="true"] { outline: 2px solid white; }
