@@ -55,3 +55,17 @@ test "the public lineup gives no hint of a song's surprise" {
   // Luck alone moves each sum by up to about 2,200.
   expect by_stars.all(sum => sum.abs() < 7000)
 }
+
+test "nor do the order of the juries or the friendships" {
+  var by_turn = [0; 12], of_friends = 0
+  for number in 1..=1000 {
+    night = Night(number)
+    for turn, jury in night.opening.waiting { by_turn[turn] += night.surprises[Int(jury)] }
+    for border in night.opening.lineup.friendships {
+      of_friends += night.surprises[Int(border.one)] + night.surprises[Int(border.other)]
+    }
+  }
+
+  // Luck alone moves each turn's sum by about 1,400, and the friends' by about 4,700.
+  expect by_turn.all(sum => sum.abs() < 4500) and of_friends.abs() < 15_000
+}

@@ -4,6 +4,7 @@ import ./ballots { Ballot, awards }
 import ./broadcast { Reading }
 import ./diary { Diary }
 import ./game { Game }
+import ./lineup { latest_edition }
 import ./market { Order }
 import ./night { Night, NightNumber }
 
@@ -40,6 +41,10 @@ pub type Show {
   }
 
 pub fn Show.new(number: NightNumber) -> Show {
+  claim result.secrets.number == number and result.secrets.edition() == latest_edition
+  claim result.juries_called() == 0 and result.play.trades.is_empty()
+  claim result.play.cash == 1000_00
+
   secrets = Night(number)
   Show { secrets, play: Game(secrets.opening) }
 }
@@ -79,6 +84,7 @@ pub fn Show.trade(edit self, orders: [Order]) -> Bool {
 
 // Returns false if a jury is already speaking, or if there are no more.
 pub fn Show.call_jury(edit self) -> Bool {
+  claim result == (old @speaking is none and @play.board.ballots.size < @secrets.ballots.size)
   claim @juries_called() == (old self).juries_called() + if result { 1 } else { 0 }
   claim identical(@play, old @play)
 
