@@ -16,12 +16,22 @@ The night is saved in your browser. A friend who enters its number under "New ni
 
 It's written in Stet, whose pages are experimental. It has only been tried in Chromium.
 
+## Questions for the owner
+
+1. **May a player look ahead?** A night's number is on screen, and entering it again, here or in another browser, gives the same votes. Hiding it until the last screen would stop that, but friends couldn't then play at the same time.
+2. **Should a country be out as soon as it can't win?** It's compared with each rival as if that one got nothing more, though a jury can leave out only one. So on about one night in 200, such as 193, the last round still has a bar and a price for a country that can't win, and earlier rounds can too. The worst and best cases count that country. An exact rule needs a search of the remaining ballots.
+3. **Should the Hedge slider find the cheapest hedge?** It levels your tickets at a number that you hold on some country. If you can't afford a strong favorite's rivals, it sells the favorite, where selling a few to buy the rest would pay less in fees. In 2,640 positions after going all in, that cost over ♪1 in 929, ♪89 at most, and a sure profit in 9.
+4. **Should play stop when the browser can't save?** The page says so and goes on. A reload then returns to the last save, which takes back any later bets and juries.
+5. **Should a player be told when a save breaks the rules?** It's replaced by a fresh night without a word. That takes an edit by hand, or a rollback to a version from before editions, which would also reprice newer saves.
+
 ## How it works
 
 - **Juries** mark each song by its stars from the press, a hidden surprise that they all share, a bonus for a friendly neighbor, and their own taste. A tie on points goes to the country with more twelves, and then to the first in the alphabet.
 - **The bookmaker** sees the stars, the friendships, the order of the juries and the points so far. It estimates each surprise from those, and plays out the rest of the voting 1,000 times. Your trades then move its prices by a logarithmic market scoring rule, and it takes 2% of each.
-- **Betting** is closed while a jury speaks, and a reload doesn't take that jury back. You can't borrow, or sell what you don't hold. A country is out once twelve points from every remaining jury wouldn't catch the leader.
+- **Betting** is closed while a jury speaks, and a reload doesn't take that jury back. You can't borrow, or sell what you don't hold. A country is out once twelve points from every remaining jury wouldn't take it past the leader, even on the tiebreak.
 - **Your first bet** is your first purchase, whenever you made it.
+- **Tabs** share one night. A move in one clears the slip in the others. If a tab has missed a save, it takes that up in place of the move that you asked for.
+- **A save** is played again when it's loaded, under the edition of the rules that its night began with (lineup.stet). So any change to the juries or the prices needs a new edition.
 
 site/src/rules has the rules, with no vars or views. A night in progress is one `Show` (shows.stet). evening.stet keeps that, draft.stet keeps the betting slip, and site/src/views draws them.
 
@@ -32,20 +42,20 @@ These hold for every call that returns. It isn't proved that the code never pani
 **The voting**
 
 - Every jury gives each of 1 to 8, 10 and 12 points to exactly one country, gives nothing else, and never votes for itself (ballots.stet).
-- Each jury votes once. The winner has the most points, and a tie goes to more twelves and then to the order of singing. A country that's out never comes back, and never wins (scoreboard.stet). Counting the twelves, and just when a country goes out, are only tested.
+- Each jury votes once. The winner has the most points, and a tie goes to more twelves and then to the order of singing. A country that's out never comes back, and never wins (scoreboard.stet). It's out just when every twelve that it could still get wouldn't put it ahead of everyone, though a night from the first edition may keep it in longer.
 - The points on screen are those of the juries heard, and the awards read out so far. No country is placed below one with fewer points (broadcast.stet, promises.stet). How the screen orders a tie is only tested.
 
 **Prices**
 
-- Prices draw only on public information and trades. Two games with the same scoreboard and the same trades have the same quotes, the same prices on screen and the same lines of earlier prices, whatever a jury is in the middle of saying (promises.stet). That the stars on that scoreboard give no hint of the surprises is only tested.
+- Prices draw only on public information and trades. Two games with the same scoreboard and the same trades have the same quotes, the same prices on screen and the same lines of earlier prices, whatever a jury is in the middle of saying (promises.stet). That the stars, friendships and order of juries on that scoreboard give no hint of the surprises is only tested.
 - The price on screen is the bookmaker's own. Each earlier one comes from the scoreboard as it stood then, and the trades made by then (broadcast.stet, history.stet, game.stet).
 
 **Trading**
 
 - Buying tickets and selling them straight back never makes money. Nor does any run of trades between two juries that ends with the tickets that it began with (promises.stet, shows.stet).
-- No trade is made while a jury speaks (shows.stet). Each tab has its own copy of the night, and that a second tab can't bet at the old prices is only tested.
+- No trade is made while a jury speaks (shows.stet). Each tab has its own copy of the night, and checks for a save that it missed before it trades, calls a jury or starts a night (app.stet). That the check finds one, so that a second tab can't bet at the old prices, is only tested.
 - At any other time before the result, you can buy what your cash covers, and sell what you hold if it fetches anything, on any country that isn't out. Nothing else is accepted. A trade costs what was quoted, and one that's refused changes nothing (game.stet, shows.stet).
-- You never owe cash or tickets, and the list of your trades accounts for all of both (game.stet).
+- You start with ♪1,000 (shows.stet). You never owe cash or tickets, and the list of your trades accounts for all of both (game.stet).
 
 **Your result**
 
@@ -55,10 +65,10 @@ These hold for every call that returns. It isn't proved that the code never pani
 
 **Saving**
 
-- Any night that's written as a save comes back from it just as it was, except that a jury that was speaking has finished (promises.stet, diary.stet). That's for one version of the game, since a save is played again under the present rules.
+- Any night that's written as a save comes back from it just as it was, except that a jury that was speaking has finished (promises.stet, diary.stet). That's for one version of the game. That an earlier version's saves keep their juries and prices is only tested, on sixty nights.
 - The page saves after every trade, and whenever a jury is called (evening.stet, app.stet). Handing that save to the browser, and fetching it after a reload, are only tested.
 
-The compiler also checks that the code which sets prices never deals a night of its own, to look at the secrets (package.stet).
+The compiler also checks that the code which sets prices can't call the modules that deal a night or keep its secrets (package.stet).
 
 That a hedge improves your worst case is checked on every call, and one that wouldn't isn't offered.
 
@@ -66,7 +76,7 @@ That a hedge improves your worst case is checked on every call, and one that wou
 
 - The bookmaker's formula and its fee, the lines of paper profit, and that a full hedge evens out every bar. model.tests plays random nights of purchases, sales and hedges beside a plain model, which takes only the forecast from the program's pricing.
 - That juries favor good songs and friends.
-- That the forecast's favorite wins about as often as it says, and that each source of rumors is right about as often as the page says.
+- That the forecast's trials follow the contest's rules, that its favorite wins about as often as it says, and that each source of rumors is right about as often as the page says.
 - The rest of what the page does: its figures, charts and map, the pace of a jury, reloading, damaged saves, two tabs, and fitting a phone. The tests run the chimes, but nobody has listened to them.
 
 ## Stet's parts
