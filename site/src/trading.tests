@@ -173,15 +173,18 @@ test "arrowing from one holding to another doesn't turn a sale into a purchase" 
   expect tab.value("Country") == "corvenna" and shown(tab, "#deal").starts_with("Sell 5 for")
 }
 
-test "the slip is the same whichever countries were passed on the way" (passed: [Country; 3]) {
+test "the slip is the same whichever countries were passed on the way" {
   set_time_limit(120s)
   tab = open_night(7)
   buy(tab, "Corvenna", 5)
   for mode in ["Sell", "Buy"] {
     tab.click(mode)
     direct = shown(tab, ".terms, #deal")
-    for country in passed { tab.type("Country", country.title) }
-    tab.type("Country", "Corvenna")
-    expect shown(tab, ".terms, #deal") == direct
+    for one in Country.all {
+      for other in Country.all {
+        for country in [one, other, :corvenna] { tab.type("Country", country.title) }
+        expect shown(tab, ".terms, #deal") == direct
+      }
+    }
   }
 }
