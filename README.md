@@ -42,7 +42,7 @@ These hold for every call that returns. It isn't proved that the code never pani
 **The voting**
 
 - Every jury gives each of 1 to 8, 10 and 12 points to exactly one country, gives nothing else, and never votes for itself (ballots.stet).
-- Each jury votes once. The winner has the most points, and a tie goes to more twelves and then to the order of singing. A country that's out never comes back, and never wins (scoreboard.stet). It's out just when every twelve that it could still get wouldn't put it ahead of everyone, though a night from the first edition may keep it in longer.
+- Each jury votes once. The winner has the most points, and a tie goes to more twelves and then to the order of singing. A country that's out never comes back, and never wins (scoreboard.stet). It's out just when every twelve that it could still get wouldn't put it ahead of every rival's present score, though a night from the first edition may keep it in longer.
 - The points on screen are those of the juries heard, and the awards read out so far. No country is placed below one with fewer points (broadcast.stet, promises.stet). How the screen orders a tie is only tested.
 
 **Prices**
