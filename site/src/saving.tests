@@ -164,6 +164,17 @@ test "a night from the first edition is played to its end at that edition's pric
   expect shown(tab, ".holding dd").ends_with("That was 400 tickets on Drumlia, for ♪531.53.")
 }
 
+test "a saved hedge comes back with the trades that it made, though there's a better one" {
+  set_time_limit(120s)
+  tab = open_night(7)
+  bet = `{"juries":0,"country":"fjorland","change":48}`
+  hedge = `{"juries":7,"country":"fjorland","change":-48}`
+  opening = `{"number":7,"juries_called":7,"edition":"second","trades":[`
+  tab.store(:local, save_key, "{opening}{bet},{hedge}]}", is_heard: false)
+  tab.reload()
+  expect shown(tab, ".purse dd, .held") == "♪4,431.32 | +♪3,431.32 | +♪3,431.32"
+}
+
 test "a save that's damaged or breaks the rules gives a fresh night" {
   set_time_limit(120s)
   tab = open_night(7)
