@@ -47,6 +47,46 @@ fn Books.after(self, order: Order) -> Books? {
   if next.cash < 0 or next.cash == @cash { none } else { next }
 }
 
+fn Books.in_the_race(self) -> List<Country> {
+  Country.all.filter(country => @chances[Int(country)] > 0.0)
+}
+
+fn Books.worst_case(self) -> Int {
+  @in_the_race().map(winner => @profit_if(winner)).min() else panic("someone can win")
+}
+
+data Leveled { orders: List<Order>, worst_case: Int }
+
+fn Books.toward(self, level: Int, percent: Percent) -> Leveled {
+  wanted = @in_the_race().map(country => {
+    held = @tickets[Int(country)]
+    hundredths = (level - held).abs() * percent
+    Order {
+      country,
+      change: if held > level { -hundredths.ceil_div(100) } else { hundredths / 100 },
+    }
+  })
+
+  var books = copy self, orders = List<Order>()
+  for order in wanted.sorted_by(order => (order.change, order.country.title)) {
+    books = books.after(order) else continue
+    orders.push(order)
+  }
+
+  Leveled { orders, worst_case: books.worst_case() }
+}
+
+fn Books.hedge(self, percent: Percent) -> List<Order> {
+  holdings = @in_the_race().map(country => @tickets[Int(country)]).sorted()
+  var tried = List<(Int, Int)>()
+  for level in holdings[0]..=holdings[holdings.size - 1] {
+    tried.push((-@toward(level, 100).worst_case, level))
+  }
+
+  hedge = @toward(tried.sorted()[0].1, percent)
+  if hedge.worst_case > @worst_case() { hedge.orders } else { [] }
+}
+
 // A purchase spends a share of the cash, and a sale is a share of the largest holding.
 type Share = Int where 0 <= it <= 120
 type Move = buy(Country, Share) | sell(Share) | hedge(Percent)
@@ -66,7 +106,7 @@ fn orders_for(move: Move, show: Show) -> List<Order> {
 }
 
 fn check_chart(show: Show, books: Books) {
-  alive = Country.all.filter(country => books.chances[Int(country)] > 0.0)
+  alive = books.in_the_race()
   amounts = (alive.map(winner => books.profit_if(winner)) + [0]).sorted()
   span = F64(amounts[amounts.size - 1] - amounts[0])
   chart = payoffs.chart(show.play, show.play)
@@ -108,6 +148,7 @@ fn play_beside_the_model(number: NightNumber, moves: [(Turn, Move)]) -> Show {
   for juries in 0..=12 {
     for (_, move) in moves.filter(((turn, _)) => turn == juries) {
       orders = orders_for(move, show)
+      if move is :hedge(percent) { expect orders == books.hedge(percent) }
       var next = some(books)
       for order in orders {
         next = if juries < 12 { next?.after(order) } else { none }
@@ -159,6 +200,31 @@ test "a night with purchases, sales and hedges agrees with the model" {
   ]
   trades = play_beside_the_model(each(1..=8), moves).play.trades
   expect trades.size > 5 and trades.any(trade => trade.order.change < 0)
+}
+
+test "a bold player's hedge is the model's" (
+  number: NightNumber,
+  side_bets: [(Country, Share); 2],
+  turn: Turn,
+  percent: Percent,
+) {
+  set_time_limit(120s)
+  var show = Show(number)
+  for (country, share) in side_bets { _ = show.trade(orders_for(:buy(country, share / 10), show)) }
+
+  // The rest of the cash goes on the country that will be leading, so that a hedge has to sell.
+  var later = copy show.secrets.opening
+  for ballot in show.secrets.ballots[..turn] { later.record(ballot) }
+  expect show.trade(orders_for(:buy(later.leader(), 100), show))
+  for _ in 0..turn {
+    expect show.call_jury()
+    show.finish_reading()
+  }
+
+  books = Books { chances: show.play.chances, cash: show.play.cash, tickets: show.play.tickets }
+  expect hedging.plan(show.play, 100) == books.hedge(100)
+  expect hedging.plan(show.play, percent) == books.hedge(percent)
+  check_full_hedge(show)
 }
 
 test "the winner can't be bought once it has won" {
