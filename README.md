@@ -20,15 +20,15 @@ It's written in Stet, whose pages are experimental. It has only been tried in Ch
 
 1. **May a player look ahead?** A night's number is on screen, and entering it again, here or in another browser, gives the same votes. Hiding it until the last screen would stop that, but friends couldn't then play at the same time.
 2. **Should a country be out as soon as it can't win?** It's compared with each rival as if that one got nothing more, though a jury can leave out only one. So on about one night in 200, such as 193, the last round still has a bar and a price for a country that can't win, and earlier rounds can too. The worst and best cases count that country. An exact rule needs a search of the remaining ballots.
-3. **Should the Hedge slider find the cheapest hedge?** It levels your tickets at a number that you hold on some country. If you can't afford a strong favorite's rivals, it sells the favorite, where selling a few to buy the rest would pay less in fees. In 2,640 positions after going all in, that cost over ♪1 in 929, ♪89 at most, and a sure profit in 9.
-4. **Should play stop when the browser can't save?** The page says so and goes on. A reload then returns to the last save, which takes back any later bets and juries.
-5. **Should a player be told when a save breaks the rules?** It's replaced by a fresh night without a word. That takes an edit by hand, or a rollback to a version from before editions, which would also reprice newer saves.
+3. **Should play stop when the browser can't save?** The page says so and goes on. A reload then returns to the last save, which takes back any later bets and juries.
+4. **Should a player be told when a save breaks the rules?** It's replaced by a fresh night without a word. That takes an edit by hand, or a rollback to a version from before editions, which would also reprice newer saves.
 
 ## How it works
 
 - **Juries** mark each song by its stars from the press, a hidden surprise that they all share, a bonus for a friendly neighbor, and their own taste. A tie on points goes to the country with more twelves, and then to the first in the alphabet.
 - **The bookmaker** sees the stars, the friendships, the order of the juries and the points so far. It estimates each surprise from those, and plays out the rest of the voting 1,000 times. Your trades then move its prices by a logarithmic market scoring rule, and it takes 2% of each.
 - **Betting** is closed while a jury speaks, and a reload doesn't take that jury back. You can't borrow, or sell what you don't hold. A country is out once twelve points from every remaining jury wouldn't take it past the leader, even on the tiebreak.
+- **A full hedge** brings every country in the race to one number of tickets, the level. Of all the numbers from your smallest holding on those countries to your largest, it takes the one with the highest worst case after fees, and the lowest on a tie. Below 100%, each holding goes that share of the way to the same level, with sales rounded up and purchases down. Each country gets at most one order. They run from the largest sale to the largest purchase, with equals in alphabetical order, and any that the bookmaker would refuse is left out. A hedge that wouldn't improve the worst case isn't offered.
 - **Your first bet** is your first purchase, whenever you made it.
 - **Tabs** share one night. A move in one clears the slip in the others. If a tab has missed a save, it takes that up in place of the move that you asked for.
 - **A save** is played again when it's loaded, under the edition of the rules that its night began with (lineup.stet). So any change to the juries or the prices needs a new edition.
@@ -63,6 +63,11 @@ These hold for every call that returns. It isn't proved that the code never pani
 - A sure profit is sure. The worst and best cases are your lowest and highest results among the countries that aren't out, no jury can lower the worst case, and your final result is at least that (game.stet, review.stet).
 - Your final result is the winner's bar, and what your trades came to "In hindsight" adds up to it. Your first trade is always a purchase, and the figure for holding it is what you'd have made with no other (review.stet, game.stet). That the table lists every trade is only tested.
 
+**Hedging**
+
+- No level leaves a better worst case than the full hedge does, and no lower level leaves as good a one. If no full hedge is offered, no level would improve the worst case. Each level is judged by the worst case that its orders would really leave (hedging.stet). That those are the right orders for the level, rounded and in order as above, is only tested.
+- A hedge that's offered is accepted, and leaves exactly the worst case of its preview (promises.stet). That this is better than the one before is checked on every call, and so is that the bookmaker takes each of its orders.
+
 **Saving**
 
 - Any night that's written as a save comes back from it just as it was, except that a jury that was speaking has finished (promises.stet, diary.stet). That's for one version of the game. That an earlier version's saves keep their juries and prices is only tested, on sixty nights.
@@ -70,11 +75,9 @@ These hold for every call that returns. It isn't proved that the code never pani
 
 The compiler also checks that the code which sets prices can't call the modules that deal a night or keep its secrets (package.stet).
 
-That a hedge improves your worst case is checked on every call, and one that wouldn't isn't offered.
-
 ## What's only tested
 
-- The bookmaker's formula and its fee, the lines of paper profit, and that a full hedge evens out every bar. model.tests plays random nights of purchases, sales and hedges beside a plain model, which takes only the forecast from the program's pricing.
+- The bookmaker's formula and its fee, the lines of paper profit, and that a full hedge evens out every bar. model.tests plays random nights of purchases, sales and hedges beside a plain model, which works out its own hedges and takes only the forecast from the program's pricing.
 - That juries favor good songs and friends.
 - That the forecast's trials follow the contest's rules, that its favorite wins about as often as it says, and that each source of rumors is right about as often as the page says.
 - The rest of what the page does: its figures, charts and map, the pace of a jury, reloading, damaged saves, two tabs, and fitting a phone. The tests run the chimes, but nobody has listened to them.

@@ -1,7 +1,7 @@
 // The betting slip that the player is filling in.
 import ./evening
 import ./rules/countries { Country }
-import ./rules/hedging { Percent }
+import ./rules/hedging { Hedge, Percent }
 import ./rules/market { Order }
 
 pub table Mode | label: Str {
@@ -29,11 +29,10 @@ pub live most = match @mode {
 
 pub live order = Order { country: @country, change: if @mode == :sell { -@count } else { @count } }
 
-pub live orders: List<Order> = if @mode == :hedge {
-  hedging.plan(evening.play, @hedge_percent)
-} else {
-  [@order]
-}
+// This is apart from the orders, so that moving the slider doesn't search the levels again.
+live hedge = Hedge(evening.play)
+
+pub live orders: List<Order> = if @mode == :hedge { @hedge.plan(@hedge_percent) } else { [@order] }
 
 // The game as it would be if the slip were sent now.
 pub live preview = if evening.speaking is none and not @orders.is_empty() {

@@ -1,43 +1,126 @@
 // Working out the trades that even out the player's results.
-import ./game { Game }
-import ./market { Order }
+import ./countries { Country }
+import ./game { Game, stake }
+import ./market { Order, payout }
 
 pub type Percent = Int where 0 <= it <= 100
 
-// The orders that go `percent` of the way to the same result under every winner. There are none if
-// they wouldn't improve the worst case.
-pub fn plan(present: Game, percent: Percent) -> List<Order> {
-  claim result.is_empty() or is_improvement(present, result)
-
-  level = best_level(present)
-  orders = level_out(present, level, percent).orders
-  if is_improvement(present, orders) { orders } else { [] }
-}
-
-fn is_improvement(present: Game, orders: [Order]) -> Bool {
-  present.after(orders) is some(hedged) and hedged.worst_profit() > present.worst_profit()
-}
-
 // Holding the same number of tickets on every contender takes away all risk. Which number is best
-// depends on the fees: it's cheaper to sell a long shot, but to buy a strong favorite's rivals.
-fn best_level(present: Game) -> Int {
-  levels = present.board.contenders().map(country => present.held(country))
-  levels.max_by(level => level_out(present, level, 100).outcome.worst_profit())
-    else panic("someone can win")
-}
-
-data Attempt { orders: List<Order>, outcome: Game }
-
-// Sales come first, to pay for the purchases. Any order that the bookmaker refuses is left out.
-fn level_out(present: Game, level: Int, percent: Percent) -> Attempt {
-  wanted = present.board.contenders()
-    .map(country => Order { country, change: (level - present.held(country)) * percent / 100 })
-
-  var attempt = Attempt { orders: [], outcome: present }
-  for order in wanted.sorted_by(order => order.change) {
-    attempt.outcome.trade(order) catch _ { continue }
-    attempt.orders.push(order)
+// depends on the fees and the cash: it's cheaper to sell a long shot, but to buy a strong
+// favorite's rivals, and to sell just enough of the favorite to pay for them.
+pub type Hedge { present: Game, level: Int }
+  claim is_level(@present, @level)
+  claim no_level_beats(@present, worst_case_at(@present, @level))
+  // A tie goes to the lowest.
+  claim every lower in 0..@level {
+    if is_level(@present, lower) {
+      worst_case_at(@present, lower) < worst_case_at(@present, @level)
+    }
   }
 
-  attempt
+pub fn Hedge.new(present: Game) -> Hedge {
+  claim identical(result.present, present)
+
+  contenders = present.board.contenders()
+  holdings = contenders.map(country => present.held(country))
+  smallest = holdings.min() else panic("someone can win")
+  largest = holdings.max() else panic("someone can win")
+  var best = smallest, to_beat = level_out(present, contenders, smallest, 100).worst_case
+  for level in smallest + 1..=largest {
+    invariant smallest <= best <= largest and to_beat == worst_case_at(present, best)
+    invariant every lower in smallest..level { worst_case_at(present, lower) <= to_beat }
+    invariant every lower in smallest..best { worst_case_at(present, lower) < to_beat }
+
+    worst_case = level_out(present, contenders, level, 100).worst_case
+    if worst_case > to_beat {
+      best = level
+      to_beat = worst_case
+    }
+  }
+
+  prove every level: Int {
+    if is_level(present, level) { smallest <= level <= largest }
+  }
+
+  Hedge { present, level: best }
+}
+
+// The orders that go `percent` of the way to the same result under every winner. There are none if
+// they wouldn't improve the worst case.
+pub fn Hedge.plan(self, percent: Percent) -> List<Order> {
+  claim if not result.is_empty() {
+    @present.after(result) is some(end) and end.worst_profit() > @present.worst_profit()
+  }
+
+  // No level leaves a better worst case than the full hedge does, even when none is offered.
+  claim if percent == 100 and @present.after(result) is some(end) {
+    no_level_beats(@present, end.worst_profit())
+  }
+
+  orders = level_out(@present, @present.board.contenders(), @level, percent).orders
+  hedged = @present.after(orders) else panic("refused orders were left out")
+  if hedged.worst_profit() > @present.worst_profit() { orders } else { [] }
+}
+
+data Attempt { orders: List<Order>, worst_case: Int }
+
+// Sales come first, to pay for the purchases. Any order that the bookmaker would refuse is left
+// out. This runs for hundreds of levels, so it doesn't trade in a Game, which would rank the
+// countries again for each order.
+fn level_out(present: Game, contenders: [Country], level: Int, percent: Percent) -> Attempt {
+  proved require contenders == present.board.contenders()
+  claim if present.after(result.orders) is some(end) { result.worst_case == end.worst_profit() }
+
+  // A sale is negative, so this rounds sales up and purchases down.
+  wanted = contenders.map(country => {
+    Order { country, change: ((level - present.held(country)) * percent).floor_div(100) }
+  })
+
+  var orders = List<Order>(), cash = present.cash, tickets = present.tickets
+  for order in wanted.sorted_by(order => order.change) {
+    invariant if present.after_each(orders) is some(end) {
+      end.cash == cash and end.tickets == tickets and identical(end.chances, present.chances)
+    }
+
+    charge = market.charge(present.chances, tickets, order)
+    if not is_taken(order, charge, cash) { continue }
+    orders.push(order)
+    cash -= charge
+    tickets = order.applied_to(tickets)
+  }
+
+  weakest = contenders.min_by(country => tickets[Int(country)]) else panic("someone can win")
+  Attempt { orders, worst_case: cash + tickets[Int(weakest)] * payout - stake }
+}
+
+fn is_taken(order: Order, charge: Int, cash: Int) -> Bool {
+  // It's the bookmaker's own answer, for any order on a contender that sells no more than is held.
+  claim every played: Game {
+    if played.cash == cash
+        and played.quote(order) == charge
+        and not played.board.is_final()
+        and played.board.can_win(order.country)
+        and played.held(order.country) + order.change >= 0 {
+      result == (played.refusal(order) is none)
+    }
+  }
+
+  if order.change > 0 { charge <= cash } else { order.change < 0 and charge < 0 }
+}
+
+// A level is any number from the smallest holding on a contender to the largest.
+spec fn is_level(present: Game, level: Int) -> Bool {
+  contenders = present.board.contenders()
+  contenders.any(country => present.held(country) <= level)
+    and contenders.any(country => present.held(country) >= level)
+}
+
+spec fn worst_case_at(present: Game, level: Int) -> Int {
+  level_out(present, present.board.contenders(), level, 100).worst_case
+}
+
+spec fn no_level_beats(present: Game, worst_case: Int) -> Bool {
+  every level: Int {
+    if is_level(present, level) { worst_case_at(present, level) <= worst_case }
+  }
 }

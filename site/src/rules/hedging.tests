@@ -11,16 +11,16 @@ fn backing_istrel(good_juries: Int) -> Game {
 }
 
 test "there's nothing to hedge with no tickets, or at 0%" {
-  expect plan(fresh, 100).is_empty() and plan(backing_istrel(0), 0).is_empty()
+  expect Hedge(fresh).plan(100).is_empty() and Hedge(backing_istrel(0)).plan(0).is_empty()
 }
 
 test "a long shot is hedged by selling it" {
-  expect plan(backing_istrel(0), 25) == [Order { country: :istrel, change: -10 }]
+  expect Hedge(backing_istrel(0)).plan(25) == [Order { country: :istrel, change: -10 }]
 }
 
 test "a strong favorite is hedged by buying its rivals, which beats selling it" {
   backed = backing_istrel(6)
-  orders = plan(backed, 100)
+  orders = Hedge(backed).plan(100)
   expect orders.all(order => order.change == 40 and order.country != :istrel)
   hedged = backed.after(orders) else panic("a plan can be carried out")
   sold = backed.after([Order { country: :istrel, change: -40 }]) else panic("a favorite sells")
@@ -34,6 +34,6 @@ test "a full hedge evens out any bets" (bets: List<(Country, u8)>) {
     backed = backed.after([Order { country, change }]) else backed
   }
 
-  hedged = backed.after(plan(backed, 100)) else panic("a plan can be carried out")
+  hedged = backed.after(Hedge(backed).plan(100)) else panic("a plan can be carried out")
   expect hedged.worst_profit() == hedged.best_profit()
 }

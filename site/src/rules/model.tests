@@ -6,7 +6,7 @@ import ./broadcast
 import ./countries { Country }
 import ./diary { Diary }
 import ./forecast { Chances }
-import ./hedging { Percent }
+import ./hedging { Hedge, Percent }
 import ./market { Order }
 import ./night { NightNumber }
 import ./payoffs
@@ -101,7 +101,7 @@ fn orders_for(move: Move, show: Show) -> List<Order> {
       country = Country.all.max_by(held => show.play.held(held)) else panic("there are twelve")
       [Order { country, change: -show.play.held(country) * share / 100 }]
     }
-    :hedge(percent) => hedging.plan(show.play, percent)
+    :hedge(percent) => Hedge(show.play).plan(percent)
   }
 }
 
@@ -121,7 +121,7 @@ fn check_chart(show: Show, books: Books) {
 }
 
 fn check_full_hedge(show: Show) {
-  hedged = show.play.after(hedging.plan(show.play, 100)) else panic("a plan can be carried out")
+  hedged = show.play.after(Hedge(show.play).plan(100)) else panic("a plan can be carried out")
   expect hedged.worst_profit() == hedged.best_profit()
 }
 
@@ -222,8 +222,8 @@ test "a bold player's hedge is the model's" (
   }
 
   books = Books { chances: show.play.chances, cash: show.play.cash, tickets: show.play.tickets }
-  expect hedging.plan(show.play, 100) == books.hedge(100)
-  expect hedging.plan(show.play, percent) == books.hedge(percent)
+  expect Hedge(show.play).plan(100) == books.hedge(100)
+  expect Hedge(show.play).plan(percent) == books.hedge(percent)
   check_full_hedge(show)
 }
 

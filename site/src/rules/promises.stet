@@ -4,6 +4,7 @@ import ./broadcast { Reading }
 import ./countries { Country }
 import ./diary { Diary }
 import ./game { Game, net_tickets }
+import ./hedging { Hedge, Percent }
 import ./market { Order }
 import ./shows { Show }
 
@@ -59,6 +60,20 @@ pub proof fn no_round_trip_makes_money(start: Game, orders: [Order]) {
   claim if start.after(orders) is some(end) {
     if end.tickets == start.tickets { end.cash <= start.cash }
   }
+}
+
+// A hedge that's offered is taken. It leaves exactly the worst case of its preview, and that's
+// better than the one before.
+pub fn hedges_as_previewed(before: Show, percent: Percent) -> Bool {
+  claim result
+
+  orders = Hedge(before.play).plan(percent)
+  if orders.is_empty() or before.speaking is not none { return true }
+  preview = before.play.after(orders) else return false
+  var hedged = copy before
+  if not hedged.trade(orders) { return false }
+  worst_case = hedged.play.worst_profit()
+  worst_case == preview.worst_profit() and worst_case > before.play.worst_profit()
 }
 
 // A saved night comes back just as it was, except that a jury that was speaking has finished.
