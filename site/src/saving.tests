@@ -5,6 +5,7 @@ with test_tabs
 
 const save_key = "douze-points-night"
 const figures = "h1 small, .purse dd, .points, .quote, .held, .result, .progress"
+const lost_save = "Your saved night couldn’t be loaded, so a new one has begun."
 
 test "a reload brings back the night as it was" {
   tab = open_night(7)
@@ -175,7 +176,7 @@ test "a saved hedge comes back with the trades that it made, though there's a be
   expect shown(tab, ".purse dd, .held") == "♪4,431.32 | +♪3,431.32 | +♪3,431.32"
 }
 
-test "a save that's damaged or breaks the rules gives a fresh night" {
+test "a save that's damaged or breaks the rules gives a fresh night, and says so once" {
   set_time_limit(120s)
   tab = open_night(7)
   tab.store(
@@ -191,9 +192,10 @@ test "a save that's damaged or breaks the rules gives a fresh night" {
   )
   tab.reload()
   expect shown(tab, "#cash, .progress") == "♪1,000.00 | 0 of 12 juries"
+  expect tab.has_text(role(:alert), lost_save)
   fresh = shown(tab, "h1, .rumor")
   tab.reload()
-  expect shown(tab, "h1, .rumor") == fresh
+  expect shown(tab, "h1, .rumor") == fresh and not tab.is_visible(lost_save)
 }
 
 test "a reload before the first move keeps the same rumors" {
