@@ -1,4 +1,4 @@
-import test_tabs { css, open_tab, role, wait }
+import test_tabs { BrowserTab, css, open_tab, role, wait }
 import ./playing { buy, hear_juries, open_night, shown }
 
 with test_tabs
@@ -196,6 +196,45 @@ test "a save that's damaged or breaks the rules gives a fresh night, and says so
   fresh = shown(tab, "h1, .rumor")
   tab.reload()
   expect shown(tab, "h1, .rumor") == fresh and not tab.is_visible(lost_save)
+}
+
+// The page keeps this text as its save and says nothing, or else replaces it and says so.
+fn check_opening_on(tab: BrowserTab, text: Str) {
+  tab.store(:local, save_key, text, is_heard: false)
+  tab.reload()
+  expect tab.is_visible(lost_save) == (tab.stored(:local, save_key) != text)
+}
+
+type Damage = cut_short | deleted | nine
+
+test "however a save is damaged, the player is told just when it's replaced" (
+  damages: [(Damage, u8); 4],
+) {
+  set_time_limit(120s)
+  tab = open_night(7)
+  buy(tab, "Fjorland", 20)
+  whole = tab.stored(:local, save_key) else panic("a trade is saved")
+  for (damage, place) in damages {
+    at = Int(place) % whole.size
+    check_opening_on(tab, match damage {
+      :cut_short => Text(whole[..at])
+      :deleted => "{whole[..at]}{whole[at + 1..]}"
+      :nine => "{whole[..at]}9{whole[at + 1..]}"
+    })
+  }
+}
+
+test "a save with nothing in it is lost too" {
+  set_time_limit(120s)
+  tab = open_night(7)
+  check_opening_on(tab, each("", "null", `{}`))
+  expect tab.is_visible(lost_save)
+}
+
+test "a first visit has no alert" {
+  tab = open_tab("/")
+  tab.click("Let’s play")
+  expect tab.count(role(:alert)) == 0
 }
 
 test "a reload before the first move keeps the same rumors" {
