@@ -21,7 +21,6 @@ It's written in Stet, whose pages are experimental. It has only been tried in Ch
 1. **May a player look ahead?** A night's number is on screen, and entering it again, here or in another browser, gives the same votes. Hiding it until the last screen would stop that, but friends couldn't then play at the same time.
 2. **Should a country be out as soon as it can't win?** It's compared with each rival as if that one got nothing more, though a jury can leave out only one. So on about one night in 200, such as 193, the last round still has a bar and a price for a country that can't win, and earlier rounds can too. The worst and best cases count that country. An exact rule needs a search of the remaining ballots.
 3. **Should play stop when the browser can't save?** The page says so and goes on. A reload then returns to the last save, which takes back any later bets and juries.
-4. **Should a player be told when a save breaks the rules?** It's replaced by a fresh night without a word. That takes an edit by hand, or a rollback to a version from before editions, which would also reprice newer saves.
 
 ## How it works
 
@@ -32,6 +31,7 @@ It's written in Stet, whose pages are experimental. It has only been tried in Ch
 - **Your first bet** is your first purchase, whenever you made it.
 - **Tabs** share one night. A move in one clears the slip in the others. If a tab has missed a save, it takes that up in place of the move that you asked for.
 - **A save** is played again when it's loaded, under the edition of the rules that its night began with (lineup.stet). So any change to the juries or the prices needs a new edition.
+- **A lost save** is one that's damaged or breaks the rules when the page opens. A fresh night replaces it, with an alert that doesn't stop play. That stays until you dismiss it, reload or start another night, or another tab starts a night with a different number.
 
 site/src/rules has the rules, with no vars or views. A night in progress is one `Show` (shows.stet). evening.stet keeps that, draft.stet keeps the betting slip, and site/src/views draws them.
 
@@ -84,4 +84,4 @@ The compiler also checks that the code which sets prices can't call the modules 
 
 ## Stet's parts
 
-The page uses the starter's look, icons, dialog, tabs and tooltips, and extra/data_table for the list of trades. The scoreboard doesn't use data_table, since its rows are buttons that slide to their places, in an order that nobody may change. It has no toasts, since the slip and the stage already say what has happened, and no shortcuts, since the one button that's pressed often keeps the focus.
+The page uses the starter's look, icons, dialog, tabs and tooltips, and extra/data_table for the list of trades. The scoreboard doesn't use data_table, since its rows are buttons that slide to their places, in an order that nobody may change. It has no toasts, since the slip and the stage already say what has happened, and no shortcuts, since the one button that's pressed often keeps the focus. A lost save gets the look's alert, since it may stay all night, and a toast would cover the chart.

@@ -5,6 +5,7 @@ import ./rules/night { NightNumber }
 import ./rules/shows { Show }
 import ./views/board { Board }
 import ./views/finale { Finale }
+import ./views/lost_save { LostSave }
 import ./views/payoff_chart { PayoffChart }
 import ./views/slip { Slip }
 import ./views/stage { Stage }
@@ -23,6 +24,7 @@ claim before evening.start(_) { evening.was_up_to_date returned true }
 view Page() {
   <div class="dark arena">
     <TopBar on.start={start(value)}/>
+    if evening.has_lost_save { <LostSave/> }
     if evening.is_reviewing and evening.play.board.winner() is some(winner) {
       <Finale
         winner={winner}

@@ -13,6 +13,9 @@ import ./rules/shows { Show }
 var show = Show(random_number())
 pub var is_reviewing = false
 
+// Whether this night replaced a save that couldn't be loaded, until the player dismisses the alert.
+pub var has_lost_save = false
+
 // How many times this tab has taken up another tab's save.
 pub var times_resumed = 0
 
@@ -30,13 +33,21 @@ pub fn random_number() -> NightNumber { 1 + Random.below(99_999) }
 
 pub fn start(number: NightNumber) {
   put_on(Show(number))
+  dismiss_lost_save()
   save()
 }
 
 // A fresh night is saved at once, so that a reload doesn't deal new rumors.
 task resume_on_load {
-  if saved_show() is some(earlier) { put_on(earlier) } else { save() }
+  if saved_show() is some(earlier) {
+    put_on(earlier)
+  } else {
+    @has_lost_save = @saved.is_unreadable or @saved.found is not none
+    save()
+  }
 }
+
+pub fn dismiss_lost_save() { @has_lost_save = false }
 
 // A tab isn't told of other tabs' saves while it's frozen, or in the back/forward cache.
 task catch_up_on_waking {
@@ -56,7 +67,9 @@ pub fn was_up_to_date() -> Bool {
 
 // Takes up the saved night, which another tab has changed.
 fn resume() {
-  put_on(saved_show() else return)
+  next = saved_show() else return
+  if next.secrets.number != @number { dismiss_lost_save() }
+  put_on(next)
   @times_resumed += 1
 }
 

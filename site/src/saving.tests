@@ -1,5 +1,5 @@
-import test_tabs { BrowserTab, css, open_tab, role, wait }
-import ./playing { buy, hear_juries, open_night, shown }
+import test_tabs { BrowserTab, css, open_blank_tab, open_tab, role, wait }
+import ./playing { buy, hear_juries, open_night, shown, start_night }
 
 with test_tabs
 
@@ -198,37 +198,51 @@ test "a save that's damaged or breaks the rules gives a fresh night, and says so
   expect shown(tab, "h1, .rumor") == fresh and not tab.is_visible(lost_save)
 }
 
-// The page keeps this text as its save and says nothing, or else replaces it and says so.
-fn check_opening_on(tab: BrowserTab, text: Str) {
-  tab.store(:local, save_key, text, is_heard: false)
-  tab.reload()
-  expect tab.is_visible(lost_save) == (tab.stored(:local, save_key) != text)
+fn open_on_save(text: Str) -> BrowserTab {
+  tab = open_blank_tab()
+  tab.store(:local, save_key, text)
+  tab.store(:local, "douze-points-rules-read", "true")
+  tab.visit("/")
+  tab
 }
 
 type Damage = cut_short | deleted | nine
 
 test "however a save is damaged, the player is told just when it's replaced" (
-  damages: [(Damage, u8); 4],
+  damage: Damage,
+  place: u8,
 ) {
   set_time_limit(120s)
-  tab = open_night(7)
-  buy(tab, "Fjorland", 20)
-  whole = tab.stored(:local, save_key) else panic("a trade is saved")
-  for (damage, place) in damages {
-    at = Int(place) % whole.size
-    check_opening_on(tab, match damage {
-      :cut_short => Text(whole[..at])
-      :deleted => "{whole[..at]}{whole[at + 1..]}"
-      :nine => "{whole[..at]}9{whole[at + 1..]}"
-    })
+  whole = `{"number":7,"juries_called":1,"trades":[{"juries":0,"country":"fjorland","change":20}]}`
+  at = Int(place) % whole.size
+  damaged = match damage {
+    :cut_short => Text(whole[..at])
+    :deleted => "{whole[..at]}{whole[at + 1..]}"
+    :nine => "{whole[..at]}9{whole[at + 1..]}"
   }
+
+  tab = open_on_save(damaged)
+  expect tab.is_visible(lost_save) == (tab.stored(:local, save_key) != damaged)
 }
 
 test "a save with nothing in it is lost too" {
   set_time_limit(120s)
-  tab = open_night(7)
-  check_opening_on(tab, each("", "null", `{}`))
+  tab = open_on_save(each("", "null", `{}`))
   expect tab.is_visible(lost_save)
+}
+
+test "the alert lasts through play, until it's dismissed or another night starts" {
+  set_time_limit(120s)
+  tab = open_on_save("nonsense")
+  other = open_tab("/")
+  buy(tab, "Fjorland", 2)
+  hear_juries(tab, 1)
+  hear_juries(other, 1)
+  wait(10m)
+  expect shown(tab, ".held, .progress") == "2 of 12 juries | 2 tickets"
+  expect tab.is_visible(lost_save)
+  each(tab.click("Dismiss"), start_night(tab, 8), start_night(other, 8))
+  expect not tab.is_visible(lost_save)
 }
 
 test "a first visit has no alert" {
