@@ -24,3 +24,19 @@ test "the old bar's outline doesn't cross out a hedge's best case" {
   expect shown(tab, ".slip dd b, #payoff-kestria .result") == "+♪473.37 | +♪1,973.37 | +1,973"
   expect crossed_amounts(tab) == 0
 }
+
+test "no outline crosses an amount, whether bars grow, shrink or change sides, at any width" {
+  set_time_limit(240s)
+  tab = open_night(7)
+  buy(tab, "Fjorland", 20)
+  hear_juries(tab, 2)
+  for width in [320, 699, 700, 1180, 1600] {
+    tab.resize(width, 700)
+    for (mode, count) in [("Buy", 1), ("Buy", 7), ("Sell", 1), ("Sell", 4), ("Sell", 20)] {
+      tab.click(mode)
+      tab.type("Tickets", "{count}")
+      expect (width, mode, count, crossed_amounts(tab)) == (width, mode, count, 0)
+      expect not tab.overflows_horizontally(css(".payoffs"))
+    }
+  }
+}
