@@ -28,6 +28,7 @@ It's written in Stet, whose pages are experimental. It has only been tried in Ch
 - **The bookmaker** sees the stars, the friendships, the order of the juries and the points so far. It estimates each surprise from those, and plays out the rest of the voting 1,000 times. Your trades then move its prices by a logarithmic market scoring rule, and it takes 2% of each.
 - **Betting** is closed while a jury speaks, and a reload doesn't take that jury back. You can't borrow, or sell what you don't hold. A country is out once twelve points from every remaining jury wouldn't take it past the leader, even on the tiebreak.
 - **A full hedge** brings every country in the race to one number of tickets, the level. Of all the numbers from your smallest holding on those countries to your largest, it takes the one with the highest worst case after fees, and the lowest on a tie. Below 100%, each holding goes that share of the way to the same level, with sales rounded up and purchases down. Each country gets at most one order. They run from the largest sale to the largest purchase, with equals in alphabetical order, and any that the bookmaker would refuse is left out. A hedge that wouldn't improve the worst case isn't offered.
+- **A preview** on the chart keeps each old bar as a dashed outline. The amount is the new bar's, and stands beyond both, so that no outline crosses it.
 - **Your first bet** is your first purchase, whenever you made it.
 - **Tabs** share one night. A move in one clears the slip in the others. If a tab has missed a save, it takes that up in place of the move that you asked for.
 - **A save** is played again when it's loaded, under the edition of the rules that its night began with (lineup.stet). So any change to the juries or the prices needs a new edition.

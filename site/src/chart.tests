@@ -26,7 +26,7 @@ test "the old bar's outline doesn't cross out a hedge's best case" {
 }
 
 test "no outline crosses an amount, whether bars grow, shrink or change sides, at any width" {
-  set_time_limit(240s)
+  set_time_limit(120s)
   tab = open_night(7)
   buy(tab, "Fjorland", 20)
   hear_juries(tab, 2)

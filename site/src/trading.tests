@@ -107,9 +107,9 @@ test "the chart previews a trade, and then shows the result under every winner" 
 
   // The chart spans 2,000 notes, of which 384.64 are below zero.
   expect has_style(tab, ".payoffs ul", ["--zero:19.2%"])
-  expect has_style(tab, "#payoff-aldmark .loss", ["--start:0%", "--length:19.2%"])
-  expect has_style(tab, "#payoff-elsinia .gain", ["--start:19.2%", "--length:5.8%"])
-  expect has_style(tab, "#payoff-fjorland .gain", ["--start:19.2%", "--length:80.8%"])
+  expect has_style(tab, "#payoff-aldmark .bar.loss", ["--start:0%", "--length:19.2%"])
+  expect has_style(tab, "#payoff-elsinia .bar.gain", ["--start:19.2%", "--length:5.8%"])
+  expect has_style(tab, "#payoff-fjorland .bar.gain", ["--start:19.2%", "--length:80.8%"])
 }
 
 test "a country that can't catch the leader loses its price and its bar" {

@@ -8,6 +8,12 @@ pub data Bar { profit: Int, start: F64, length: F64 }
 // `planned` is how the bar would be after the trade on the slip.
 pub data Outcome { present: Bar, planned: Bar }
 
+// The planned bar, or the present one if that reaches further on the same side of zero.
+pub fn Outcome.reach(self) -> Bar {
+  is_same_side = (@present.profit < 0) == (@planned.profit < 0)
+  if is_same_side and @present.length > @planned.length { @present } else { @planned }
+}
+
 // A country that can no longer win has no outcome.
 pub data Column { key winner: Country, outcome: Outcome? }
 

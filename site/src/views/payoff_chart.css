@@ -10,8 +10,8 @@ li { display: flex; flex-direction: column-reverse; margin: 0; }
 /* The margins leave room for the labels of the longest bars. */
 .track { position: relative; flex: 1; min-height: 60px; margin-block: 18px 22px; }
 .track::before { content: ""; position: absolute; inset: auto 0 var(--zero); border-top: 1px solid #8479cc; }
-.bar, .outline { position: absolute; inset: auto 18% var(--start); height: var(--length); border-radius: 3px; }
-.track::before, .bar, .outline { transition: inset 0.25s, height 0.25s, width 0.25s; }
+.bar, .outline, .reach { position: absolute; inset: auto 18% var(--start); height: var(--length); border-radius: 3px; }
+.track::before, .bar, .outline, .reach { transition: inset 0.25s, height 0.25s, width 0.25s; }
 .bar { background: currentColor; }
 .preview .bar { background: repeating-linear-gradient(135deg, currentColor 0 4px, transparent 4px 7px); }
 .outline { border: 1px dashed #fff9; }
@@ -32,7 +32,7 @@ li { display: flex; flex-direction: column-reverse; margin: 0; }
   .winner { display: flex; align-items: center; gap: 6px; width: 80px; }
   .track { min-height: 22px; margin: 0 52px 0 44px; }
   .track::before { inset: 0 auto 0 var(--zero); border-left: 1px solid #8479cc; }
-  .bar, .outline { inset: 18% auto 18% var(--start); width: var(--length); height: auto; }
+  .bar, .outline, .reach { inset: 18% auto 18% var(--start); width: var(--length); height: auto; }
   .result { inset: 50% auto auto 100%; padding-inline: 4px; translate: 0 -50%; }
   .loss .result { inset: 50% 100% auto auto; }
   .out .result { inset: 50% auto auto var(--zero); }

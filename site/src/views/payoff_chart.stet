@@ -32,7 +32,7 @@ pub view PayoffChart() {
 }
 
 view Bars(outcome: Outcome, is_preview: Bool) {
-  (present, planned) = (outcome.present, outcome.planned)
+  (present, planned, reach) = (outcome.present, outcome.planned, outcome.reach())
 
   if is_preview and present.profit != 0 {
     <div
@@ -45,6 +45,12 @@ view Bars(outcome: Outcome, is_preview: Bool) {
     class="bar {money.tone(planned.profit)}"
     style.--start="{planned.start.round_to(1)}%"
     style.--length="{planned.length.round_to(1)}%"
+  ></div>
+  // The amount stands beyond the outline too, which would otherwise cross it out.
+  <div
+    class="reach {money.tone(planned.profit)}"
+    style.--start="{reach.start.round_to(1)}%"
+    style.--length="{reach.length.round_to(1)}%"
   >
     <span class="result">{money.brief(planned.profit)}</span>
   </div>
