@@ -251,6 +251,16 @@ test "a first visit has no alert" {
   expect tab.count(role(:alert)) == 0
 }
 
+test "after a reload the slip names the largest holding, or else the leader" {
+  set_time_limit(120s)
+  (tickets, expected) = each((5, "drumlia"), (0, "kestria"))
+  tab = open_night(4242)
+  if tickets > 0 { buy(tab, "Drumlia", tickets) }
+  hear_juries(tab, 7)
+  tab.reload()
+  expect tab.value("Country") == expected and tab.value("Tickets") == ""
+}
+
 test "a reload before the first move keeps the same rumors" {
   tab = open_tab("/")
   tab.click("Let’s play")

@@ -46,6 +46,7 @@ view Bars(outcome: Outcome, is_preview: Bool) {
     style.--start="{planned.start.round_to(1)}%"
     style.--length="{planned.length.round_to(1)}%"
   ></div>
+
   // The amount stands beyond the outline too, which would otherwise cross it out.
   <div
     class="reach {money.tone(planned.profit)}"
