@@ -1,5 +1,8 @@
+import json
 import test_tabs { BrowserTab, css, open_blank_tab, open_tab, role, wait }
 import ./playing { buy, hear_juries, open_night, shown, start_night }
+import ./rules/countries { Country }
+import ./rules/diary { Diary, Entry }
 
 with test_tabs
 
@@ -259,6 +262,31 @@ test "after a reload the slip names the largest holding, or else the leader" {
   hear_juries(tab, 7)
   tab.reload()
   expect tab.value("Country") == expected and tab.value("Tickets") == ""
+}
+
+test "the slip names the largest holding in the race, and of equals the highest placed" {
+  set_time_limit(120s)
+
+  // On night 4242, Corvenna is the first to go out.
+  bets = each([Country.corvenna, :corvenna, :jorvania], [Country.aldmark, :drumlia, :jorvania])
+  trades = bets.map(country => Entry { juries: 0, country, change: 1 })
+  saved = Diary { number: 4242, juries_called: each(0..12), trades, edition: :second }
+  tab = open_on_save(json.encode(saved))
+  in_the_race = Country.all.filter(country => shown(tab, "#row-{country.name} .price") != "out")
+  expected = in_the_race.min_by(country => {
+    place = shown(tab, "#row-{country.name} .place").to_int() else panic("a place is a number")
+    (-bets.count(bet => bet == country), place)
+  })
+
+  expect tab.value("Country") == expected?.name and tab.value("Tickets") == ""
+}
+
+test "a jury, or another tab's move, leaves the country on the slip" {
+  tab = open_on_save(`{"number":4242,"juries_called":6,"trades":[]}`)
+  tab.type("Country", "Istrel")
+  hear_juries(tab, 1)
+  buy(open_tab("/"), "Drumlia", 5)
+  expect shown(tab, ".held") == "5 tickets" and tab.value("Country") == "istrel"
 }
 
 test "a reload before the first move keeps the same rumors" {
