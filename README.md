@@ -32,6 +32,7 @@ It's written in Stet, whose pages are experimental. It has only been tried in Ch
 - **Your first bet** is your first purchase, whenever you made it.
 - **Tabs** share one night. A move in one clears the slip in the others. If a tab has missed a save, it takes that up in place of the move that you asked for.
 - **A save** is played again when it's loaded, under the edition of the rules that its night began with (lineup.stet). So any change to the juries or the prices needs a new edition.
+- **After a reload** the slip names the country in the race on which you hold the most tickets, and among equals the highest on the scoreboard. Its number of tickets is empty.
 - **A lost save** is one that's damaged or breaks the rules when the page opens. A fresh night replaces it, with an alert that doesn't stop play. That stays until you dismiss it, reload or start another night, or another tab starts a night with a different number.
 
 site/src/rules has the rules, with no vars or views. A night in progress is one `Show` (shows.stet). evening.stet keeps that, draft.stet keeps the betting slip, and site/src/views draws them.
@@ -73,6 +74,7 @@ These hold for every call that returns. It isn't proved that the code never pani
 
 - Any night that's written as a save comes back from it just as it was, except that a jury that was speaking has finished (promises.stet, diary.stet). That's for one version of the game. That an earlier version's saves keep their juries and prices is only tested, on sixty nights.
 - The page saves after every trade, and whenever a jury is called (evening.stet, app.stet). Handing that save to the browser, and fetching it after a reload, are only tested.
+- The country chosen for the slip after a reload is your largest holding in the race, and the highest in the standings among equals (game.stet). Putting it on the slip is only tested.
 
 The compiler also checks that the code which sets prices can't call the modules that deal a night or keep its secrets (package.stet).
 

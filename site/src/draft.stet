@@ -72,6 +72,12 @@ pub fn clear() {
   @hedge_percent = 0
 }
 
+task name_main_bet_on_load {
+  run while evening.is_loaded
+
+  @country = evening.play.main_bet()
+}
+
 // A slip was meant for the prices that this tab had before another tab's move.
 task clear_on_resuming {
   restart on evening.times_resumed

@@ -13,6 +13,9 @@ import ./rules/shows { Show }
 var show = Show(random_number())
 pub var is_reviewing = false
 
+// Whether the page has opened its saved night, or begun a fresh one.
+pub var is_loaded = false
+
 // Whether this night replaced a save that couldn't be loaded, until the player dismisses the alert.
 pub var has_lost_save = false
 
@@ -45,6 +48,8 @@ task resume_on_load {
     @has_lost_save = @saved.is_unreadable or @saved.found is not none
     save()
   }
+
+  @is_loaded = true
 }
 
 pub fn dismiss_lost_save() { @has_lost_save = false }

@@ -4,7 +4,7 @@ import ./ballots { Ballot }
 import ./countries { Country, Tally }
 import ./forecast { Chances }
 import ./market { Order, note, payout }
-import ./scoreboard { Scoreboard }
+import ./scoreboard { Scoreboard, rank }
 
 pub const stake = 1000 * note
 
@@ -181,6 +181,21 @@ pub fn Game.best_profit(self) -> Int {
   claim any winner: Country { @board.can_win(winner) and result == @profit_if(winner) }
 
   @profit_if(@board.contenders().max_by(country => @held(country)) else panic("someone can win"))
+}
+
+// The contender with the most tickets on it, and among equals the highest on the scoreboard.
+pub fn Game.main_bet(self) -> Country {
+  claim @board.can_win(result)
+  claim every other: Country {
+    if other != result and @board.can_win(other) {
+      @held(other) < @held(result)
+        or (@held(other) == @held(result) and @board.is_ahead(result, other))
+    }
+  }
+
+  @board.contenders().min_by(country => {
+    (-@held(country), rank(country, @board.points(country), @board.twelves(country)))
+  }) else panic("someone can win")
 }
 
 // The most tickets on a country that `budget` would buy.
