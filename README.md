@@ -16,11 +16,11 @@ The night is saved in your browser. A friend who enters its number under "New ni
 
 It's written in Stet, whose pages are experimental. It has only been tried in Chromium.
 
-## Questions for the owner
+## Limits
 
-1. **May a player look ahead?** A night's number is on screen, and entering it again, here or in another browser, gives the same votes. Hiding it until the last screen would stop that, but friends couldn't then play at the same time.
-2. **Should a country be out as soon as it can't win?** It's compared with each rival as if that one got nothing more, though a jury can leave out only one. So on about one night in 200, such as 193, the last round still has a bar and a price for a country that can't win, and earlier rounds can too. The worst and best cases count that country. An exact rule needs a search of the remaining ballots.
-3. **Should play stop when the browser can't save?** The page says so and goes on. A reload then returns to the last save, which takes back any later bets and juries.
+- **A player can look ahead.** Entering a night's number again, here or in another browser, gives the same votes. It's play money, and sharing a night matters more.
+- **Being out follows a simple rule, which errs on the safe side.** A country is compared with each rival as if that one got nothing more, though a jury can leave out only one. So on about one night in 200, such as 193, the last round still has a bar and a price for a country that can't win, and earlier rounds can too. The worst and best cases, and a hedge, count that country.
+- **Play goes on when the browser can't save,** with a warning. A reload then returns to the last save, which takes back any later bets and juries.
 
 ## How it works
 
@@ -31,7 +31,7 @@ It's written in Stet, whose pages are experimental. It has only been tried in Ch
 - **A preview** on the chart keeps each old bar as a dashed outline. The amount is the new bar's, and stands beyond both, so that no outline crosses it.
 - **Your first bet** is your first purchase, whenever you made it.
 - **Tabs** share one night. A move in one clears the slip in the others. If a tab has missed a save, it takes that up in place of the move that you asked for.
-- **A save** is played again when it's loaded, under the edition of the rules that its night began with (lineup.stet). So any change to the juries or the prices needs a new edition.
+- **A save** is played again when it's loaded, under the edition of the rules that its night began with (lineup.stet). So any change to the juries or the prices needs a new edition, and a rollback to a version from before editions would reprice or lose newer saves.
 - **After a reload** the slip names the country in the race on which you hold the most tickets, and among equals the highest on the scoreboard. Its number of tickets is empty.
 - **A lost save** is one that's damaged or breaks the rules when the page opens. A fresh night replaces it, with an alert that doesn't stop play. That stays until you dismiss it, reload or start another night, or another tab starts a night with a different number.
 
