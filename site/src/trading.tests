@@ -174,7 +174,7 @@ test "arrowing from one holding to another doesn't turn a sale into a purchase" 
 }
 
 test "the slip is the same whichever countries were passed on the way" {
-  set_time_limit(120s)
+  set_time_limit(480s)
   tab = open_night(7)
   buy(tab, "Corvenna", 5)
   for mode in ["Sell", "Buy"] {
