@@ -29,6 +29,8 @@ pub fn Hedge.new(present: Game) -> Hedge {
   for level in smallest + 1..=largest {
     invariant smallest <= best <= largest and to_beat == worst_case_at(present, best)
     invariant every lower in smallest..level { worst_case_at(present, lower) <= to_beat }
+
+    // Only a better level replaces the best, which is why a tie goes to the lowest.
     invariant every lower in smallest..best { worst_case_at(present, lower) < to_beat }
 
     worst_case = level_out(present, contenders, level, 100).worst_case
