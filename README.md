@@ -1,13 +1,14 @@
 # Douze Points Betting Night
 
-A betting game for the voting at an invented song contest. You get ♪1,000 of play money and four private rumors about twelve countries. A ticket pays ♪100 if its country wins.
+A betting game for the voting at an invented song contest. You get ♪1,000 of play money and five private rumors about twelve countries. A ticket pays ♪100 if its country wins.
 
 1. Pick a country on the scoreboard, on the map or in a rumor, and buy some tickets.
 2. Call the juries one at a time. Prices move after each, and you can buy or sell before the next.
-3. Watch the bar chart, which has your result under every possible winner. If your pick takes off, the Hedge slider can turn every bar green.
-4. See whether your trading beat holding your first bet, and which rumors were true.
+3. Make the televote's six calls, two countries at a time. You can trade between those too.
+4. Watch the bar chart, which has your result under every possible winner. If your pick takes off, the Hedge slider can turn every bar green.
+5. See whether your trading beat holding your first bet, and which rumors were true.
 
-The night is saved in your browser. A friend who enters its number under "New night" gets the same songs, rumors and juries.
+The night is saved in your browser. A friend who enters its number under "New night" gets the same songs, rumors, juries and televote.
 
     stet run --watch    # serves the page at http://127.0.0.1:8080
     stet prove          # proves the claims
@@ -19,19 +20,24 @@ It's written in Stet, whose pages are experimental. It has only been tried in Ch
 ## Limits
 
 - **A player can look ahead.** Entering a night's number again, here or in another browser, gives the same votes. It's play money, and sharing a night matters more.
-- **Being out follows a simple rule, which errs on the safe side.** A country is compared with each rival as if that one got nothing more, though a jury can leave out only one. So on about one night in 200, such as 193, the last round still has a bar and a price for a country that can't win, and earlier rounds can too. The worst and best cases, and a hedge, count that country.
-- **Play goes on when the browser can't save,** with a warning. A reload then returns to the last save, which takes back any later bets and juries.
+- **While juries remain, being out follows a simple rule, which errs on the safe side.** A country is compared with each rival as if that one got nothing more. So a country that can't win may still have a bar and a price until the last jury has voted. The worst and best cases, and a hedge, count that country.
+- **Play goes on when the browser can't save,** with a warning. A reload then returns to the last save, which takes back any later bets, juries and calls.
 
 ## How it works
 
-- **Juries** mark each song by its stars from the press, a hidden surprise that they all share, a bonus for a friendly neighbor, and their own taste. A tie on points goes to the country with more twelves, and then to the first in the alphabet.
-- **The bookmaker** sees the stars, the friendships, the order of the juries and the points so far. It estimates each surprise from those, and plays out the rest of the voting 1,000 times. Your trades then move its prices by a logarithmic market scoring rule, and it takes 2% of each.
-- **Betting** is closed while a jury speaks, and a reload doesn't take that jury back. You can't borrow, or sell what you don't hold. A country is out once twelve points from every remaining jury wouldn't take it past the leader, even on the tiebreak.
+- **Juries** mark each song by its stars from the press, a hidden surprise that they all share, a bonus for a friendly neighbor, and their own taste.
+- **The viewers** give 0, 10, 20 and so on to 100, and 120, one award to each country. They mark a song by its stars, its surprise and their own taste, and ignore friendships. Each of six calls reads two countries, the lower first, from the bottom to the top of the juries' final standings. All six are read, even when the race is settled.
+- **The highest total wins.** A tie goes to more televote points, counting none until they're read, then to more twelves, and then to the first in the alphabet.
+- **Rumors:** three come at the start, one after the sixth jury, and one when the last jury has finished. That one is from a switchboard operator, right 7 times in 10, who says which of the juries' top two gets more from the viewers.
+- **The bookmaker** sees the stars, the friendships, the order of the juries and the points so far. It estimates each surprise from those, and plays out the rest of the voting 1,000 times, including the televote with the awards that are left. Your trades then move its prices by a logarithmic market scoring rule, and it takes 2% of each.
+- **Betting** is closed while a jury speaks or a call is read, and a reload doesn't take either back. Prices, bars and who's out change only when it has finished. You can't borrow, or sell what you don't hold.
+- **A country is out,** while juries remain, once every twelve still open to it, plus 120, would leave it short of the leader's present points. After the last jury, it's in the race just when some way of handing out the remaining awards makes it win, so even the leader can be out.
 - **A full hedge** brings every country in the race to one number of tickets, the level. Of all the numbers from your smallest holding on those countries to your largest, it takes the one with the highest worst case after fees, and the lowest on a tie. Below 100%, each holding goes that share of the way to the same level, with sales rounded up and purchases down. Each country gets at most one order. They run from the largest sale to the largest purchase, with equals in alphabetical order, and any that the bookmaker would refuse is left out. A hedge that wouldn't improve the worst case isn't offered.
 - **A preview** on the chart keeps each old bar as a dashed outline. The amount is the new bar's, and stands beyond both, so that no outline crosses it.
 - **Your first bet** is your first purchase, whenever you made it.
 - **Tabs** share one night. A move in one clears the slip in the others. If a tab has missed a save, it takes that up in place of the move that you asked for.
 - **A save** is played again when it's loaded, under the edition of the rules that its night began with (lineup.stet). So any change to the juries or the prices needs a new edition, and a rollback to a version from before editions would reprice or lose newer saves.
+- **A night saved before the televote** finishes with its last jury, at its old prices and with four rumors. There a country is out once twelve points from every remaining jury wouldn't take it past the leader.
 - **After a reload** the slip names the country in the race on which you hold the most tickets, and among equals the highest on the scoreboard. Its number of tickets is empty.
 - **A lost save** is one that's damaged or breaks the rules when the page opens. A fresh night replaces it, with an alert that doesn't stop play. That stays until you dismiss it, reload or start another night, or another tab starts a night with a different number.
 
