@@ -95,7 +95,7 @@ pub fn rows(played: Game, speaking: Reading?) -> List<Row> {
   }
 
   ranked =
-    Country.all.sorted_by(country => rank(country, points[Int(country)], twelves[Int(country)]))
+    Country.all.sorted_by(country => rank(country, points[Int(country)], 0, twelves[Int(country)]))
   prove every lower in 0..ranked.size {
     every higher in 0..lower { points[Int(ranked[higher])] >= points[Int(ranked[lower])] }
   }

@@ -102,6 +102,6 @@ fn Outlook.imagine_winner(self, surprises: [F64], edit rng: random.Rng) -> Count
     if @edition != :first { twelves[Int(marks[marks.size - 1].singer)] += 1 }
   }
 
-  @contenders.min_by(country => rank(country, totals[Int(country)], twelves[Int(country)]))
+  @contenders.min_by(country => rank(country, totals[Int(country)], 0, twelves[Int(country)]))
     else panic("someone can always win")
 }

@@ -1,6 +1,6 @@
 import ./countries { Border }
 import ./night { Night, NightNumber }
-import ./samples { even_board, vote }
+import ./samples { board_after, even_board, vote }
 
 test "songs that nobody can tell apart have about the same chance" {
   expect forecast(even_board()).all(chance => 0.06 < chance < 0.11)
@@ -36,17 +36,10 @@ test "chances add up to 1, and only a country that's out has none" {
   }
 }
 
-fn board_after(number: NightNumber, juries: Int) -> Scoreboard {
-  played = Night(number)
-  var board = copy played.opening
-  for ballot in played.ballots[..juries] { board.record(ballot) }
-  board
-}
-
 test "a country that would win on the tiebreak isn't priced as hopeless" {
   // Kestria leads by 12 points and one twelve, and its own jury is last. If that gives Drumlia the
   // twelve, as it would about one time in eight, Drumlia wins by the alphabet.
-  expect 0.08 < forecast(board_after(54, 11))[Int(Country.drumlia)] < 0.16
+  expect 0.08 < forecast(board_after(54, 11, edition: :second))[Int(Country.drumlia)] < 0.16
 }
 
 // One trial, played out with real ballots on a real scoreboard.
@@ -73,7 +66,7 @@ test "each trial has the winner that the scoreboard would name" (
   juries: Juries,
 ) {
   set_time_limit(120s)
-  board = board_after(number, juries)
+  board = board_after(number, juries, edition: :second)
   outlook = Outlook(board)
   surprises = Night(number).surprises.map(surprise => F64(surprise))
   var rng = random.new(number), twin = random.new(number)

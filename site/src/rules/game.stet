@@ -4,7 +4,7 @@ import ./ballots { Ballot }
 import ./countries { Country, Tally }
 import ./forecast { Chances }
 import ./market { Order, note, payout }
-import ./scoreboard { Scoreboard, rank }
+import ./scoreboard { Scoreboard }
 
 pub const stake = 1000 * note
 
@@ -193,9 +193,8 @@ pub fn Game.main_bet(self) -> Country {
     }
   }
 
-  @board.contenders().min_by(country => {
-    (-@held(country), rank(country, @board.points(country), @board.twelves(country)))
-  }) else panic("someone can win")
+  @board.contenders().min_by(country => (-@held(country), @board.rank_of(country)))
+    else panic("someone can win")
 }
 
 // The most tickets on a country that `budget` would buy.

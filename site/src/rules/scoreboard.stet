@@ -2,20 +2,27 @@
 import ./ballots { Ballot, top_award }
 import ./countries { Country, Tally }
 import ./lineup { Lineup }
+import ./televote { Award, Call, top_viewer_award }
 
 pub type Scoreboard {
   pub readonly lineup: Lineup,
   pub readonly ballots: List<Ballot>,
   pub readonly waiting: List<Country>,
+  pub readonly televotes: List<Award> = [],  // These are in the order in which they were read.
 }
   // Each jury has either voted once or is waiting to.
   claim every jury: Country {
     @ballots.count(ballot => ballot.jury == jury) + @waiting.count_of(jury) == 1
   }
+  // The televote comes after the last jury. It's read in twos, from the bottom of their standings.
+  claim @televotes.is_empty() or @has_reached_televote()
+  claim @televotes.size % 2 == 0 and @televotes.size <= 12
+  claim every turn, award in @televotes { award.country == running_order(@ballots)[turn] }
+  claim televote.are_awards(@given())
 
 // The juries are called in the order of their numbers in `draw`, lowest first.
 pub fn Scoreboard.new(lineup: Lineup, draw: Tally) -> Scoreboard {
-  claim result.ballots.is_empty() and result.waiting.size == 12
+  claim result.ballots.is_empty() and result.waiting.size == 12 and result.televotes.is_empty()
 
   waiting = Country.all.sorted_by(jury => draw[Int(jury)])
   prove every jury: Country { waiting.count_of(jury) == 1 } by {
@@ -27,11 +34,20 @@ pub fn Scoreboard.new(lineup: Lineup, draw: Tally) -> Scoreboard {
 
 pub fn Scoreboard.next_jury(self) -> Country? { @waiting.first() }
 
-pub fn Scoreboard.is_final(self) -> Bool { @waiting.is_empty() }
+pub fn Scoreboard.has_reached_televote(self) -> Bool {
+  @lineup.has_televote() and @waiting.is_empty()
+}
+
+pub fn Scoreboard.is_final(self) -> Bool {
+  @waiting.is_empty() and (not @lineup.has_televote() or @televotes.size == 12)
+}
+
+// A round is one jury, or one call of the televote.
+pub fn Scoreboard.rounds(self) -> Size { @ballots.size + @televotes.size / 2 }
 
 pub fn Scoreboard.record(edit self, ballot: Ballot) {
   require @next_jury() == ballot.jury
-  claim @ballots == old @ballots + [ballot]
+  claim @ballots == old @ballots + [ballot] and @televotes == old @televotes
   claim every country: Country {
     @points(country) == (old self).points(country) + ballot.points_for(country)
   }
@@ -41,13 +57,7 @@ pub fn Scoreboard.record(edit self, ballot: Ballot) {
       == (old self).twelves(country) + if ballot.points_for(country) == 12 { 1 } else { 0 }
   }
 
-  // The past stays as it was.
-  claim @looked_like(old self, old @ballots.size)
-  claim every juries in 0..old @ballots.size {
-    every earlier: Scoreboard {
-      if (old self).looked_like(earlier, juries) { @looked_like(earlier, juries) }
-    }
-  }
+  claim @follows(old self)
 
   // A country that's out of the race never comes back.
   claim every country: Country {
@@ -58,26 +68,108 @@ pub fn Scoreboard.record(edit self, ballot: Ballot) {
   @ballots.push(ballot)
 }
 
-// Whether `earlier` is this scoreboard as it stood when that many juries had voted.
-pub spec fn Scoreboard.looked_like(self, earlier: Scoreboard, juries: Int) -> Bool {
-  0 <= juries <= @ballots.size
+// Whether a call reads the next two countries, and gives them two of the awards that are left.
+pub fn Scoreboard.is_next(self, call: Call) -> Bool {
+  turn = @televotes.size
+  if not @has_reached_televote() or turn == 12 { return false }
+  order = running_order(@ballots)
+  left = televote.awards_left(@given())
+  call.lower.country == order[turn]
+    and call.higher.country == order[turn + 1]
+    and left.has(call.lower.points)
+    and left.has(call.higher.points)
+    and call.lower.points != call.higher.points
+}
+
+pub fn Scoreboard.record_call(edit self, call: Call) {
+  require @is_next(call)
+  claim @televotes == old @televotes + [call.lower, call.higher] and @ballots == old @ballots
+  claim @follows(old self)
+
+  // A country that's out of the race never comes back.
+  claim every country: Country {
+    if @can_win(country) { (old self).can_win(country) }
+  }
+
+  @televotes.push(call.lower)
+  @televotes.push(call.higher)
+}
+
+// Whether this scoreboard is one round on from `before`, and its past has stayed as it was.
+pub spec fn Scoreboard.follows(self, before: Scoreboard) -> Bool {
+  @rounds() == before.rounds() + 1
+    and @looked_like(before, before.rounds())
+    and every rounds in 0..before.rounds() {
+      every earlier: Scoreboard {
+        if before.looked_like(earlier, rounds) { @looked_like(earlier, rounds) }
+      }
+    }
+}
+
+// Whether `earlier` is this scoreboard as it stood after that many rounds.
+pub spec fn Scoreboard.looked_like(self, earlier: Scoreboard, rounds: Int) -> Bool {
+  juries = min(rounds, @ballots.size)
+  0 <= rounds <= @rounds()
     and identical(earlier.lineup, @lineup)
     and earlier.ballots == @ballots[..juries]
     and earlier.waiting == @ballots[juries..].map(ballot => ballot.jury) + @waiting
+    and earlier.televotes == @televotes[..2 * (rounds - juries)]
 }
 
 pub fn Scoreboard.points(self, country: Country) -> Int {
-  @ballots.sum(ballot => ballot.points_for(country))
+  @jury_points(country) + (@viewer_points(country) else 0)
 }
 
-pub fn Scoreboard.twelves(self, country: Country) -> Int {
-  @ballots.count(ballot => ballot.points_for(country) == top_award)
+pub fn Scoreboard.jury_points(self, country: Country) -> Int { points_from(@ballots, country) }
+
+// This is none until the country's award has been read.
+pub fn Scoreboard.viewer_points(self, country: Country) -> Int? {
+  televote.award_to(@televotes, country)
 }
 
-// What countries are sorted by, with the leader first. A tie goes to the country with more twelves,
-// and then to the one that sang first.
-pub fn rank(country: Country, points: Int, twelves: Int) -> (Int, Int, Int) {
-  (-points, -twelves, Int(country))
+pub fn Scoreboard.twelves(self, country: Country) -> Int { twelves_from(@ballots, country) }
+
+fn points_from(cast: [Ballot], country: Country) -> Int {
+  cast.sum(ballot => ballot.points_for(country))
+}
+
+fn twelves_from(cast: [Ballot], country: Country) -> Int {
+  cast.count(ballot => ballot.points_for(country) == top_award)
+}
+
+// The points of the awards that have been read, in order.
+pub fn Scoreboard.given(self) -> List<Int> { @televotes.map(award => award.points) }
+
+pub type Rank = (Int, Int, Int, Int)
+
+// What countries are sorted by, with the leader first. A tie goes to the country with more points
+// from the viewers, then to the one with more twelves, and then to the one that sang first.
+pub fn rank(country: Country, points: Int, from_viewers: Int, twelves: Int) -> Rank {
+  (-points, -from_viewers, -twelves, Int(country))
+}
+
+pub fn Scoreboard.rank_of(self, country: Country) -> Rank {
+  rank(country, @points(country), @viewer_points(country) else 0, @twelves(country))
+}
+
+// The order in which the televote is read, from the bottom of these juries' standings to the top.
+pub fn running_order(cast: [Ballot]) -> List<Country> {
+  claim is_permutation(result, Country.all)
+  claim every later in 0..result.size {
+    every earlier in 0..later { juries_prefer(cast, result[later], result[earlier]) }
+  }
+
+  Country.all.sorted_by(country => {
+    (points_from(cast, country), twelves_from(cast, country), -Int(country))
+  })
+}
+
+spec fn juries_prefer(cast: [Ballot], one: Country, other: Country) -> Bool {
+  lead = points_from(cast, one) - points_from(cast, other)
+  lead_in_twelves = twelves_from(cast, one) - twelves_from(cast, other)
+  if lead != 0 { return lead > 0 }
+  if lead_in_twelves != 0 { return lead_in_twelves > 0 }
+  Int(one) < Int(other)
 }
 
 pub fn Scoreboard.standings(self) -> List<Country> {
@@ -90,7 +182,7 @@ pub fn Scoreboard.standings(self) -> List<Country> {
     every higher in 0..lower { @is_ahead(result[higher], result[lower]) }
   }
 
-  ranked = Country.all.sorted_by(country => rank(country, @points(country), @twelves(country)))
+  ranked = Country.all.sorted_by(country => @rank_of(country))
   prove every lower in 0..ranked.size {
     every higher in 0..lower { ranked[higher] != ranked[lower] }
   }
@@ -100,6 +192,8 @@ pub fn Scoreboard.standings(self) -> List<Country> {
 
 pub spec fn Scoreboard.is_ahead(self, one: Country, other: Country) -> Bool {
   if @points(one) != @points(other) { return @points(one) > @points(other) }
+  lead_with_viewers = (@viewer_points(one) else 0) - (@viewer_points(other) else 0)
+  if lead_with_viewers != 0 { return lead_with_viewers > 0 }
   if @twelves(one) != @twelves(other) { return @twelves(one) > @twelves(other) }
   Int(one) < Int(other)
 }
@@ -114,7 +208,7 @@ pub fn Scoreboard.leader(self) -> Country {
 }
 
 pub fn Scoreboard.winner(self) -> Country? {
-  claim (result is none) == (@waiting.size > 0)
+  claim (result is none) == (@waiting.size > 0 or (@lineup.has_televote() and @televotes.size < 12))
   claim if result is some(winner) {
     @can_win(winner) and every other: Country { @points(other) <= @points(winner) }
   }
@@ -126,25 +220,47 @@ pub fn Scoreboard.winner(self) -> Country? {
   if @is_final() { @leader() } else { none }
 }
 
-// A country is out once twelve points from every jury that's left wouldn't take it past the leader.
+// While juries remain, a country is out once the most that it could get wouldn't take it past the
+// leader. In the televote, it's out just when no way of handing out the awards would make it win.
 pub fn Scoreboard.can_win(self, country: Country) -> Bool {
-  spec has_hope = every rival: Country { rival == country or @could_end_ahead(country, rival) }
+  spec has_hope = if @has_reached_televote() {
+    @wins_some_televote(country)
+  } else {
+    every rival: Country { rival == country or @could_end_ahead(country, rival) }
+  }
+
   claim if has_hope { result }
   claim if result and @lineup.edition != :first { has_hope }
+
+  if @has_reached_televote() {
+    order = running_order(@ballots)
+    turn = order.find(country) else panic("every country has a turn")
+    return televote.can_win(order.map(singer => @jury_points(singer)), @given(), turn)
+  }
 
   leader = @leader()
   if @is_final() { return country == leader }
   to_come = @waiting.count(jury => jury != country)
-  reach = @points(country) + top_award * to_come
+  from_viewers = if @lineup.has_televote() { top_viewer_award } else { 0 }
+  reach = @points(country) + top_award * to_come + from_viewers
   if @lineup.edition == :first { return reach >= @points(leader) }
-  rank(country, reach, @twelves(country) + to_come)
-    <= rank(leader, @points(leader), @twelves(leader))
+  rank(country, reach, from_viewers, @twelves(country) + to_come) <= @rank_of(leader)
 }
 
-// Whether every twelve that a country can still get would put it ahead of a rival who got nothing.
+spec fn Scoreboard.wins_some_televote(self, country: Country) -> Bool {
+  order = running_order(@ballots)
+  turn = order.find(country) else return false
+  any ending: List<Int> {
+    televote.is_ending(ending, @given())
+      and televote.wins(order.map(singer => @jury_points(singer)), ending, turn)
+  }
+}
+
+// Whether the most that a country can still get would put it ahead of a rival who got nothing.
 spec fn Scoreboard.could_end_ahead(self, country: Country, rival: Country) -> Bool {
   to_come = @waiting.count(jury => jury != country)
   lead = @points(country) + 12 * to_come - @points(rival)
+  if @lineup.has_televote() { return lead + 120 >= 0 }
   lead_in_twelves = @twelves(country) + to_come - @twelves(rival)
   if lead != 0 { return lead > 0 }
   if lead_in_twelves != 0 { return lead_in_twelves > 0 }
@@ -153,7 +269,16 @@ spec fn Scoreboard.could_end_ahead(self, country: Country, rival: Country) -> Bo
 
 pub fn Scoreboard.contenders(self) -> List<Country> {
   claim every country: Country { result.has(country) == @can_win(country) }
-  claim result.has(@leader())
+  claim not result.is_empty()
+  claim if @televotes.is_empty() or @is_final() { result.has(@leader()) }
 
   Country.all.filter(country => @can_win(country))
+}
+
+pub proof fn each_viewer_award_goes_to_one_country(board: Scoreboard, points: Int) {
+  require board.lineup.has_televote() and board.is_final()
+  require points == 120 or (0 <= points <= 100 and points % 10 == 0)
+  claim any country: Country {
+    every other: Country { (board.viewer_points(other) == points) == (other == country) }
+  }
 }

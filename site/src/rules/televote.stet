@@ -12,6 +12,10 @@ pub data Award { key country: Country, points: Int }
 // One call reads two countries, and `lower` is the one that the juries placed lower.
 pub data Call { lower: Award, higher: Award }
 
+pub fn award_to(awards: [Award], country: Country) -> Int? {
+  awards.first_where(award => award.country == country)?.points
+}
+
 // Whether these are awards that the viewers give, and none of them is given twice.
 pub spec fn are_awards(given: [Int]) -> Bool {
   given.all_distinct(points => points) and every points in given { viewer_awards.has(points) }
