@@ -36,9 +36,10 @@ test "a saved night keeps its juries and its prices" {
 }
 
 test "a diary is refused if its trades couldn't have been made" {
+  (edition, last_round) = each((Edition.first, 12), (Edition.second, 12), (Edition.third, 18))
   impossible: List<List<Entry>> = [
     [fjorland(-1, 5)],
-    [fjorland(12, 5)],
+    [fjorland(last_round, 5)],
     [fjorland(Int.max_value(), 5)],
     [fjorland(2, 5), fjorland(0, 5)],
     [fjorland(0, 5), fjorland(1, -6)],
@@ -47,8 +48,7 @@ test "a diary is refused if its trades couldn't have been made" {
     [fjorland(0, Int.max_value())],
     [fjorland(0, Int.min_value())],
   ]
-  edition = each(Edition.all)
   for trades in impossible {
-    expect Diary { number: 7, juries_called: 12, trades, edition }.replay() is none
+    expect Diary { number: 7, juries_called: last_round, trades, edition }.replay() is none
   }
 }

@@ -2,8 +2,9 @@
 import random
 import ./ballots { Ballot, awards }
 import ./countries { Country }
-import ./lineup { Edition, Lineup, surprise_spread, taste_spread }
+import ./lineup { Edition, Lineup, surprise_spread, taste_spread, viewer_taste_spread }
 import ./scoreboard { Scoreboard, rank }
+import ./televote
 
 const trials = 1000
 
@@ -65,22 +66,32 @@ fn unexplained_mark(singer: Country, ballot: Ballot, songs: Lineup) -> F64 {
 
 data Mark { singer: Country, value: F64 }
 
-// What every trial starts from. `expected` has a list of marks for each jury that's waiting.
+// What every trial starts from. `expected` has a list of marks for each jury that's waiting, and
+// `unread` has the viewers' mark for each country that's still to get one of `awards_left`.
 data Outlook {
   edition: Edition,
   points: List<Int>,
+  from_viewers: List<Int>,
   twelves: List<Int>,
   contenders: List<Country>,
   expected: List<List<Mark>>,
+  unread: List<Mark>,
+  awards_left: List<Int>,
 }
 
 fn Outlook.new(board: Scoreboard) -> Outlook {
+  songs = board.lineup
+  unread =
+    Country.all.filter(singer => songs.has_televote() and board.viewer_points(singer) is none)
   Outlook {
-    edition: board.lineup.edition,
+    edition: songs.edition,
     points: Country.all.map(country => board.points(country)),
+    from_viewers: Country.all.map(country => board.viewer_points(country) else 0),
     twelves: Country.all.map(country => board.twelves(country)),
     contenders: board.contenders(),
-    expected: board.waiting.map(jury => expected_marks(jury, board.lineup)),
+    expected: board.waiting.map(jury => expected_marks(jury, songs)),
+    unread: unread.map(singer => Mark { singer, value: F64(songs.expected_viewer_mark(singer)) }),
+    awards_left: televote.awards_left(board.given()),
   }
 }
 
@@ -102,6 +113,18 @@ fn Outlook.imagine_winner(self, surprises: [F64], edit rng: random.Rng) -> Count
     if @edition != :first { twelves[Int(marks[marks.size - 1].singer)] += 1 }
   }
 
-  @contenders.min_by(country => rank(country, totals[Int(country)], 0, twelves[Int(country)]))
-    else panic("someone can always win")
+  var from_viewers = copy @from_viewers, viewer_marks = copy @unread
+  for edit mark in viewer_marks {
+    mark.value += surprises[Int(mark.singer)] + viewer_taste_spread * rng.normal()
+  }
+
+  viewer_marks.sort_with((a, b) => a.value > b.value)
+  for place, mark in viewer_marks {
+    from_viewers[Int(mark.singer)] = @awards_left[place]
+    totals[Int(mark.singer)] += @awards_left[place]
+  }
+
+  @contenders.min_by(country => {
+    rank(country, totals[Int(country)], from_viewers[Int(country)], twelves[Int(country)])
+  }) else panic("someone can always win")
 }

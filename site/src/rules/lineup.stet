@@ -9,6 +9,10 @@ pub const surprise_spread = 45.0
 pub const friendship_bonus = 130
 pub const taste_spread = 100.0
 
+// The viewers' mark has the same stars and surprise, no friendships, and a taste of their own. With
+// this much of it, the juries' winner loses on about half of all nights.
+pub const viewer_taste_spread = 50.0
+
 pub type Stars = Int where 1 <= it <= 5
 
 // A save is played again when it's loaded, so a night keeps the rules that it began under. In the
@@ -36,6 +40,8 @@ pub fn Lineup.friends_of(self, country: Country) -> List<Country> {
 pub fn Lineup.expected_mark(self, jury: Country, singer: Country) -> Int {
   @stars(singer) * marks_per_star + if @are_friends(jury, singer) { friendship_bonus } else { 0 }
 }
+
+pub fn Lineup.expected_viewer_mark(self, singer: Country) -> Int { @stars(singer) * marks_per_star }
 
 test "a friendship raises the marks in both directions, and no others" {
   lineup = Lineup { press: [2; 12], friendships: [Border { one: :aldmark, other: :elsinia }] }

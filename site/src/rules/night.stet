@@ -1,10 +1,11 @@
-// The secrets of one night: how good the songs really are, and how each jury has voted.
+// The secrets of one night: how good the songs really are, and how everyone has voted.
 // The code that sets prices never imports this file.
 import random { Rng }
 import ./ballots { Ballot }
 import ./countries { Country, Tally, borders }
-import ./lineup { Edition, Lineup, Stars, latest_edition, taste_spread }
+import ./lineup { Edition, Lineup, Stars, latest_edition, taste_spread, viewer_taste_spread }
 import ./scoreboard { Scoreboard }
+import ./televote { Award, Call, viewer_awards }
 
 const friendships_a_night = 8
 
@@ -20,7 +21,8 @@ pub data Night {
   number: NightNumber,
   opening: Scoreboard,
   surprises: Tally,
-  ballots: List<Ballot>,  // These are in the order in which the juries are called.
+  ballots: List<Ballot>,   // These are in the order in which the juries are called.
+  televotes: List<Award>,  // These are in the order in which they're read.
 }
 
 pub fn Night.new(number: NightNumber, edition: Edition = latest_edition) -> Night {
@@ -36,17 +38,46 @@ pub fn Night.new(number: NightNumber, edition: Edition = latest_edition) -> Nigh
   var cast = List<Ballot>()
   for jury in opening.waiting { cast.push(judge(jury, opening.lineup, surprises, edit rng)) }
 
-  Night { number, opening, surprises, ballots: cast }
+  // The viewers are dealt last, so that the juries are the same in every edition.
+  var televotes = List<Award>()
+  if opening.lineup.has_televote() {
+    favorites = poll_viewers(opening.lineup, surprises, edit rng)
+    televotes = scoreboard.running_order(cast).map(country => {
+      Award { country, points: viewer_awards[favorites.find(country) else panic("all are ranked")] }
+    })
+  }
+
+  Night { number, opening, surprises, ballots: cast, televotes }
 }
 
 pub fn Night.edition(self) -> Edition { @opening.lineup.edition }
 
+pub fn Night.rounds(self) -> Size { @ballots.size + @televotes.size / 2 }
+
+// The call that comes once this many awards have been read.
+pub fn Night.call_after(self, awards_read: Size) -> Call? {
+  Call { lower: try @televotes.get(awards_read), higher: try @televotes.get(awards_read + 1) }
+}
+
 fn judge(jury: Country, songs: Lineup, surprises: Tally, edit rng: Rng) -> Ballot {
   var marks = surprises
   for singer in Country.all {
-    taste = (taste_spread * rng.normal()).round().to_int() else panic("a draw is finite")
-    marks[Int(singer)] += songs.expected_mark(jury, singer) + taste
+    marks[Int(singer)] += songs.expected_mark(jury, singer) + taste(taste_spread, edit rng)
   }
 
   Ballot(jury, marks)
+}
+
+// The countries as the viewers rank them, with their favorite first.
+fn poll_viewers(songs: Lineup, surprises: Tally, edit rng: Rng) -> List<Country> {
+  var marks = surprises
+  for singer in Country.all {
+    marks[Int(singer)] += songs.expected_viewer_mark(singer) + taste(viewer_taste_spread, edit rng)
+  }
+
+  Country.all.sorted_by(singer => -marks[Int(singer)])
+}
+
+fn taste(spread: F64, edit rng: Rng) -> Int {
+  (spread * rng.normal()).round().to_int() else panic("a draw is finite")
 }

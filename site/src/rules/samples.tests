@@ -26,10 +26,11 @@ pub fn vote(edit board: Scoreboard, juries: Int, favorites: [Country]) {
   for _ in 0..juries { board.record(ballot_for(board, favorites)) }
 }
 
-pub fn board_after(number: NightNumber, juries: Int, edition: Edition = :third) -> Scoreboard {
+pub fn board_after(number: NightNumber, rounds: Int, edition: Edition = :third) -> Scoreboard {
   played = Night(number, edition: edition)
   var board = copy played.opening
-  for ballot in played.ballots[..juries] { board.record(ballot) }
+  for ballot in played.ballots[..min(rounds, 12)] { board.record(ballot) }
+  make_calls(edit board, rounds - 12, played.televotes.map(award => award.points))
   board
 }
 
