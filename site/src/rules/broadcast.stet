@@ -102,7 +102,7 @@ pub fn rows(played: Game, speaking: Reading?) -> List<Row> {
 
   closes = history.closes(played, played.trades)
   spec present = closes[closes.size - 1]
-  prove present.is_right(played, played.trades, played.board.ballots.size)
+  prove present.is_right(played, played.trades, played.board.rounds())
   prove every country: Country { present.tickets[Int(country)] == played.held(country) }
   prove present.tickets == played.tickets
   prove present.prices == market.prices(played.chances, played.tickets)

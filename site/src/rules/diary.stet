@@ -6,6 +6,7 @@ import ./lineup { Edition }
 import ./market { Order }
 import ./night { Night, NightNumber }
 
+// In `juries` and `juries_called`, a call of the televote counts as one more jury.
 pub data Entry { juries: Int, country: Country, change: Int }
 
 pub data Diary {
@@ -18,16 +19,16 @@ pub data Diary {
 pub Diary is Json
 
 fn Entry.new(trade: Trade) -> Entry {
-  Entry { juries: trade.juries, country: trade.order.country, change: trade.order.change }
+  Entry { juries: trade.rounds, country: trade.order.country, change: trade.order.change }
 }
 
 fn Entry.order(self) -> Order { Order { country: @country, change: @change } }
 
-// A jury counts as soon as it's called, so that a reload can't be used to bet on points once seen.
-pub fn Diary.new(secrets: Night, played: Game, is_jury_speaking: Bool) -> Diary {
+// A round counts as soon as it's called, so that a reload can't be used to bet on points once seen.
+pub fn Diary.new(secrets: Night, played: Game, is_speaking: Bool) -> Diary {
   Diary {
     number: secrets.number,
-    juries_called: played.board.ballots.size + if is_jury_speaking { 1 } else { 0 },
+    juries_called: played.board.rounds() + if is_speaking { 1 } else { 0 },
     trades: played.trades.map(trade => Entry(trade)),
     edition: secrets.edition(),
   }
@@ -53,17 +54,32 @@ pub fn Diary.replay(self) -> Game? {
 // This is optional only so that a proof can call it without knowing that it returns.
 fn opening_game(secrets: Night) -> Game? { Game(secrets.opening) }
 
-// Hears the night's juries until this many have voted.
-fn catch_up(take played: Game, secrets: Night, juries: Int) -> Game? {
-  claim identical(result, caught_up(played, secrets, juries))
+// Hears the night's next jury, or after the last of them its next call.
+pub fn after_round(take played: Game, secrets: Night) -> Game? {
+  claim if result is some(next) {
+    next.board.rounds() == played.board.rounds() + 1 and next.trades == played.trades
+  }
 
-  heard = played.board.ballots.size
-  if not (heard <= juries <= secrets.ballots.size) { return none }
+  claim if result is some(next) and secrets.began_as(played.board) { secrets.began_as(next.board) }
+
+  if secrets.ballots.get(played.board.ballots.size) is some(ballot) {
+    return played.after_jury(ballot)
+  }
+
+  played.after_call(try secrets.call_after(played.board.televotes.size))
+}
+
+// Hears the night's rounds until this many have been heard.
+fn catch_up(take played: Game, secrets: Night, rounds: Int) -> Game? {
+  claim identical(result, caught_up(played, secrets, rounds))
+
+  heard = played.board.rounds()
+  if not (heard <= rounds <= secrets.rounds()) { return none }
   var next = played
-  for turn in heard..juries {
+  for turn in heard..rounds {
     invariant identical(some(next), caught_up(old played, secrets, turn))
 
-    next = try next.after_jury(secrets.ballots[turn])
+    next = try after_round(next, secrets)
   }
 
   next
@@ -74,9 +90,9 @@ fn catch_up(take played: Game, secrets: Night, juries: Int) -> Game? {
 
 pub spec fn entries(trades: [Trade]) -> [Entry] { trades.map(trade => Entry(trade)) }
 
-// The game that these entries lead to, once this many juries have voted.
-pub spec fn retold(secrets: Night, trades: [Entry], juries: Int) -> Game? {
-  caught_up(try after_entries(secrets, trades), secrets, juries)
+// The game that these entries lead to, once this many rounds have been heard.
+pub spec fn retold(secrets: Night, trades: [Entry], rounds: Int) -> Game? {
+  caught_up(try after_entries(secrets, trades), secrets, rounds)
 }
 
 spec fn after_entries(secrets: Night, trades: [Entry]) -> Game? {
@@ -85,17 +101,17 @@ spec fn after_entries(secrets: Night, trades: [Entry]) -> Game? {
   (try caught_up(before, secrets, last.juries)).after_order(last.order())
 }
 
-spec fn caught_up(played: Game, secrets: Night, juries: Int) -> Game? {
-  decreases juries
+spec fn caught_up(played: Game, secrets: Night, rounds: Int) -> Game? {
+  decreases rounds
 
-  if not (played.board.ballots.size <= juries <= secrets.ballots.size) { return none }
-  if juries == played.board.ballots.size { return played }
-  (try caught_up(played, secrets, juries - 1)).after_jury(secrets.ballots[juries - 1])
+  if not (played.board.rounds() <= rounds <= secrets.rounds()) { return none }
+  if rounds == played.board.rounds() { return played }
+  after_round(try caught_up(played, secrets, rounds - 1), secrets)
 }
 
 // Whether playing a game's trades again, on this night, gives that very game.
 pub spec fn can_be_retold(secrets: Night, played: Game) -> Bool {
-  identical(retold(secrets, entries(played.trades), played.board.ballots.size), some(played))
+  identical(retold(secrets, entries(played.trades), played.board.rounds()), some(played))
 }
 
 pub proof fn orders_can_be_retold(secrets: Night, played: Game, orders: [Order]) {
@@ -107,27 +123,23 @@ pub proof fn orders_can_be_retold(secrets: Night, played: Game, orders: [Order])
   }
 }
 
-pub proof fn a_jury_can_be_retold(secrets: Night, played: Game) {
-  require can_be_retold(secrets, played) and played.board.ballots.size < secrets.ballots.size
-  claim if played.after_jury(secrets.ballots[played.board.ballots.size]) returns some(next) {
-    can_be_retold(secrets, next)
-  }
+pub proof fn a_round_can_be_retold(secrets: Night, played: Game) {
+  require can_be_retold(secrets, played) and played.board.rounds() < secrets.rounds()
+  claim if after_round(played, secrets) returns some(next) { can_be_retold(secrets, next) }
 }
 
-proof fn catching_up_only_hears_juries(played: Game, secrets: Night, juries: Int) {
-  require played.board.ballots.is_prefix_of(secrets.ballots)
-  claim if caught_up(played, secrets, juries) is some(end) {
-    end.trades == played.trades and end.board.ballots == secrets.ballots[..juries]
+proof fn catching_up_only_hears_rounds(played: Game, secrets: Night, rounds: Int) {
+  require secrets.began_as(played.board)
+  claim if caught_up(played, secrets, rounds) is some(end) {
+    end.trades == played.trades and secrets.began_as(end.board) and end.board.rounds() == rounds
   }
 
-  if juries > played.board.ballots.size {
-    catching_up_only_hears_juries(played, secrets, juries - 1)
-  }
+  if rounds > played.board.rounds() { catching_up_only_hears_rounds(played, secrets, rounds - 1) }
 }
 
-pub proof fn retelling_is_faithful(secrets: Night, trades: [Entry], juries: Int) {
-  claim if retold(secrets, trades, juries) is some(end) {
-    entries(end.trades) == trades and end.board.ballots == secrets.ballots[..juries]
+pub proof fn retelling_is_faithful(secrets: Night, trades: [Entry], rounds: Int) {
+  claim if retold(secrets, trades, rounds) is some(end) {
+    entries(end.trades) == trades and secrets.began_as(end.board) and end.board.rounds() == rounds
   }
 
   if trades.last() is some(last) {
@@ -135,7 +147,7 @@ pub proof fn retelling_is_faithful(secrets: Night, trades: [Entry], juries: Int)
   }
 
   if after_entries(secrets, trades) is some(played) {
-    catching_up_only_hears_juries(played, secrets, juries)
+    catching_up_only_hears_rounds(played, secrets, rounds)
   }
 }
 

@@ -1,17 +1,18 @@
-// The player's evening at the bookmaker's. A Game holds no secrets: it learns each ballot only as
+// The player's evening at the bookmaker's. A Game holds no secrets: it learns each vote only as
 // that's announced, so its prices can't draw on anything else.
 import ./ballots { Ballot }
 import ./countries { Country, Tally }
 import ./forecast { Chances }
 import ./market { Order, note, payout }
 import ./scoreboard { Scoreboard }
+import ./televote { Call }
 
 pub const stake = 1000 * note
 
 pub type Refusal = closed | no_tickets | out_of_the_race | too_few_held | too_dear | worthless
 
-// `juries` is how many had voted when the trade was made.
-pub data Trade { juries: Size, order: Order, charge: Int }
+// `rounds` is how many juries and calls had been heard when the trade was made.
+pub data Trade { rounds: Size, order: Order, charge: Int }
 
 // How many tickets on a country these trades leave the player with.
 pub spec fn net_tickets(trades: [Trade], country: Country) -> Int {
@@ -27,11 +28,11 @@ pub type Game {
   pub readonly trades: List<Trade> = [],
 }
   claim identical(@chances, forecast.forecast(@board))
-  // Each jury that was heard left one forecast behind: that of the scoreboard just before it spoke.
-  claim @earlier_chances.size == @board.ballots.size
-  claim every juries, chances in @earlier_chances {
+  // Each round that was heard left one forecast behind: that of the scoreboard just before it.
+  claim @earlier_chances.size == @board.rounds()
+  claim every rounds, chances in @earlier_chances {
     any earlier: Scoreboard {
-      @board.looked_like(earlier, juries) and identical(chances, forecast.forecast(earlier))
+      @board.looked_like(earlier, rounds) and identical(chances, forecast.forecast(earlier))
     }
   }
   // The player never owes money or tickets.
@@ -42,8 +43,8 @@ pub type Game {
   claim every country: Country { @tickets[Int(country)] == net_tickets(@trades, country) }
   // It begins with a purchase, and is in order of time.
   claim if @trades.first() is some(bet) { bet.order.change > 0 }
-  claim every trade in @trades { trade.juries <= @board.ballots.size }
-  claim every later in 1..@trades.size { @trades[later - 1].juries <= @trades[later].juries }
+  claim every trade in @trades { trade.rounds <= @board.rounds() }
+  claim every later in 1..@trades.size { @trades[later - 1].rounds <= @trades[later].rounds }
 
 pub fn Game.new(board: Scoreboard) -> Game {
   require board.ballots.is_empty()
@@ -62,7 +63,7 @@ pub fn Game.refusal(self, order: Order) -> Refusal? {
   // While betting is open on a country, the player can buy what the cash covers, and sell what's
   // held if that fetches anything. Nothing else is taken.
   claim (result is none)
-    == (@board.waiting.size > 0
+    == ((@board.waiting.size > 0 or (@board.lineup.has_televote() and @board.televotes.size < 12))
       and @board.can_win(order.country)
       and if order.change > 0 {
         order.change <= @cash and @quote(order) <= @cash
@@ -87,7 +88,7 @@ pub fn Game.trade(edit self, order: Order) {
   claim if succeeds { @cash == old @cash - (old self).quote(order) }
   claim if succeeds { @tickets == order.applied_to(old @tickets) }
   claim if succeeds {
-    made = Trade { juries: @board.ballots.size, order, charge: (old self).quote(order) }
+    made = Trade { rounds: @board.rounds(), order, charge: (old self).quote(order) }
     @trades == old @trades + [made]
   }
 
@@ -98,13 +99,13 @@ pub fn Game.trade(edit self, order: Order) {
   charge = @quote(order)
   @cash -= charge
   @tickets = order.applied_to(@tickets)
-  @trades.push(Trade { juries: @board.ballots.size, order, charge })
+  @trades.push(Trade { rounds: @board.rounds(), order, charge })
 }
 
 pub fn Game.hear(edit self, ballot: Ballot) {
   require @board.next_jury() == ballot.jury
   claim @cash == old @cash and @tickets == old @tickets and @trades == old @trades
-  claim @board.ballots == old @board.ballots + [ballot]
+  claim @board.ballots == old @board.ballots + [ballot] and @board.televotes == old @board.televotes
 
   // A sure profit is sure: no jury can make the worst case worse.
   claim @worst_profit() >= (old self).worst_profit()
@@ -114,11 +115,32 @@ pub fn Game.hear(edit self, ballot: Ballot) {
   @chances = forecast.forecast(@board)
 }
 
-// These two are `hear` and `trade` in a form that a claim can call.
+pub fn Game.hear_call(edit self, call: Call) {
+  require @board.is_next(call)
+  claim @cash == old @cash and @tickets == old @tickets and @trades == old @trades
+  claim @board.televotes == old @board.televotes + [call.lower, call.higher]
+  claim @board.ballots == old @board.ballots
+
+  // A sure profit stays sure through the televote.
+  claim @worst_profit() >= (old self).worst_profit()
+
+  @earlier_chances.push(@chances)
+  @board.record_call(call)
+  @chances = forecast.forecast(@board)
+}
+
+// These three are `hear`, `hear_call` and `trade` in a form that a claim can call.
 pub fn Game.after_jury(take self, ballot: Ballot) -> Game? {
   if @board.next_jury() != ballot.jury { return none }
   var next = self
   next.hear(ballot)
+  next
+}
+
+pub fn Game.after_call(take self, call: Call) -> Game? {
+  if not @board.is_next(call) { return none }
+  var next = self
+  next.hear_call(call)
   next
 }
 

@@ -54,6 +54,11 @@ pub fn Night.edition(self) -> Edition { @opening.lineup.edition }
 
 pub fn Night.rounds(self) -> Size { @ballots.size + @televotes.size / 2 }
 
+// Whether all that a scoreboard has recorded is how this night begins.
+pub spec fn Night.began_as(self, board: Scoreboard) -> Bool {
+  board.ballots.is_prefix_of(@ballots) and board.televotes.is_prefix_of(@televotes)
+}
+
 // The call that comes once this many awards have been read.
 pub fn Night.call_after(self, awards_read: Size) -> Call? {
   Call { lower: try @televotes.get(awards_read), higher: try @televotes.get(awards_read + 1) }

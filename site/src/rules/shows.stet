@@ -109,7 +109,7 @@ pub fn Show.finish_reading(edit self) {
 
   if @speaking is none { return }
   ballot = @next_ballot() else panic("a jury that speaks has a ballot")
-  proof diary.a_jury_can_be_retold(@secrets, @play)
+  proof diary.a_round_can_be_retold(@secrets, @play)
   @play = @play.after_jury(ballot) else panic("a night's ballots are in the juries' order")
   @speaking = none
 }

@@ -8,7 +8,7 @@ test "betting closes when a jury is called, and opens only when the game has hea
   }
 
   show.finish_reading()
-  expect show.trade([order]) and show.play.trades.map(trade => trade.juries) == [1]
+  expect show.trade([order]) and show.play.trades.map(trade => trade.rounds) == [1]
 }
 
 test "there's no thirteenth jury" {

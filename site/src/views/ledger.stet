@@ -14,7 +14,7 @@ fn Entry.new(number: Int, trade: Trade, winner: Country) -> Entry {
   verb = if trade.order.change > 0 { "Bought" } else { "Sold" }
   Entry {
     number,
-    juries: trade.juries,
+    juries: trade.rounds,
     deal: "{verb} {trade.order.change.abs()} on {trade.order.country.title}",
     cash: -trade.charge,
     outcome: review.contribution(trade, winner),
