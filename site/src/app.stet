@@ -14,11 +14,11 @@ import ./views/whispers { Whispers }
 
 // Every handler makes its trades, and calls its juries, through the functions that then save them.
 claim never uses Show.trade except [evening.trade]
-claim never uses Show.call_jury except [evening.call_jury]
+claim never uses Show.call_next except [evening.call_next]
 
 // None of them moves until it has looked for a save that this tab missed, and found none.
 claim before evening.trade(_) { evening.was_up_to_date returned true }
-claim before evening.call_jury() { evening.was_up_to_date returned true }
+claim before evening.call_next() { evening.was_up_to_date returned true }
 claim before evening.start(_) { evening.was_up_to_date returned true }
 
 view Page() {

@@ -99,10 +99,10 @@ pub fn trade(orders: [Order]) -> Bool {
   true
 }
 
-pub fn call_jury() {
-  claim after Show.call_jury(_) returned true { save called }
+pub fn call_next() {
+  claim after Show.call_next(_) returned true { save called }
 
-  if not @show.call_jury() { return }
+  if not @show.call_next() { return }
   save()
   read_out()
 }

@@ -1,10 +1,11 @@
-// What the audience sees, including while a jury is partway through its points.
+// What the audience sees, including while a jury or a call is partway through its points.
 import ./ballots { Ballot, awards, top_award }
 import ./countries { Country }
 import ./game { Game }
 import ./history
 import ./market
 import ./scoreboard { rank }
+import ./televote { Award }
 
 // What a jury has said so far: `named[i]` got `awards[i]`. The rest of its ballot isn't here, so
 // nothing that's drawn from a Reading can give that away.
@@ -39,36 +40,69 @@ pub fn Reading.award_to(self, country: Country) -> Int {
   awards[place]
 }
 
-// `award` is from the latest jury, and `prices` has one price for each round so far.
-pub data Row { key country: Country, place: Int, points: Int, award: Int, prices: List<Int> }
+// What has been said so far in the round that's being read: by a jury, or of a call's two awards.
+pub type Speech = jury(Reading) | viewers(List<Award>)
+
+pub fn Speech.award_to(self, country: Country) -> Int {
+  match self {
+    :jury(reading) => reading.award_to(country)
+    :viewers(named) => televote.award_to(named, country) else 0
+  }
+}
+
+// All of the viewers' awards that have been read out.
+pub fn televotes(played: Game, speaking: Speech?) -> List<Award> {
+  :viewers(named) = speaking else return played.board.televotes
+  played.board.televotes + named
+}
+
+// `award` is from the latest jury, `from_viewers` is none until it's read, and `prices` has one
+// price for each round so far.
+pub data Row {
+  key country: Country,
+  place: Int,
+  points: Int,
+  award: Int,
+  from_viewers: Int?,
+  prices: List<Int>,
+}
 
 pub fn Row.price(self) -> Int { @prices[@prices.size - 1] }
 
 pub fn Row.price_change(self) -> Int { @price() - @prices[max(0, @prices.size - 2)] }
 
-// The jury that's speaking, or else the one that spoke last.
-pub fn latest(played: Game, speaking: Reading?) -> Reading? {
-  claim if speaking is none and played.board.ballots.last() is some(ballot) {
+// The jury that's speaking, or else the one that spoke last. It's none once the televote has begun.
+pub fn latest(played: Game, speaking: Speech?) -> Reading? {
+  claim if speaking is some(:jury(reading)) {
+    result == reading
+  } else if speaking is none
+      and played.board.televotes.is_empty()
+      and played.board.ballots.last() is some(ballot) {
     result is some(reading) and reading.is_from(ballot) and reading.named.size == 10
   } else {
-    result == speaking
+    result is none
   }
 
-  if speaking is not none { return speaking }
+  if speaking is some(:jury(reading)) { return reading }
+  if speaking is not none or not played.board.televotes.is_empty() { return none }
   Reading(try played.board.ballots.last(), awards.size)
 }
 
-// A row for each country, in running order. The game hasn't yet heard the jury that's speaking.
-pub fn rows(played: Game, speaking: Reading?) -> List<Row> {
+// A row for each country, in running order. The game hasn't yet heard the round that's being read.
+pub fn rows(played: Game, speaking: Speech?) -> List<Row> {
   claim result.map(row => row.country) == Country.all
 
-  // The points on screen are those of the juries heard, and the awards read out so far.
+  // The points on screen are those of the rounds heard, and the awards read out so far.
   claim every row in result {
     row.points == played.board.points(row.country) + (speaking?.award_to(row.country) else 0)
   }
 
   claim every row in result {
     row.award == (latest(played, speaking)?.award_to(row.country) else 0)
+  }
+
+  claim every row in result {
+    row.from_viewers == televote.award_to(televotes(played, speaking), row.country)
   }
 
   // No country is placed below one with fewer points, and no two share a place.
@@ -81,21 +115,25 @@ pub fn rows(played: Game, speaking: Reading?) -> List<Row> {
     }
   }
 
-  // The price on screen is the bookmaker's, whatever the jury that's speaking has said so far.
+  // The price on screen is the bookmaker's, whatever has been said so far in this round.
   claim every row in result { row.price() == played.price(row.country) }
   claim every row in result {
     row.prices == history.closes(played, played.trades).map(close => close.prices[Int(row.country)])
   }
 
-  var points = [0; 12], twelves = [0; 12]
+  read_so_far = televotes(played, speaking)
+  var points = [0; 12], from_viewers = [0; 12], twelves = [0; 12]
   for index, country in Country.all {
     award = speaking?.award_to(country) else 0
     points[index] = played.board.points(country) + award
+    from_viewers[index] = televote.award_to(read_so_far, country) else 0
     twelves[index] = played.board.twelves(country) + if award == top_award { 1 } else { 0 }
   }
 
-  ranked =
-    Country.all.sorted_by(country => rank(country, points[Int(country)], 0, twelves[Int(country)]))
+  ranked = Country.all.sorted_by(country => {
+    rank(country, points[Int(country)], from_viewers[Int(country)], twelves[Int(country)])
+  })
+
   prove every lower in 0..ranked.size {
     every higher in 0..lower { points[Int(ranked[higher])] >= points[Int(ranked[lower])] }
   }
@@ -112,6 +150,7 @@ pub fn rows(played: Game, speaking: Reading?) -> List<Row> {
     place: 1 + (ranked.find(country) else panic("every country is ranked")),
     points: points[Int(country)],
     award: shown?.award_to(country) else 0,
+    from_viewers: televote.award_to(read_so_far, country),
     prices: closes.map(close => close.prices[Int(country)]),
   })
 }

@@ -8,10 +8,14 @@ import ./diary { Diary }
 import ./forecast { Chances }
 import ./hedging { Hedge, Percent }
 import ./market { Order }
+import ./lineup { Edition }
 import ./night { NightNumber }
 import ./payoffs
 import ./review { Review }
+import ./samples { board_after }
+import ./scoreboard { Scoreboard }
 import ./shows { Show }
+import ./televote { Call }
 
 data Books { chances: Chances, cash: Int = 1000_00, tickets: [Int; 12] = [0; 12] }
 
@@ -90,7 +94,7 @@ fn Books.hedge(self, percent: Percent) -> List<Order> {
 // A purchase spends a share of the cash, and a sale is a share of the largest holding.
 type Share = Int where 0 <= it <= 120
 type Move = buy(Country, Share) | sell(Share) | hedge(Percent)
-type Turn = Int where 0 <= it <= 12
+type Turn = Int where 0 <= it <= 18
 
 fn orders_for(move: Move, show: Show) -> List<Order> {
   match move {
@@ -126,7 +130,7 @@ fn check_full_hedge(show: Show) {
 }
 
 fn hear_jury(edit show: Show, ballot: Ballot, edit points: [Int; 12], books: Books) {
-  expect show.call_jury()
+  expect show.call_next()
   for turn, award in [1, 2, 3, 4, 5, 6, 7, 8, 10, 12] {
     show.read_next_award()
     points[Int(ballot.recipients[turn])] += award
@@ -138,20 +142,61 @@ fn hear_jury(edit show: Show, ballot: Ballot, edit points: [Int; 12], books: Boo
   show.finish_reading()
 }
 
+fn check_race_with_juries_to_come(board: Scoreboard, points: [Int; 12], books: Books) {
+  expect books.in_the_race() == Country.all.filter(country => {
+    twelves_open = board.waiting.size - if board.waiting.has(country) { 1 } else { 0 }
+    points.all(rival => points[Int(country)] + 12 * twelves_open + 120 >= rival)
+  })
+}
+
+// The call that follows this many others. The order comes from the juries' ballots alone.
+fn next_call(show: Show, calls: Int) -> Call {
+  upward = Country.all.reversed().sorted_by(country => {
+    given = show.secrets.ballots.map(ballot => ballot.points_for(country))
+    (given.sum(), given.count(points => points == 12))
+  })
+
+  [lower, higher] = upward[2 * calls..2 * calls + 2].map(country => {
+    show.secrets.televotes.first_where(award => award.country == country) else panic("all get one")
+  }) else panic("a call reads two")
+
+  Call { lower, higher }
+}
+
+fn hear_call(edit show: Show, call: Call, edit points: [Int; 12], books: Books) {
+  expect show.call_next()
+  for award in [call.lower, call.higher] {
+    expect broadcast.rows(show.play, show.speaking)[Int(award.country)].from_viewers is none
+    show.read_next_award()
+    points[Int(award.country)] += award.points
+    shown = broadcast.rows(show.play, show.speaking)
+    expect shown[Int(award.country)].from_viewers == award.points
+    expect shown.map(row => row.points) == points
+    expect shown.map(row => row.price()) == Country.all.map(country => books.price(country))
+  }
+
+  show.finish_reading()
+}
+
+fn fresh_show(number: NightNumber, edition: Edition) -> Show {
+  Show.resumed(Diary { number, juries_called: 0, trades: [], edition }) else panic("it's allowed")
+}
+
 // Returns the night as it ended.
-fn play_beside_the_model(number: NightNumber, moves: [(Turn, Move)]) -> Show {
-  var show = Show(number)
+fn play_beside_the_model(number: NightNumber, edition: Edition, moves: [(Turn, Move)]) -> Show {
+  last = if edition == :third { 18 } else { 12 }
+  var show = fresh_show(number, edition)
   var board = copy show.secrets.opening, points = [0; 12]
   var books = Books { chances: forecast.forecast(board) }
   var idle = copy books  // This player stops after the first bet.
   var prices = List<List<Int>>(), course = List<Int>(), idle_course = List<Int>()
-  for juries in 0..=12 {
-    for (_, move) in moves.filter(((turn, _)) => turn == juries) {
+  for rounds in 0..=last {
+    for (_, move) in moves.filter(((turn, _)) => min(turn, last) == rounds) {
       orders = orders_for(move, show)
       if move is :hedge(percent) { expect orders == books.hedge(percent) }
       var next = some(books)
       for order in orders {
-        next = if juries < 12 { next?.after(order) } else { none }
+        next = if rounds < last { next?.after(order) } else { none }
       }
 
       expect show.trade(orders) == (next is not none)
@@ -165,10 +210,21 @@ fn play_beside_the_model(number: NightNumber, moves: [(Turn, Move)]) -> Show {
     prices.push(Country.all.map(country => books.price(country)))
     course.push(books.cash + money(books.score()) - 1000_00)
     idle_course.push(idle.cash + money(idle.score()) - 1000_00)
-    ballot = copy show.secrets.ballots.get(juries) else break
-    hear_jury(edit show, ballot, edit points, books)
-    board.record(ballot)
+    if rounds == last { break }
+    if rounds < 12 {
+      ballot = copy show.secrets.ballots[rounds]
+      hear_jury(edit show, ballot, edit points, books)
+      board.record(ballot)
+    } else {
+      call = next_call(show, rounds - 12)
+      hear_call(edit show, call, edit points, books)
+      board.record_call(call)
+    }
+
+    was_in_the_race = books.in_the_race()
     books.chances = forecast.forecast(board)
+    expect books.in_the_race().all(country => was_in_the_race.has(country))
+    if edition == :third and rounds < 11 { check_race_with_juries_to_come(board, points, books) }
     idle.chances = books.chances
   }
 
@@ -176,19 +232,25 @@ fn play_beside_the_model(number: NightNumber, moves: [(Turn, Move)]) -> Show {
     expect row.prices == prices.map(round => round[Int(row.country)])
   }
 
-  winner = board.winner() else panic("every jury has voted")
+  winner = board.winner() else panic("everyone has voted")
+  expect points[Int(winner)] == points.max()
   summary = Review(show.play, winner)
   expect summary.trading.course == course and summary.holding.course == idle_course
-  expect summary.trading.profit == books.profit_if(winner) and summary.trading.profit == course[12]
+  expect summary.trading.profit == books.profit_if(winner)
+    and summary.trading.profit == course[last]
   expect summary.holding.profit == idle.profit_if(winner)
-  expect show.play.trades.sum(trade => review.contribution(trade, winner)) == course[12]
+  expect show.play.trades.sum(trade => review.contribution(trade, winner)) == course[last]
   expect Show.resumed(json.decode<Diary>(json.encode(show.to_diary()))) == show
   show
 }
 
-test "any night agrees with the model" (number: NightNumber, moves: [(Turn, Move); 24]) {
+test "any night agrees with the model" (
+  number: NightNumber,
+  is_old: Bool,
+  moves: [(Turn, Move); 24],
+) {
   set_time_limit(120s)
-  _ = play_beside_the_model(number, moves)
+  _ = play_beside_the_model(number, if is_old { :second } else { :third }, moves)
 }
 
 test "a night with purchases, sales and hedges agrees with the model" {
@@ -196,9 +258,11 @@ test "a night with purchases, sales and hedges agrees with the model" {
   moves: List<(Turn, Move)> = [
     (1, :buy(:fjorland, 30)), (1, :buy(:jorvania, 10)), (2, :sell(50)), (3, :buy(:kestria, 20)),
     (4, :hedge(50)), (6, :sell(120)), (7, :buy(:elsinia, 110)), (9, :hedge(100)), (11, :sell(100)),
-    (12, :sell(100)),
+    (12, :sell(100)), (12, :buy(:galdova, 20)), (14, :hedge(50)), (16, :buy(:elsinia, 40)),
+    (17, :hedge(100)), (18, :sell(100)),
   ]
-  trades = play_beside_the_model(each(1..=8), moves).play.trades
+  trades =
+    play_beside_the_model(each(1..=8), each(Edition.second, Edition.third), moves).play.trades
   expect trades.size > 5 and trades.any(trade => trade.order.change < 0)
 }
 
@@ -209,15 +273,14 @@ test "a bold player's hedge is the model's" (
   percent: Percent,
 ) {
   set_time_limit(120s)
-  var show = Show(number)
+  var show = fresh_show(number, :third)
   for (country, share) in side_bets { _ = show.trade(orders_for(:buy(country, share / 10), show)) }
 
   // The rest of the cash goes on the country that will be leading, so that a hedge has to sell.
-  var later = copy show.secrets.opening
-  for ballot in show.secrets.ballots[..turn] { later.record(ballot) }
+  later = board_after(number, turn)
   expect show.trade(orders_for(:buy(later.leader(), 100), show))
   for _ in 0..turn {
-    expect show.call_jury()
+    expect show.call_next()
     show.finish_reading()
   }
 
@@ -228,6 +291,10 @@ test "a bold player's hedge is the model's" (
 }
 
 test "the winner can't be bought once it has won" {
-  ended = play_beside_the_model(17, [(12, :buy(:corvenna, 11))]).play
+  set_time_limit(120s)
+  ended = play_beside_the_model(17, :second, [(12, :buy(:corvenna, 11))]).play
   expect ended.board.winner() == :corvenna and ended.trades.is_empty()
+
+  winner = board_after(17, 18).leader()
+  expect play_beside_the_model(17, :third, [(18, :buy(winner, 11))]).play.trades.is_empty()
 }

@@ -1,12 +1,13 @@
 // What the game promises its player. Each of these is proved for every game.
 import json
-import ./broadcast { Reading }
+import ./broadcast { Speech }
 import ./countries { Country }
 import ./diary { Diary }
 import ./game { Game, net_tickets }
 import ./hedging { Hedge, Percent }
 import ./market { Order }
 import ./shows { Show }
+import ./televote
 
 pub proof fn prices_need_only_the_scoreboard_and_trades(one: Game, other: Game, order: Order) {
   require identical(one.board, other.board) and one.tickets == other.tickets
@@ -17,24 +18,34 @@ pub proof fn prices_need_only_the_scoreboard_and_trades(one: Game, other: Game, 
 // The same goes for the prices on screen, and for the line of earlier prices beside each.
 pub proof fn shown_prices_need_only_the_scoreboard_and_trades(
   one: Game,
-  one_reading: Reading?,
+  one_speech: Speech?,
   other: Game,
-  other_reading: Reading?,
+  other_speech: Speech?,
 ) {
   require identical(one.board, other.board) and one.trades == other.trades
-  claim broadcast.rows(one, one_reading).map(row => row.prices)
-    == broadcast.rows(other, other_reading).map(row => row.prices)
+  claim broadcast.rows(one, one_speech).map(row => row.prices)
+    == broadcast.rows(other, other_speech).map(row => row.prices)
 
   prove identical(one.earlier_chances, other.earlier_chances)
 }
 
 pub proof fn shown_points_have_only_the_awards_read_out(show: Show) {
-  claim if show.speaking is some(reading) {
+  claim if show.speaking is some(:jury(reading)) {
     ballot = show.secrets.ballots[show.play.board.ballots.size]
     every row in broadcast.rows(show.play, show.speaking) {
       award = broadcast.read_out(ballot, reading.named.size, row.country)
       heard = show.secrets.ballots[..show.play.board.ballots.size]
       row.award == award and row.points == heard.sum(cast => cast.points_for(row.country)) + award
+    }
+  }
+}
+
+// During a call, the scoreboard has the viewers' awards up to the last one read, and no others.
+pub proof fn shown_televotes_have_only_the_awards_read_out(show: Show) {
+  claim if show.speaking is some(:viewers(named)) {
+    read_out = show.secrets.televotes[..show.play.board.televotes.size + named.size]
+    every row in broadcast.rows(show.play, show.speaking) {
+      row.from_viewers == televote.award_to(read_out, row.country)
     }
   }
 }
@@ -55,7 +66,7 @@ pub fn gain_from_selling_back(start: Game, country: Country, count: Size) -> Int
   player.cash - start.cash
 }
 
-// Nor does any longer way round, through any countries, unless a jury speaks on the way.
+// Nor does any longer way round, through any countries, unless a round is heard on the way.
 pub proof fn no_round_trip_makes_money(start: Game, orders: [Order]) {
   claim if start.after(orders) is some(end) {
     if end.tickets == start.tickets { end.cash <= start.cash }
@@ -76,7 +87,7 @@ pub fn hedges_as_previewed(before: Show, percent: Percent) -> Bool {
   worst_case == preview.worst_profit() and worst_case > before.play.worst_profit()
 }
 
-// A saved night comes back just as it was, except that a jury that was speaking has finished.
+// A saved night comes back just as it was, except that a round that was being read has finished.
 pub fn survives_a_reload(before: Show) -> ProofOnly<Bool> {
   claim result
 

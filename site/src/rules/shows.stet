@@ -1,7 +1,7 @@
 // A night in progress. This is the one place where its secrets meet the game, so it decides what
 // has been made public, and when the player may trade.
-import ./ballots { Ballot, awards }
-import ./broadcast { Reading }
+import ./ballots { awards }
+import ./broadcast { Reading, Speech }
 import ./diary { Diary }
 import ./game { Game }
 import ./lineup { latest_edition }
@@ -11,38 +11,42 @@ import ./night { Night, NightNumber }
 pub type Show {
   pub readonly secrets: Night,
   pub readonly play: Game,
-  pub readonly speaking: Reading? = none,
+  pub readonly speaking: Speech? = none,
 }
-  // The game has heard the night's first ballots, and only the next one can be being read out.
-  claim @play.board.ballots.is_prefix_of(@secrets.ballots)
-  claim if @speaking is some(reading) {
+  // The game has heard the night's first rounds, and only the next one can be being read out.
+  claim @secrets.began_as(@play.board)
+  claim if @speaking is some(:jury(reading)) {
     @secrets.ballots.get(@play.board.ballots.size) is some(ballot) and reading.is_from(ballot)
+  }
+
+  claim if @speaking is some(:viewers(named)) {
+    @play.board.ballots.size == @secrets.ballots.size
+      and @secrets.call_after(@play.board.televotes.size) is some(call)
+      and named.is_prefix_of([call.lower, call.higher])
   }
 
   // The night's number and the list of trades are enough to play it all again.
   claim identical(@secrets, Night(@secrets.number, @secrets.edition()))
   claim diary.can_be_retold(@secrets, @play)
 
-  // No trade is made while a jury speaks.
+  // No trade is made while a jury speaks, or a call is read.
   claim every method {
     if old @speaking is not none or @speaking is not none { @play.trades == old @play.trades }
   }
 
-  // Only a jury can add to what the player's cash and tickets are worth.
+  // Only a jury or a call can add to what the player's cash and tickets are worth.
   claim every method {
-    if @play.board.ballots.size == old @play.board.ballots.size {
-      @play.wealth() <= (old @play).wealth()
-    }
+    if @play.board.rounds() == (old @play.board).rounds() { @play.wealth() <= (old @play).wealth() }
   }
 
-  // Neither a jury nor a trade is ever taken back.
+  // No jury, call or trade is ever taken back.
   claim every method {
-    @juries_called() >= (old self).juries_called() and (old @play.trades).is_prefix_of(@play.trades)
+    @rounds_called() >= (old self).rounds_called() and (old @play.trades).is_prefix_of(@play.trades)
   }
 
 pub fn Show.new(number: NightNumber) -> Show {
   claim result.secrets.number == number and result.secrets.edition() == latest_edition
-  claim result.juries_called() == 0 and result.play.trades.is_empty()
+  claim result.rounds_called() == 0 and result.play.trades.is_empty()
   claim result.play.cash == 1000_00
 
   secrets = Night(number)
@@ -65,9 +69,9 @@ pub fn Show.resumed(saved: Diary) -> Show? {
 
 pub fn Show.to_diary(self) -> Diary { Diary(@secrets, @play, @speaking is not none) }
 
-// The juries that have begun to speak, whether or not they've finished.
-pub spec fn Show.juries_called(self) -> Int {
-  @play.board.ballots.size + if @speaking is none { 0 } else { 1 }
+// The rounds that have begun to be read, whether or not they've finished.
+pub spec fn Show.rounds_called(self) -> Int {
+  @play.board.rounds() + if @speaking is none { 0 } else { 1 }
 }
 
 // Makes all of the trades, or else none of them and returns false.
@@ -82,36 +86,53 @@ pub fn Show.trade(edit self, orders: [Order]) -> Bool {
   true
 }
 
-// Returns false if a jury is already speaking, or if there are no more.
-pub fn Show.call_jury(edit self) -> Bool {
-  claim result == (old @speaking is none and @play.board.ballots.size < @secrets.ballots.size)
-  claim @juries_called() == (old self).juries_called() + if result { 1 } else { 0 }
+// Calls the next jury, or after the last of them makes the televote's next call. Returns false if
+// a round is already being read, or if there are no more.
+pub fn Show.call_next(edit self) -> Bool {
+  claim result == (old @speaking is none and @play.board.rounds() < @secrets.rounds())
+  claim @rounds_called() == (old self).rounds_called() + if result { 1 } else { 0 }
   claim identical(@play, old @play)
+  claim if result { @awards_named() == 0 }
 
   if @speaking is not none { return false }
-  @speaking = Reading(@next_ballot() else return false, 0)
+  @speaking = @next_speech(0) else return false
   true
 }
 
 pub fn Show.read_next_award(edit self) {
-  claim @juries_called() == (old self).juries_called() and identical(@play, old @play)
+  claim @rounds_called() == (old self).rounds_called() and identical(@play, old @play)
   claim if old @speaking is some(before) {
-    @speaking is some(now) and now.named.size == min(before.named.size + 1, 10)
+    @awards_named() == min((old self).awards_named() + 1, if before is :jury(_) { 10 } else { 2 })
   }
 
-  reading = @speaking else return
-  ballot = @next_ballot() else panic("a jury that speaks has a ballot")
-  @speaking = Reading(ballot, min(reading.named.size + 1, awards.size))
+  if @speaking is none { return }
+  @speaking = @next_speech(@awards_named() + 1) else panic("a round that's being read is next")
 }
 
 pub fn Show.finish_reading(edit self) {
-  claim @speaking is none and @play.board.ballots.size == (old self).juries_called()
+  claim @speaking is none and @play.board.rounds() == (old self).rounds_called()
 
   if @speaking is none { return }
-  ballot = @next_ballot() else panic("a jury that speaks has a ballot")
   proof diary.a_round_can_be_retold(@secrets, @play)
-  @play = @play.after_jury(ballot) else panic("a night's ballots are in the juries' order")
+  @play = diary.after_round(@play, @secrets) else panic("a night's rounds are in order")
   @speaking = none
 }
 
-fn Show.next_ballot(self) -> Ballot? { @secrets.ballots.get(@play.board.ballots.size) }
+// How many awards have been read in the round that's being read.
+fn Show.awards_named(self) -> Size {
+  match @speaking {
+    some(:jury(reading)) => reading.named.size
+    some(:viewers(named)) => named.size
+    none => 0
+  }
+}
+
+// The first `count` awards of the round that the game is to hear next, or all if there are fewer.
+fn Show.next_speech(self, count: Size) -> Speech? {
+  if @secrets.ballots.get(@play.board.ballots.size) is some(ballot) {
+    return :jury(Reading(ballot, min(count, awards.size)))
+  }
+
+  call = try @secrets.call_after(@play.board.televotes.size)
+  :viewers([call.lower, call.higher].first_items(count))
+}

@@ -1,7 +1,7 @@
 test "betting closes when a jury is called, and opens only when the game has heard it" {
   var show = Show(7)
   order = Order { country: :fjorland, change: 5 }
-  expect show.call_jury() and not show.call_jury()
+  expect show.call_next() and not show.call_next()
   for _ in 0..=awards.size {
     expect not show.trade([order])
     show.read_next_award()
@@ -11,12 +11,36 @@ test "betting closes when a jury is called, and opens only when the game has hea
   expect show.trade([order]) and show.play.trades.map(trade => trade.rounds) == [1]
 }
 
+fn night_7(edition: lineup.Edition, juries_called: Size) -> Show {
+  Show.resumed(Diary { number: 7, juries_called, trades: [], edition }) else panic("it's allowed")
+}
+
 test "there's no thirteenth jury" {
-  var show = Show(7)
+  var show = night_7(:second, 0)
   for _ in 0..12 {
-    expect show.call_jury()
+    expect show.call_next()
     show.finish_reading()
   }
 
-  expect not show.call_jury() and show.play.board.winner() == :fjorland
+  expect not show.call_next() and show.play.board.winner() == :fjorland
+}
+
+test "betting closes for each of the six calls, whose awards are read one at a time" {
+  set_time_limit(120s)
+  var show = night_7(:third, 12)
+  for calls in 0..6 {
+    order = Order { country: show.play.board.contenders()[0], change: 1 }
+    expect show.trade([order]) and show.call_next() and not show.call_next()
+    for named in [0, 1, 2, 2] {
+      expect broadcast.televotes(show.play, show.speaking)
+        == show.secrets.televotes[..2 * calls + named]
+      expect not show.trade([order])
+      show.read_next_award()
+    }
+
+    show.finish_reading()
+  }
+
+  expect show.play.trades.map(trade => trade.rounds) == [12, 13, 14, 15, 16, 17]
+  expect not show.call_next() and show.play.board.is_final()
 }

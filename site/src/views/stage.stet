@@ -47,7 +47,7 @@ view Controls() {
     <span class="progress">"{evening.play.board.ballots.size} of 12 juries"</span>
     if evening.play.board.next_jury() is some(jury) {
       // A button that's disabled loses the focus, and this one is pressed twelve times running.
-      <button id="call" class="primary" aria-disabled={@is_speaking} on.click={call_jury()}>
+      <button id="call" class="primary" aria-disabled={@is_speaking} on.click={call_next()}>
         if @is_speaking { "{jury.title} is voting…" } else { "Call {jury.title}’s jury" }
       </button>
     } else {
@@ -62,10 +62,10 @@ view Controls() {
 }
 
 // A slip that's half filled in was meant for the old prices.
-fn call_jury() {
+fn call_next() {
   if not evening.was_up_to_date() { return }
   if evening.speaking is none { draft.clear() }
-  evening.call_jury()
+  evening.call_next()
 }
 
 fn headline(reading: Reading) -> Text {
