@@ -3,27 +3,32 @@ import random { Rng }
 import ./ballots { top_award }
 import ./countries { Country }
 import ./night { Night }
+import ./televote { Award }
 
 // A source is right in `tenths` cases out of ten.
-pub table Source | title: Str         | tenths: Int {
-  engineer       | "A sound engineer" | 9
-  interpreter    | "An interpreter"   | 8
-  stylist        | "A wig stylist"    | 7
-  driver         | "A taxi driver"    | 6
+pub table Source | title: Str               | tenths: Int {
+  engineer       | "A sound engineer"       | 9
+  interpreter    | "An interpreter"         | 8
+  stylist        | "A wig stylist"          | 7
+  driver         | "A taxi driver"          | 6
+  operator       | "A switchboard operator" | 7
 }
 
-// A song is underrated if the juries like it more than its stars suggest.
-pub type Story = underrated | overrated | gets_twelve_from(Country)
+// A song is underrated if the juries like it more than its stars suggest. It outpolls another if
+// it gets more from the viewers.
+pub type Story = underrated | overrated | gets_twelve_from(Country) | outpolls(Country)
 
 // `juries` is how many have voted when the rumor arrives.
 pub data Rumor { key source: Source, subject: Country, story: Story, juries: Size = 0 }
 
 // Three rumors about the songs come at the start, and a leak about one of the last juries later.
+// Those four sources are shuffled. If there's a televote, the operator adds a word about that.
 const leak_arrives = 6
 const first_leaky_jury = 8
 
 pub fn rumors_for(secrets: Night) -> List<Rumor> {
-  var rng = random.stream(secrets.number, 1), sources: List<Source> = Source.all
+  var rng = random.stream(secrets.number, 1)
+  var sources: List<Source> = [:engineer, :interpreter, :stylist, :driver]
   rng.shuffle(edit sources)
 
   var told = List<Rumor>()
@@ -34,7 +39,9 @@ pub fn rumors_for(secrets: Night) -> List<Rumor> {
     told.push(Rumor { source: sources[index], subject, story })
   }
 
-  told + [leak(secrets, sources[3], edit rng)]
+  told.push(leak(secrets, sources[3], edit rng))
+  if secrets.televotes is [.., second, first] { told.push(tip(second, first, secrets, edit rng)) }
+  told
 }
 
 // Gossip is about songs that matter, so this favors those that the press rates highly.
@@ -57,6 +64,18 @@ fn leak(secrets: Night, source: Source, edit rng: Rng) -> Rumor {
   }
 }
 
+// Which of the juries' top two gets more from the viewers.
+fn tip(one: Award, other: Award, secrets: Night, edit rng: Rng) -> Rumor {
+  is_right = rng.below(10) < Source.operator.tenths
+  (named, rival) = if is_right == (one.points > other.points) { (one, other) } else { (other, one) }
+  Rumor {
+    source: :operator,
+    subject: named.country,
+    story: :outpolls(rival.country),
+    juries: secrets.ballots.size,
+  }
+}
+
 pub fn Rumor.is_true(self, secrets: Night) -> Bool {
   match @story {
     :underrated => secrets.surprises[Int(@subject)] > 0
@@ -64,5 +83,10 @@ pub fn Rumor.is_true(self, secrets: Night) -> Bool {
     :gets_twelve_from(jury) => secrets.ballots.any(
       ballot => ballot.jury == jury and ballot.points_for(@subject) == top_award
     )
+    :outpolls(rival) => viewer_points(secrets, @subject) > viewer_points(secrets, rival)
   }
+}
+
+fn viewer_points(secrets: Night, country: Country) -> Int {
+  televote.award_to(secrets.televotes, country) else panic("the operator only speaks of a televote")
 }
