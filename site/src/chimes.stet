@@ -1,4 +1,5 @@
-// The notes that go with a jury's points. They climb a scale, and the twelve gets a chord.
+// The notes that go with a jury's points. They climb a scale, and the twelve gets a chord. An
+// award from the viewers gets the notes of a tenth of its points.
 import browser
 import ./preferences
 
@@ -7,6 +8,7 @@ var audio: AudioContext? = none
 
 // These are semitones above middle C.
 table pitches(award: Int) -> List<Int> {
+  0    => [-5]
   1    => [0]
   2    => [2]
   3    => [4]
@@ -15,6 +17,7 @@ table pitches(award: Int) -> List<Int> {
   6    => [9]
   7    => [11]
   8    => [5, 12]
+  9    => [7, 14]
   10   => [7, 11, 14]
   else => [0, 12, 16, 19, 24]
 }

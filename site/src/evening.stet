@@ -7,9 +7,10 @@ import ./rules/diary { Diary }
 import ./rules/market { Order }
 import ./rules/night { NightNumber }
 import ./rules/rumors { Rumor }
+import ./rules/scoreboard
 import ./rules/shows { Show }
 
-// This is private, so that no view can read a ballot before it's announced.
+// This is private, so that no view can read a vote before it's announced.
 var show = Show(random_number())
 pub var is_reviewing = false
 
@@ -29,6 +30,9 @@ pub live play = @show.play
 pub live speaking = @show.speaking
 pub live gossip = rumors.rumors_for(@show.secrets)
 pub live latest = broadcast.latest(@play, @speaking)
+pub live televotes = broadcast.televotes(@play, @speaking)
+pub live calls_heard = @play.board.televotes.size / 2
+pub live running_order = scoreboard.running_order(@play.board.ballots)
 
 pub fn is_true(rumor: Rumor) -> Bool { rumor.is_true(@show.secrets) }
 
@@ -115,10 +119,19 @@ pub fn skip_reading() {
 action read_out() {
   restart if running
 
-  for award in awards {
-    await sleep(pause_before(award))
-    @show.read_next_award()
-    chimes.ring(award)
+  if @speaking is some(:viewers(_)) {
+    for _ in 0..2 {
+      turn = @televotes.size
+      await sleep(pause_before_televote(turn))
+      @show.read_next_award()
+      chimes.ring(@televotes[turn].points / 10)
+    }
+  } else {
+    for award in awards {
+      await sleep(pause_before(award))
+      @show.read_next_award()
+      chimes.ring(award)
+    }
   }
 
   @show.finish_reading()
@@ -129,4 +142,11 @@ table pause_before(award: Int) -> Duration {
   8 or 10 => 900ms
   12      => 2s
   else    => 250ms
+}
+
+// The last call's first award decides the night, since it leaves only one other.
+table pause_before_televote(turn: Int) -> Duration {
+  10   => 6s
+  11   => 4s
+  else => 2500ms
 }

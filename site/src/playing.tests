@@ -1,11 +1,28 @@
 // Steps that the page tests share.
-import test_tabs { BrowserTab, css, open_tab }
+import test_tabs { BrowserTab, css, open_blank_tab, open_tab }
+
+pub const save_key = "douze-points-night"
 
 pub fn open_night(number: Int) -> BrowserTab {
   tab = open_tab("/")
   tab.click("Let’s play")
   start_night(tab, number)
   tab
+}
+
+pub fn open_on_save(text: Str) -> BrowserTab {
+  tab = open_blank_tab()
+  tab.store(:local, save_key, text)
+  tab.store(:local, "douze-points-rules-read", "true")
+  tab.visit("/")
+  tab
+}
+
+// A night with a televote and no trades, after this many juries and calls.
+pub fn open_after(number: Int, rounds: Int) -> BrowserTab {
+  open_on_save(
+    `{"edition":"third","trades":[],` + "\"number\":{number},\"juries_called\":{rounds}}"
+  )
 }
 
 pub fn start_night(tab: BrowserTab, number: Int) {
@@ -20,6 +37,8 @@ pub fn hear_juries(tab: BrowserTab, count: Int) {
     tab.click("Skip")
   }
 }
+
+pub fn make_calls(tab: BrowserTab, count: Int) { hear_juries(tab, count) }
 
 // The texts of all that a selector matches, with a bar between them.
 pub fn shown(tab: BrowserTab, selector: Str) -> Text { tab.texts(css(selector)).join(" | ") }

@@ -1,12 +1,11 @@
 import json
-import test_tabs { BrowserTab, css, open_blank_tab, open_tab, role, wait }
-import ./playing { buy, hear_juries, open_night, shown, start_night }
+import test_tabs { css, open_tab, role, wait }
+import ./playing { buy, hear_juries, open_night, open_on_save, save_key, shown, start_night }
 import ./rules/countries { Country }
 import ./rules/diary { Diary, Entry }
 
 with test_tabs
 
-const save_key = "douze-points-night"
 const figures = "h1 small, .purse dd, .points, .quote, .held, .result, .progress"
 const lost_save = "Your saved night couldn’t be loaded, so a new one has begun."
 
@@ -199,14 +198,6 @@ test "a save that's damaged or breaks the rules gives a fresh night, and says so
   fresh = shown(tab, "h1, .rumor")
   tab.reload()
   expect shown(tab, "h1, .rumor") == fresh and not tab.is_visible(lost_save)
-}
-
-fn open_on_save(text: Str) -> BrowserTab {
-  tab = open_blank_tab()
-  tab.store(:local, save_key, text)
-  tab.store(:local, "douze-points-rules-read", "true")
-  tab.visit("/")
-  tab
 }
 
 type Damage = cut_short | deleted | nine

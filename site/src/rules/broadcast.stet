@@ -4,7 +4,7 @@ import ./countries { Country }
 import ./game { Game }
 import ./history
 import ./market
-import ./scoreboard { rank }
+import ./scoreboard { Rank, Scoreboard, rank }
 import ./televote { Award }
 
 // What a jury has said so far: `named[i]` got `awards[i]`. The rest of its ballot isn't here, so
@@ -54,6 +54,35 @@ pub fn Speech.award_to(self, country: Country) -> Int {
 pub fn televotes(played: Game, speaking: Speech?) -> List<Award> {
   :viewers(named) = speaking else return played.board.televotes
   played.board.televotes + named
+}
+
+// The fewest points from the viewers that would put a country ahead of all the others, once
+// `read_out` have been read.
+pub fn points_to_lead(board: Scoreboard, read_out: [Award], country: Country) -> Int {
+  claim result >= 0 and would_lead(board, read_out, country, result)
+  claim every fewer in 0..result { not would_lead(board, read_out, country, fewer) }
+
+  rivals = Country.all.filter(rival => rival != country)
+  to_beat = rivals
+      .map(rival => rank_with(board, rival, televote.award_to(read_out, rival) else 0))
+      .min()
+    else panic("there are eleven rivals")
+  to_draw_level = max(0, -to_beat.0 - board.jury_points(country))
+  to_draw_level + if rank_with(board, country, to_draw_level) < to_beat { 0 } else { 1 }
+}
+
+fn rank_with(board: Scoreboard, country: Country, from_viewers: Int) -> Rank {
+  rank(country, board.jury_points(country) + from_viewers, from_viewers, board.twelves(country))
+}
+
+spec fn would_lead(board: Scoreboard, read_out: [Award], country: Country, points: Int) -> Bool {
+  every rival: Country {
+    lead_with_viewers = points - (televote.award_to(read_out, rival) else 0)
+    lead = board.jury_points(country) - board.jury_points(rival) + lead_with_viewers
+    lead_in_twelves = board.twelves(country) - board.twelves(rival)
+    rival == country
+      or (lead, lead_with_viewers, lead_in_twelves, Int(rival)) > (0, 0, 0, Int(country))
+  }
 }
 
 // `award` is from the latest jury, `from_viewers` is none until it's read, and `prices` has one

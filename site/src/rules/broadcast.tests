@@ -1,4 +1,5 @@
 import ./night { Night }
+import ./samples { board_after, leader_goes_out, make_calls }
 
 fn ranked(shown: [Row]) -> List<Country> {
   shown.sorted_by(row => row.place).map(row => row.country)
@@ -23,4 +24,15 @@ test "the places on screen are the official standings, with ties broken the same
     expect as_read_out == played.board.standings()
     expect ranked(rows(played, none)) == played.board.standings()
   }
+}
+
+test "drawing level is enough to lead only for a country that would win the tie" {
+  var board = board_after(7, 12)
+
+  // Fjorland's 103 has nothing from the viewers yet.
+  expect points_to_lead(board, [], :jorvania) == 83 and points_to_lead(board, [], :fjorland) == 0
+
+  // Galdova's 188 has 120 from them.
+  make_calls(edit board, 5, leader_goes_out)
+  expect points_to_lead(board, board.televotes, :elsinia) == 91
 }

@@ -2,6 +2,9 @@
 header { display: grid; grid-template-columns: 1fr auto 134px; padding-inline: 8px; text-align: end; }
 header h2 { text-align: start; }
 header span { color: var(--muted-foreground); font-size: 12px; }
+header b { margin-inline-end: 2px; color: var(--pink); }
+[role="status"] { display: contents; }
+.doomed { padding: 6px 8px; border-radius: 8px; background: #33164f; font-size: 12px; }
 
 ul { position: relative; flex: 1; min-height: 444px; margin: 0; padding: 0; list-style: none; }
 li { position: absolute; inset: 0 0 auto; height: calc(100% / 12); margin: 0; padding-block: 2px; transition: translate 0.6s ease-in-out; }
@@ -21,7 +24,7 @@ li { position: absolute; inset: 0 0 auto; height: calc(100% / 12); margin: 0; pa
 }
 .entry:hover { background: var(--border); }
 .entry[aria-current="true"] { box-shadow: inset 0 0 0 1.5px var(--pink); }
-.out > * { opacity: 0.55; }
+.out > :not(:has(.televote)) { opacity: 0.55; }
 .place { color: var(--muted-foreground); font-size: 12px; }
 .quote { display: grid; }
 .name { display: grid; grid-template-columns: auto 1fr; align-items: center; gap: 0 6px; min-width: 0; text-align: start; white-space: nowrap; }
@@ -32,6 +35,7 @@ li { position: absolute; inset: 0 0 auto; height: calc(100% / 12); margin: 0; pa
 .change { font-size: 11px; }
 
 .award { display: block; padding-block: 3px; border-radius: 6px; background: #4a3d9e; font-size: 12px; font-weight: 700; text-align: center; animation: pop 0.4s; }
+.televote { background: var(--pink); color: var(--ink); }
 .douze { background: var(--gold); color: var(--ink); box-shadow: 0 0 14px #ffd15c88; }
 
 .sparkline { display: block; fill: none; stroke: #a99bf5; stroke-width: 1.5; stroke-linecap: round; stroke-linejoin: round; }

@@ -11,7 +11,22 @@ pub view Board() {
   live rows = broadcast.rows(evening.play, evening.speaking)
 
   <section class="panel board" aria-label="Scoreboard">
-    <header><h2>"Scoreboard"</h2><span>"Points"</span><span>"Ticket price"</span></header>
+    <header>
+      <h2>"Scoreboard"</h2>
+      <span>
+        if not evening.televotes.is_empty() { <b>"Televote "</b> } "Points"
+      </span>
+      <span>"Ticket price"</span>
+    </header>
+    <div role="status">
+      if @rows.min_by(row => row.place)?.country is some(leader)
+          and not evening.play.board.can_win(leader) {
+        <p class="doomed">
+          "{leader.title} leads, but is out. It has had its televote, and however the remaining "
+          "awards fall, someone finishes ahead of it."
+        </p>
+      }
+    </div>
     // The rows keep their order in the document, so that each can slide to its place.
     <ul>
       for row in @rows {
@@ -46,7 +61,11 @@ view Entry(row: Row) {
       }
     </span>
     <span>
-      if row.award > 0 {
+      if row.from_viewers is some(points) {
+        <span class="award televote">
+          "+{points}"<span class="sr-only">" from the viewers"</span>
+        </span>
+      } else if row.award > 0 {
         <span class="award" class.douze={row.award == 12}>"+{row.award}"</span>
       }
     </span>

@@ -3,6 +3,7 @@ import ../draft
 import ../evening
 import ../rules/market { Order }
 import ./money
+import ./slip
 
 pub view HedgeForm() {
   live hedged = draft.preview else evening.play
@@ -46,7 +47,7 @@ view Change(label: Str, from: Int, to: Int) {
 }
 
 fn terms() -> Text {
-  if evening.speaking is not none { return "Betting is closed while a jury speaks." }
+  if evening.speaking is not none { return slip.why_closed() }
   if evening.play.worst_profit() == evening.play.best_profit() {
     return "Your result is the same whoever wins, so there’s nothing to hedge."
   }

@@ -6,6 +6,7 @@ import ../rules/game { Refusal }
 import ../rules/market { note, payout }
 import ./flags { Flag }
 import ./money
+import ./slip
 
 pub view OrderForm() {
   live refusal: Refusal? = if evening.speaking is none {
@@ -113,7 +114,7 @@ fn explanation(reason: Refusal) -> Text {
   name = draft.country.title
   holding = "You hold {evening.play.held(draft.country).with_noun("ticket", "tickets")} on {name}."
   match reason {
-    :closed => "Betting is closed while a jury speaks."
+    :closed => slip.why_closed()
     :out_of_the_race => "{name} can no longer win."
     :no_tickets if draft.typed_count.is_blank() => "{holding} Each pays ♪100 if it wins."
     :no_tickets => "Enter a whole number of tickets, from 1 up."

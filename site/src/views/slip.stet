@@ -47,3 +47,8 @@ pub fn open_for(country: Country) {
   draft.pick(country)
   Window.scroll_into_view("slip")
 }
+
+pub fn why_closed() -> Str {
+  if evening.speaking is some(:viewers(_)) { return "Betting is closed while a call is read." }
+  "Betting is closed while a jury speaks."
+}

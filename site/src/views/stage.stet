@@ -1,26 +1,38 @@
-// The jury on the line, and the button that calls the next one.
+// The jury or the televote's call that's on the line, and the button that calls the next one.
 import ../draft
 import ../evening
 import ../rules/broadcast { Reading }
 import ../rules/countries { Country }
 import ./continent { Continent }
 import ./flags { Flag }
+import ./viewers { Envelopes, Prospects }
 
+// The last jury's points stay on the stage until the televote's first call.
 pub view Stage() {
-  <section class="panel stage" aria-label="The voting">
-    <RollCall/>
+  live has_reached_televote = evening.play.board.has_reached_televote()
+  live is_televote_on = @has_reached_televote and evening.latest is none
+
+  <section id="stage" class="panel stage" aria-label="The voting">
+    if @has_reached_televote { <RunningOrder/> } else { <RollCall/> }
     <div class="caption">
       if evening.latest is some(reading) {
         jury = reading.jury
         <p><Flag country={jury}/><span><b>"{jury.title}: "</b>"“{greeting(jury)}”"</span></p>
+      } else if @is_televote_on {
+        <p><span><b>"The televote: "</b>"call {viewers.call_number} of 6"</span></p>
       } else {
         <p>"Twelve songs have been sung. Twelve juries are on the line."</p>
       }
       <h2 aria-live="polite">
-        {evening.latest.map(reading => headline(reading)) else "Place your first bet"}
+        if @is_televote_on {
+          {viewers.headline()}
+        } else {
+          {evening.latest.map(reading => headline(reading)) else "Place your first bet"}
+        }
       </h2>
     </div>
-    <Continent/>
+    if @is_televote_on { <Envelopes/> } else { <Continent/> }
+    if @has_reached_televote { <Prospects/> }
     <Controls/>
   </section>
 }
@@ -40,15 +52,33 @@ view RollCall() {
   </ol>
 }
 
+view RunningOrder() {
+  <ol class="roll" aria-label="Order of the televote">
+    for turn, country in evening.running_order key turn {
+      is_read = turn < evening.televotes.size
+      status = "{country.title} {if is_read { "has had its televote" } else { "is still to come" }}"
+      <li class.voted={is_read} aria-current={turn == evening.televotes.size} data-tip={status}>
+        <Flag country={country}/><span class="sr-only">{status}</span>
+      </li>
+    }
+  </ol>
+}
+
 view Controls() {
   live is_speaking = evening.speaking is not none
 
   <footer>
-    <span class="progress">"{evening.play.board.ballots.size} of 12 juries"</span>
-    if evening.play.board.next_jury() is some(jury) {
-      // A button that's disabled loses the focus, and this one is pressed twelve times running.
+    <span class="progress">
+      if evening.play.board.has_reached_televote() {
+        "{evening.calls_heard} of 6 calls"
+      } else {
+        "{evening.play.board.ballots.size} of 12 juries"
+      }
+    </span>
+    if not evening.play.board.is_final() {
+      // A button that's disabled loses the focus, and this one is pressed many times running.
       <button id="call" class="primary" aria-disabled={@is_speaking} on.click={call_next()}>
-        if @is_speaking { "{jury.title} is voting…" } else { "Call {jury.title}’s jury" }
+        {call_label(@is_speaking)}
       </button>
     } else {
       <button class="primary" autofocus on.click={evening.set_reviewing(true)}>
@@ -61,11 +91,27 @@ view Controls() {
   </footer>
 }
 
+fn call_label(is_speaking: Bool) -> Text {
+  if evening.play.board.next_jury() is some(jury) {
+    return if is_speaking { "{jury.title} is voting…" } else { "Call {jury.title}’s jury" }
+  }
+
+  if is_speaking { return "Reading the televote…" }
+  match evening.calls_heard {
+    0 => "Start the televote"
+    5 => "Make the last call"
+    else => "Make the next call"
+  }
+}
+
 // A slip that's half filled in was meant for the old prices.
 fn call_next() {
   if not evening.was_up_to_date() { return }
   if evening.speaking is none { draft.clear() }
   evening.call_next()
+
+  // On a phone, the button can be pressed from anywhere on the page.
+  if evening.speaking is some(:viewers(_)) { Window.scroll_into_view("stage") }
 }
 
 fn headline(reading: Reading) -> Text {
