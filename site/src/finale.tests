@@ -1,6 +1,7 @@
-// Night 7 ends with Fjorland on 103 points and Elsinia on 98. trading.tests explains the amounts.
+// Night 7's juries end with Fjorland on 103 points and Elsinia on 98. trading.tests explains the
+// amounts, and televote.tests has its televote.
 import test_tabs { BrowserTab, css }
-import ./playing { buy, hear_juries, open_night, shown }
+import ./playing { buy, hear_juries, make_calls, open_after, open_night, shown }
 
 with test_tabs
 
@@ -104,4 +105,43 @@ test "a rumor that was wrong is exposed" {
   tab = open_night(8)
   finish(tab, 12)
   expect shown(tab, ".rumor b") == "False | True | True | True"
+}
+
+test "the winner's total is split, and the lines, trades and rumors cover the televote" {
+  set_time_limit(120s)
+  tab = open_after(7, 12)
+  buy(tab, "Elsinia", 5)
+  make_calls(tab, 1)
+  buy(tab, "Galdova", 20)
+  make_calls(tab, 4)
+  buy(tab, "Fjorland", 3)
+  make_calls(tab, 1)
+  tab.click("See how you did")
+  expect tab.is_visible("Elsinia wins with 198 points")
+  expect shown(tab, ".sources")
+    == "98 from the juries and 100 from the viewers. The juries’ winner was Fjorland."
+  expect shown(tab, ".rumor b") == "True | True | True | True | True"
+
+  // Elsinia has 348 chances in 1,012 after the juries, so 5 tickets are worth 174.77 before the
+  // fee.
+  expect tab.texts(css(".ledger td")) == [
+    "Bought 5 on Elsinia", "12", "−♪178.27", "+♪321.73",
+    "Bought 20 on Galdova", "12 + 1 call", "−♪30.65", "−♪30.65",
+    "Bought 3 on Fjorland", "12 + 5 calls", "−♪188.04", "−♪188.04",
+  ]
+  expect shown(tab, ".figure") == "+♪103.04 | +♪321.73"
+  expect shown(tab, ".call text") == "1 | 2 | 3 | 4 | 5 | 6"
+  traded = (tab.attribute(css("polyline.trading"), "points") else "").split(' ').list()
+  expect traded.size == 19
+  expect traded[11..].join(" ") == "436,204 470,206 503,192 536,206 570,212 603,220 636,216 670,145"
+}
+
+test "a tiebreak is named, and so is the juries' winner only if it's another country" {
+  set_time_limit(120s)
+  tied = open_after(10, 18)
+  expect tied.is_visible("Aldmark wins with 201 points")
+  expect shown(tied, ".champion p")
+    .contains("ahead of Kestria on a tiebreak, by 120 televote points to 100")
+  tied.close()
+  expect shown(open_after(5, 18), ".sources").ends_with("from the viewers.")
 }

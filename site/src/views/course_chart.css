@@ -4,6 +4,8 @@ svg { width: 100%; margin-block: auto; overflow: visible; }
 line { stroke: var(--border); }
 line.zero { stroke: #8479cc; }
 text { fill: var(--muted-foreground); font-size: 12px; text-anchor: end; }
+.call rect { fill: var(--pink); }
+.call text { fill: var(--ink); font-weight: 700; text-anchor: middle; dominant-baseline: central; }
 polyline { fill: none; stroke: currentColor; stroke-linecap: round; stroke-linejoin: round; }
 .trading { color: var(--gold); stroke-width: 4; }
 .holding { color: var(--sky); stroke-width: 2.5; stroke-dasharray: 4 7; }

@@ -13,6 +13,8 @@
   background: linear-gradient(100deg, #611a6e, #222b8c);
 }
 .champion h2 { outline: 0; color: var(--gold); font-size: 30px; letter-spacing: 0; text-transform: none; }
+.sources { margin-top: 4px; }
+.sources b { color: var(--gold); }
 .champion footer { display: flex; flex-wrap: wrap; gap: 8px; margin-left: auto; }
 .confetti { position: absolute; z-index: -1; width: 5px; height: 9px; opacity: 0.45; animation: fall 2.5s ease-out backwards; }
 @keyframes fall { from { top: -16px; opacity: 1; transform: rotate3d(1, 1, 1, 720deg); } }

@@ -21,6 +21,9 @@ pub view Finale(winner: Country, on.back, on.again) {
           "{winner.title} wins with {evening.play.board.points(winner)} points"
         </h2>
         <p>"“{winner.song}” by {winner.artist}, {margin(winner)}"</p>
+        if evening.play.board.viewer_points(winner) is some(from_viewers) {
+          <Split winner={winner} from_viewers={from_viewers}/>
+        }
       </div>
       <footer>
         <button on.click={on.back()}>"See the scoreboard"</button>
@@ -35,10 +38,26 @@ pub view Finale(winner: Country, on.back, on.again) {
 }
 
 fn margin(winner: Country) -> Text {
-  second = evening.play.board.standings()[1]
-  lead = evening.play.board.points(winner) - evening.play.board.points(second)
+  board = evening.play.board
+  second = board.standings()[1]
+  lead = board.points(winner) - board.points(second)
+  if lead == 0
+      and (board.viewer_points(winner), board.viewer_points(second)) is (some(more), some(fewer)) {
+    return "ahead of {second.title} on a tiebreak, by {more} televote points to {fewer}"
+  }
+
   if lead == 0 { return "ahead of {second.title} on a tiebreak" }
   "{lead.with_noun("point", "points")} ahead of {second.title}"
+}
+
+view Split(winner: Country, from_viewers: Int) {
+  live juries_winner = evening.running_order[11]
+
+  <p class="sources">
+    <b>"{evening.play.board.jury_points(winner)}"</b>" from the juries and "
+    <b>"{from_viewers}"</b>" from the viewers."
+    if @juries_winner != winner { " The juries’ winner was {@juries_winner.title}." }
+  </p>
 }
 
 view Confetti() {

@@ -7,14 +7,14 @@ import ../rules/game { Trade }
 import ../rules/review
 import ./money
 
-pub data Entry { number: Int, juries: Int, deal: Text, cash: Int, outcome: Int }
+pub data Entry { number: Int, rounds: Int, deal: Text, cash: Int, outcome: Int }
 pub Entry is fields.Fields
 
 fn Entry.new(number: Int, trade: Trade, winner: Country) -> Entry {
   verb = if trade.order.change > 0 { "Bought" } else { "Sold" }
   Entry {
     number,
-    juries: trade.rounds,
+    rounds: trade.rounds,
     deal: "{verb} {trade.order.change.abs()} on {trade.order.country.title}",
     cash: -trade.charge,
     outcome: review.contribution(trade, winner),
@@ -25,7 +25,7 @@ pub view Ledger(winner: Country) {
   live trades = evening.play.trades
   live entries = List.filled_by(@trades.size, index => Entry(index, @trades[index], winner))
   live columns = [
-    column("deal", "Trade"), column("juries", "Juries heard"), column("cash", "Cash"),
+    column("deal", "Trade"), column("rounds", "Juries heard"), column("cash", "Cash"),
     column("outcome", "In hindsight"),
   ]
   live table = data_table.table(@entries, entry => "{entry.number}", @columns)
@@ -40,6 +40,7 @@ pub view Ledger(winner: Country) {
     >
       view cell(entry, field) {
         match field {
+          "rounds" if entry.rounds > 12 => "12 + {(entry.rounds - 12).with_noun("call", "calls")}"
           "cash" => "{money.signed(entry.cash)}"
           "outcome" => <b class={money.tone(entry.outcome)}>{money.signed(entry.outcome)}</b>
           else => "{@table.cell_text(entry, field)}"
