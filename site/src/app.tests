@@ -2,7 +2,7 @@
 //   Elsinia  10  1  6  0  0  12  8  4  5  2  3   7
 //   Istrel    7  6  1  5  8  12  4  3  0  2  0  10
 import test_tabs { css, open_tab, wait }
-import ./playing { buy, hear_juries, open_night, shown, start_night }
+import ./playing { buy, hear_juries, open_night, open_old_night, shown, start_night }
 import ./views/atlas
 
 with test_tabs
@@ -112,7 +112,7 @@ test "the sound stays off after a reload" {
 }
 
 test "a row's line follows its price" {
-  tab = open_night(7)
+  tab = open_old_night(7)
   hear_juries(tab, 2)
 
   // Fjorland's price goes from 16.30 to 46.15, and then to 75.99 at the top of the box.

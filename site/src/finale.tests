@@ -1,12 +1,12 @@
 // Night 7's juries end with Fjorland on 103 points and Elsinia on 98. trading.tests explains the
 // amounts, and televote.tests has its televote.
 import test_tabs { BrowserTab, css }
-import ./playing { buy, hear_juries, make_calls, open_after, open_night, shown }
+import ./playing { buy, hear_juries, make_calls, open_after, open_night, open_old_night, shown }
 
 with test_tabs
 
-fn finish(tab: BrowserTab, juries_left: Int) {
-  hear_juries(tab, juries_left)
+fn finish(tab: BrowserTab, rounds_left: Int) {
+  hear_juries(tab, rounds_left)
   tab.click("See how you did")
 }
 
@@ -16,7 +16,7 @@ fn line(heights: [Int]) -> Text {
 
 test "selling half of the winner does worse than holding it" {
   set_time_limit(120s)
-  tab = open_night(7)
+  tab = open_old_night(7)
   buy(tab, "Fjorland", 20)
   hear_juries(tab, 2)
   tab.click("Sell")
@@ -46,7 +46,7 @@ test "selling half of the winner does worse than holding it" {
 
 test "switching to the winner beats a first bet that lost" {
   set_time_limit(120s)
-  tab = open_night(7)
+  tab = open_old_night(7)
   buy(tab, "Elsinia", 5)
   buy(tab, "Fjorland", 20)
   finish(tab, 12)
@@ -62,7 +62,7 @@ fn amount(text: Str) -> Int {
 
 test "a hedge's trades add up to what it gave away, before and after a reload" {
   set_time_limit(120s)
-  tab = open_night(7)
+  tab = open_old_night(7)
   buy(tab, "Fjorland", 20)
   hear_juries(tab, 2)
   tab.click("Hedge")
@@ -80,7 +80,7 @@ test "a hedge's trades add up to what it gave away, before and after a reload" {
 test "someone who never bets keeps the stake, and can play again" {
   set_time_limit(120s)
   tab = open_night(7)
-  finish(tab, 12)
+  finish(tab, 18)
   expect tab.is_visible("You came for the music, and never placed a bet.")
   expect shown(tab, ".figure") == "♪0.00" and tab.is_visible("You made no trades.")
   tab.click("Play another night")
@@ -91,9 +91,9 @@ test "both screens fit a small phone" {
   set_time_limit(120s)
   tab = open_night(7)
   tab.resize(360, 700)
-  buy(tab, "Jorvania", 300)
+  buy(tab, "Jorvania", 200)
   expect not tab.overflows_horizontally(css("html"))
-  finish(tab, 12)
+  finish(tab, 18)
   expect not tab.overflows_horizontally(css("html"))
   expect tab.is_visible("You made one bet, and held it to the end.")
 }
@@ -103,8 +103,8 @@ test "a rumor that was wrong is exposed" {
 
   // On night 8, the taxi driver tips Galdova, whose song is really 55 marks worse than its stars.
   tab = open_night(8)
-  finish(tab, 12)
-  expect shown(tab, ".rumor b") == "False | True | True | True"
+  finish(tab, 18)
+  expect shown(tab, ".rumor b") == "False | True | True | True | True"
 }
 
 test "the winner's total is split, and the lines, trades and rumors cover the televote" {

@@ -18,6 +18,11 @@ pub fn open_on_save(text: Str) -> BrowserTab {
   tab
 }
 
+// A night that was begun before the televote was added, and has had no moves.
+pub fn open_old_night(number: Int) -> BrowserTab {
+  open_on_save(`{"edition":"second","trades":[],"juries_called":0,"number":` + "{number}}")
+}
+
 // A night with a televote and no trades, after this many juries and calls.
 pub fn open_after(number: Int, rounds: Int) -> BrowserTab {
   open_on_save(

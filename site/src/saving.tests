@@ -1,8 +1,11 @@
 import json
 import test_tabs { css, open_tab, role, wait }
-import ./playing { buy, hear_juries, open_night, open_on_save, save_key, shown, start_night }
+import ./playing {
+  buy, hear_juries, open_night, open_old_night, open_on_save, save_key, shown, start_night,
+}
 import ./rules/countries { Country }
 import ./rules/diary { Diary, Entry }
+import ./rules/lineup { Edition }
 
 with test_tabs
 
@@ -21,7 +24,7 @@ test "a reload brings back the night as it was" {
 
 test "a sale and a hedge each survive a reload, and so do the lines of prices" {
   set_time_limit(120s)
-  tab = open_night(7)
+  tab = open_old_night(7)
   buy(tab, "Fjorland", 20)
   hear_juries(tab, 2)
   tab.click("Sell")
@@ -51,7 +54,7 @@ test "a reload doesn't take back a jury that has begun to speak" {
 
 test "two tabs share one purse, and hear each jury once" {
   set_time_limit(120s)
-  first = open_night(7)
+  first = open_old_night(7)
   second = open_tab("/")
   buy(first, "Fjorland", 20)
   buy(second, "Elsinia", 5)
@@ -65,7 +68,7 @@ test "two tabs share one purse, and hear each jury once" {
 
 test "a second tab can't bet at the old prices while the first hears a jury" {
   set_time_limit(120s)
-  first = open_night(7)
+  first = open_old_night(7)
   second = open_tab("/")
   first.click(css("#call"))
   wait(1s)
@@ -98,14 +101,14 @@ test "no move in a tab that slept overwrites what was saved meanwhile" {
     `{"number":7,"juries_called":1,"trades":[` + "{bet}]}",
     `{"number":8,"juries_called":0,"trades":[` + "{bet}]}",
   )
-  (juries, opener, move) = each(
+  (rounds, opener, move) = each(
     (0, "Sell", css("#deal")),
     (0, "Hedge", css("#deal")),
     (0, "Buy", css("#call")),
     (0, "New night", Text("Start")),
-    (12, "See how you did", Text("Play another night")),
+    (18, "See how you did", Text("Play another night")),
   )
-  hear_juries(tab, juries)
+  hear_juries(tab, rounds)
   tab.click(opener)
   tab.store(:local, save_key, later, is_heard: false)
   tab.click(move)
@@ -167,6 +170,35 @@ test "a night from the first edition is played to its end at that edition's pric
   expect shown(tab, ".holding dd").ends_with("That was 400 tickets on Drumlia, for ♪531.53.")
 }
 
+test "a night saved before the televote finishes without one, and a fresh night has one" {
+  set_time_limit(120s)
+  tab = open_on_save(
+    `{"number":7,"juries_called":7,"trades":[{"juries":0,"country":"fjorland","change":48}],`
+      + `"edition":"second"}`
+  )
+  expect shown(tab, "#cash, #row-fjorland .price, #row-jorvania .price") == "♪23.69 | ♪95.02 | out"
+  expect tab.count(css(".rumor")) == 4
+  tab.click("Rules")
+  expect tab.has_text(css("dialog"), "This night began before the televote")
+  tab.click("Let’s play")
+  hear_juries(tab, 5)
+  expect tab.count(css(".rumor")) == 4 and tab.count(css("#call, .prospects")) == 0
+  tab.click("See how you did")
+  expect tab.is_visible("Fjorland wins with 103 points")
+  expect shown(tab, ".trading .figure") == "+♪3,823.69"
+  expect tab.count(css(".rumor")) == 4 and tab.count(css(".sources, .call")) == 0
+
+  // Fjorland now has 204 chances in 1,012, so 20 tickets are worth 436.63, and their fee is 8.74.
+  start_night(tab, 7)
+  buy(tab, "Fjorland", 20)
+  expect shown(tab, "#cash") == "♪554.63"
+  hear_juries(tab, 12)
+  expect tab.count(css("q")) == 5 and tab.is_enabled("Start the televote")
+  tab.click("Rules")
+  expect tab.has_text(css("dialog"), "Read the televote.")
+  expect not tab.has_text(css("dialog"), "This night began before the televote")
+}
+
 test "a saved hedge comes back with the trades that it made, though there's a better one" {
   set_time_limit(120s)
   tab = open_night(7)
@@ -187,6 +219,10 @@ test "a save that's damaged or breaks the rules gives a fresh night, and says so
     each(
       "nonsense",
       `{"number":7,"juries_called":13,"trades":[]}`,
+      `{"number":7,"juries_called":13,"trades":[],"edition":"second"}`,
+      `{"number":7,"juries_called":19,"trades":[],"edition":"third"}`,
+      `{"number":7,"juries_called":18,"trades":[{"juries":18,"country":"elsinia","change":1}],`
+        + `"edition":"third"}`,
       `{"number":7,"juries_called":72057594037927936,"trades":[]}`,
       `{"number":7,"juries_called":1,"trades":[{"juries":0,"country":"istrel","change":-5}]}`,
       `{"number":7,"juries_called":1,"trades":[{"juries":2,"country":"istrel","change":5}]}`,
@@ -256,12 +292,13 @@ test "after a reload the slip names the largest holding, or else the leader" {
 }
 
 test "the slip names the largest holding in the race, and of equals the highest placed" {
-  set_time_limit(120s)
+  set_time_limit(240s)
 
   // On night 4242, Corvenna is the first to go out.
   bets = each([Country.corvenna, :corvenna, :jorvania], [Country.aldmark, :drumlia, :jorvania])
   trades = bets.map(country => Entry { juries: 0, country, change: 1 })
-  saved = Diary { number: 4242, juries_called: each(0..12), trades, edition: :second }
+  (edition, rounds) = each((Edition.second, 12), (Edition.third, 18))
+  saved = Diary { number: 4242, juries_called: each(0..rounds), trades, edition }
   tab = open_on_save(json.encode(saved))
   in_the_race = Country.all.filter(country => shown(tab, "#row-{country.name} .price") != "out")
   expected = in_the_race.min_by(country => {

@@ -14,13 +14,15 @@ fn replayed(text: Str) -> Game {
 }
 
 // A sum that changes with any chance or any award on the first sixty nights.
-fn fingerprint(last_fields: Str) -> Int {
+fn fingerprint(rounds: Int, last_fields: Str) -> Int {
   var sum = 0
   for number in 1..=60 {
-    played = replayed(`{"juries_called":12,"trades":[],"number":` + "{number}{last_fields}}")
+    played = replayed(
+      `{"trades":[],"juries_called":` + "{rounds}" + `,"number":` + "{number}{last_fields}}"
+    )
     chances = played.earlier_chances.flat_map(round => round.map(chance => chance * 1e6))
     named = played.board.ballots.flat_map(ballot => ballot.recipients.map(country => Int(country)))
-    for part in chances.map(chance => chance.to_int_clamped()) + named {
+    for part in chances.map(chance => chance.to_int_clamped()) + named + played.board.given() {
       sum = (sum * 31 + part) % 1_000_000_007
     }
   }
@@ -30,9 +32,10 @@ fn fingerprint(last_fields: Str) -> Int {
 
 // If this fails, people's saves would be repriced or refused. Make the change in a new Edition.
 test "a saved night keeps its juries and its prices" {
-  set_time_limit(120s)
-  expect fingerprint("") == 912_989_160
-  expect fingerprint(`,"edition":"second"`) == 981_304_342
+  set_time_limit(240s)
+  expect fingerprint(12, "") == 912_989_160
+  expect fingerprint(12, `,"edition":"second"`) == 981_304_342
+  expect fingerprint(18, `,"edition":"third"`) == 13_033_506
 }
 
 test "a diary is refused if its trades couldn't have been made" {

@@ -3,7 +3,8 @@ import ./night { Night, NightNumber }
 import ./samples { board_after, even_board, make_calls, vote }
 
 test "songs that nobody can tell apart have about the same chance" {
-  expect forecast(even_board()).all(chance => 0.06 < chance < 0.11)
+  expect forecast(even_board(edition: each(Edition.second, Edition.third)))
+    .all(chance => 0.06 < chance < 0.11)
 }
 
 test "stars and friends raise a chance before any jury has voted" {
@@ -13,8 +14,15 @@ test "stars and friends raise a chance before any jury has voted" {
     Border { one: :aldmark, other: :elsinia },
     Border { one: :elsinia, other: :kestria },
   ]
-  chances = forecast(Scoreboard(Lineup { press, friendships }, [0; 12]))
+  chances = forecast(Scoreboard(Lineup { press, friendships, edition: :second }, [0; 12]))
   expect chances[Int(Country.galdova)] > 0.15 and chances[Int(Country.elsinia)] > 0.11
+
+  // Friends count for less once the viewers have a say.
+  diluted = forecast(Scoreboard(Lineup { press, friendships, edition: :third }, [0; 12]))
+  expect diluted[Int(Country.galdova)] > 0.15
+  expect diluted[Int(Country.brisavia)]
+    < diluted[Int(Country.elsinia)]
+    < chances[Int(Country.elsinia)]
 }
 
 test "twelve points from a friend say less about a song than twelve from a stranger" {

@@ -3,7 +3,7 @@ import ./samples { board_after }
 
 test "a number always gives the same night, and the next number gives another" {
   expect Night(7) == Night(7)
-  expect Night(7).ballots != Night(8).ballots
+  expect Night(7).ballots != Night(8).ballots and Night(7).televotes != Night(8).televotes
 }
 
 test "a night's ballots fill its scoreboard with 12 times 58 points" (number: NightNumber) {

@@ -69,7 +69,7 @@ view NewNight(on.start: NightNumber, on.close) {
       <p>"This ends the night that you’re playing, and gives you a fresh ♪1,000."</p>
       <label>"Night number" <input inputmode="numeric" value={edit @number}/></label>
       <p class="muted">
-        "A friend who enters the same number gets the same songs, rumors and juries."
+        "A friend who enters the same number gets the same songs, rumors, juries and televote."
       </p>
       <footer>
         <button type="button" on.click={on.close()}>"Cancel"</button>
