@@ -82,6 +82,9 @@ body {
   :root { scroll-padding-block: 72px; }
   .arena { padding: 8px 8px 72px; }
   .floor { grid-template: "rumors" "stage" "board" "slip" "payoffs" / minmax(0, 1fr); }
+
+  /* Scrolling to the slip brings as much of the chart below it as the screen has room for. */
+  .slip { scroll-margin-bottom: max(100px, 100dvh - 490px); }
 }
 
 @media (prefers-reduced-motion: reduce) {

@@ -40,3 +40,16 @@ test "no outline crosses an amount, whether bars grow, shrink or change sides, a
     }
   }
 }
+
+test "on a phone, picking a country shows the slip and the top of the chart's preview" {
+  set_time_limit(120s)
+  tab = open_night(7)
+  (width, height) = each((320, 568), (360, 640), (390, 844))
+  tab.resize(width, height)
+  tab.click(css(each("#row-aldmark button", "#land-fjorland", ".rumor:first-child")))
+  wait(1s)
+  (bar, footer) = (tab.bounding_box(css(".top-bar")), tab.bounding_box(css(".stage footer")))
+  first_bar = tab.bounding_box(css(".preview li:first-child"))
+  expect tab.bounding_box(css(".slip [role=tablist]")).y >= bar.y + bar.height
+  expect first_bar.y + first_bar.height <= footer.y
+}

@@ -42,7 +42,7 @@ view Forms() {
   </tabs.Panel>
 }
 
-// Puts a country on the slip, which on a phone is further down the page.
+// Puts a country on the slip, which on a phone is further down the page, just above the chart.
 pub fn open_for(country: Country) {
   draft.pick(country)
   Window.scroll_into_view("slip")
