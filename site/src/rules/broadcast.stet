@@ -67,6 +67,13 @@ pub fn points_to_lead(board: Scoreboard, read_out: [Award], country: Country) ->
       .map(rival => rank_with(board, rival, televote.award_to(read_out, rival) else 0))
       .min()
     else panic("there are eleven rivals")
+  prove every rival: Country {
+    rival == country
+      or to_beat <= rank_with(board, rival, televote.award_to(read_out, rival) else 0)
+  } by {
+    prove rival == country or rivals.has(rival)
+  }
+
   to_draw_level = max(0, -to_beat.0 - board.jury_points(country))
   to_draw_level + if rank_with(board, country, to_draw_level) < to_beat { 0 } else { 1 }
 }

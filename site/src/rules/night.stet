@@ -27,6 +27,7 @@ pub data Night {
 
 pub fn Night.new(number: NightNumber, edition: Edition = latest_edition) -> Night {
   claim result.number == number and result.edition() == edition
+  claim result.televotes.all_distinct(award => award.country)
 
   var rng = random.new(number), press = star_deck, surprises = surprise_deck, draw = [0; 12]
   rng.shuffle(edit press)
@@ -42,9 +43,13 @@ pub fn Night.new(number: NightNumber, edition: Edition = latest_edition) -> Nigh
   var televotes = List<Award>()
   if opening.lineup.has_televote() {
     favorites = poll_viewers(opening.lineup, surprises, edit rng)
-    televotes = scoreboard.running_order(cast).map(country => {
+    order = scoreboard.running_order(cast)
+    televotes = order.map(country => {
       Award { country, points: viewer_awards[favorites.find(country) else panic("all are ranked")] }
     })
+
+    prove order.all_distinct(country => country)
+    prove every turn, award in televotes { award.country == order[turn] }
   }
 
   Night { number, opening, surprises, ballots: cast, televotes }
@@ -56,7 +61,9 @@ pub fn Night.rounds(self) -> Size { @ballots.size + @televotes.size / 2 }
 
 // Whether all that a scoreboard has recorded is how this night begins.
 pub spec fn Night.began_as(self, board: Scoreboard) -> Bool {
-  board.ballots.is_prefix_of(@ballots) and board.televotes.is_prefix_of(@televotes)
+  board.ballots.is_prefix_of(@ballots)
+    and board.televotes.is_prefix_of(@televotes)
+    and (board.televotes.is_empty() or board.ballots.size == @ballots.size)
 }
 
 // The call that comes once this many awards have been read.

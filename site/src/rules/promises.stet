@@ -46,6 +46,17 @@ pub proof fn shown_televotes_have_only_the_awards_read_out(show: Show) {
     read_out = show.secrets.televotes[..show.play.board.televotes.size + named.size]
     every row in broadcast.rows(show.play, show.speaking) {
       row.from_viewers == televote.award_to(read_out, row.country)
+        and row.points == show.play.board.jury_points(row.country) + (row.from_viewers else 0)
+    }
+  }
+
+  if show.speaking is some(:viewers(named)) {
+    heard = show.play.board.televotes
+    prove heard + named == show.secrets.televotes[..heard.size + named.size]
+    prove (heard + named).all_distinct(award => award.country)
+    prove every country: Country {
+      (televote.award_to(heard + named, country) else 0)
+        == (televote.award_to(heard, country) else 0) + (televote.award_to(named, country) else 0)
     }
   }
 }

@@ -66,6 +66,13 @@ pub fn Scoreboard.record(edit self, ballot: Ballot) {
 
   _ = @waiting.remove(0)
   @ballots.push(ballot)
+  prove every country: Country {
+    if @can_win(country) and @has_reached_televote() {
+      every rival: Country { @points(country) + 120 >= @points(rival) }
+    }
+  } by {
+    a_contender_is_within_120(self, country)
+  }
 }
 
 // Whether a call reads the next two countries, and gives them two of the awards that are left.
@@ -93,6 +100,17 @@ pub fn Scoreboard.record_call(edit self, call: Call) {
 
   @televotes.push(call.lower)
   @televotes.push(call.higher)
+  prove (old self).given().is_prefix_of(@given())
+  prove every country: Country {
+    if @can_win(country) { (old self).can_win(country) }
+  } by {
+    televote.awards_only_narrow_the_race(
+      points_by_turn(@ballots),
+      (old self).given(),
+      @given(),
+      turn_of(@ballots, country),
+    )
+  }
 }
 
 // Whether this scoreboard is one round on from `before`, and its past has stayed as it was.
@@ -164,6 +182,26 @@ pub fn running_order(cast: [Ballot]) -> List<Country> {
   })
 }
 
+fn turn_of(cast: [Ballot], country: Country) -> Int {
+  claim 0 <= result < 12 and running_order(cast)[result] == country
+  claim every turn in 0..12 { (running_order(cast)[turn] == country) == (turn == result) }
+  claim never panics
+
+  running_order(cast).find(country) else panic("every country has a turn")
+}
+
+fn points_by_turn(cast: [Ballot]) -> List<Int> {
+  claim result.size == 12
+  claim every turn, points in result { points == points_from(cast, running_order(cast)[turn]) }
+  claim every later in 0..12 {
+    every earlier in 0..later { result[earlier] <= result[later] }
+  }
+
+  claim never panics
+
+  running_order(cast).map(country => points_from(cast, country))
+}
+
 spec fn juries_prefer(cast: [Ballot], one: Country, other: Country) -> Bool {
   lead = points_from(cast, one) - points_from(cast, other)
   lead_in_twelves = twelves_from(cast, one) - twelves_from(cast, other)
@@ -217,6 +255,7 @@ pub fn Scoreboard.winner(self) -> Country? {
     every other: Country { other == winner or @is_ahead(winner, other) }
   }
 
+  proof the_last_leader_can_win(self)
   if @is_final() { @leader() } else { none }
 }
 
@@ -224,7 +263,7 @@ pub fn Scoreboard.winner(self) -> Country? {
 // leader. In the televote, it's out just when no way of handing out the awards would make it win.
 pub fn Scoreboard.can_win(self, country: Country) -> Bool {
   spec has_hope = if @has_reached_televote() {
-    @wins_some_televote(country)
+    televote.wins_some_ending(points_by_turn(@ballots), @given(), turn_of(@ballots, country))
   } else {
     every rival: Country { rival == country or @could_end_ahead(country, rival) }
   }
@@ -233,9 +272,7 @@ pub fn Scoreboard.can_win(self, country: Country) -> Bool {
   claim if result and @lineup.edition != :first { has_hope }
 
   if @has_reached_televote() {
-    order = running_order(@ballots)
-    turn = order.find(country) else panic("every country has a turn")
-    return televote.can_win(order.map(singer => @jury_points(singer)), @given(), turn)
+    return televote.can_win(points_by_turn(@ballots), @given(), turn_of(@ballots, country))
   }
 
   leader = @leader()
@@ -245,15 +282,6 @@ pub fn Scoreboard.can_win(self, country: Country) -> Bool {
   reach = @points(country) + top_award * to_come + from_viewers
   if @lineup.edition == :first { return reach >= @points(leader) }
   rank(country, reach, from_viewers, @twelves(country) + to_come) <= @rank_of(leader)
-}
-
-spec fn Scoreboard.wins_some_televote(self, country: Country) -> Bool {
-  order = running_order(@ballots)
-  turn = order.find(country) else return false
-  any ending: List<Int> {
-    televote.is_ending(ending, @given())
-      and televote.wins(order.map(singer => @jury_points(singer)), ending, turn)
-  }
 }
 
 // Whether the most that a country can still get would put it ahead of a rival who got nothing.
@@ -270,9 +298,20 @@ spec fn Scoreboard.could_end_ahead(self, country: Country, rival: Country) -> Bo
 pub fn Scoreboard.contenders(self) -> List<Country> {
   claim every country: Country { result.has(country) == @can_win(country) }
   claim not result.is_empty()
-  claim if @televotes.is_empty() or @is_final() { result.has(@leader()) }
+  claim if @is_final() or not @has_reached_televote() { result.has(@leader()) }
 
-  Country.all.filter(country => @can_win(country))
+  proof the_last_leader_can_win(self)
+  proof televote.someone_can_win(points_by_turn(@ballots), @given())
+  in_the_race = Country.all.filter(country => @can_win(country))
+  prove every turn in 0..12 {
+    if @has_reached_televote()
+        and televote.wins_some_ending(points_by_turn(@ballots), @given(), turn) {
+      in_the_race.has(running_order(@ballots)[turn])
+    }
+  }
+
+  prove if not @has_reached_televote() { in_the_race.has(@leader()) }
+  in_the_race
 }
 
 pub proof fn each_viewer_award_goes_to_one_country(board: Scoreboard, points: Int) {
@@ -280,5 +319,68 @@ pub proof fn each_viewer_award_goes_to_one_country(board: Scoreboard, points: In
   require points == 120 or (0 <= points <= 100 and points % 10 == 0)
   claim any country: Country {
     every other: Country { (board.viewer_points(other) == points) == (other == country) }
+  }
+
+  pigeonhole(board.given(), given => given, televote.viewer_awards)
+  prove televote.viewer_awards.has(points)
+  prove board.given().has(points)
+  if board.given().find(points) is some(turn) {
+    recipient = running_order(board.ballots)[turn]
+    prove every other: Country {
+      (board.viewer_points(other) == points) == (other == recipient)
+    } by {
+      awards_follow_the_turns(board, other)
+    }
+  }
+}
+
+// So winning an ending, as televote.stet has it, is the same as being named the winner here.
+pub proof fn only_the_winner_is_left(board: Scoreboard, country: Country) {
+  claim if board.winner() is some(winner) { board.can_win(country) == (country == winner) }
+
+  if board.is_final() and board.has_reached_televote() {
+    by_turn = points_by_turn(board.ballots)
+    (turn, winning_turn) = (turn_of(board.ballots, country), turn_of(board.ballots, board.leader()))
+    unfold televote.wins_some_ending(by_turn, board.given(), turn)
+    prove if board.can_win(country) { televote.wins(by_turn, board.given(), turn) }
+    awards_follow_the_turns(board, country)
+    awards_follow_the_turns(board, board.leader())
+    prove by_turn[turn] == board.jury_points(country)
+      and by_turn[winning_turn] == board.jury_points(board.leader())
+  }
+}
+
+proof fn awards_follow_the_turns(board: Scoreboard, country: Country) {
+  claim board.viewer_points(country) == board.given().get(turn_of(board.ballots, country))
+}
+
+proof fn a_contender_is_within_120(board: Scoreboard, country: Country) {
+  claim if board.has_reached_televote() and board.can_win(country) {
+    every rival: Country { board.jury_points(country) + 120 >= board.jury_points(rival) }
+  }
+
+  by_turn = points_by_turn(board.ballots)
+  televote.a_winner_is_within_120(by_turn, board.given(), turn_of(board.ballots, country))
+  prove every rival: Country {
+    by_turn[turn_of(board.ballots, rival)] == board.jury_points(rival)
+  }
+}
+
+proof fn the_last_leader_can_win(board: Scoreboard) {
+  claim if board.is_final() { board.can_win(board.leader()) }
+
+  if board.is_final() and board.has_reached_televote() {
+    by_turn = points_by_turn(board.ballots)
+    turn = turn_of(board.ballots, board.leader())
+    awards_follow_the_turns(board, board.leader())
+    prove every at in 0..12 {
+      rival = running_order(board.ballots)[at]
+      board.viewer_points(rival) == board.given()[at] and board.jury_points(rival) == by_turn[at]
+    } by {
+      awards_follow_the_turns(board, running_order(board.ballots)[at])
+    }
+
+    prove televote.wins(by_turn, board.given(), turn)
+    televote.an_ending_has_its_winner(by_turn, board.given(), board.given(), turn)
   }
 }

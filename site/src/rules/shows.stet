@@ -25,6 +25,9 @@ pub type Show {
       and named.is_prefix_of([call.lower, call.higher])
   }
 
+  // The viewers give no country two awards.
+  claim @secrets.televotes.all_distinct(award => award.country)
+
   // The night's number and the list of trades are enough to play it all again.
   claim identical(@secrets, Night(@secrets.number, @secrets.edition()))
   claim diary.can_be_retold(@secrets, @play)
