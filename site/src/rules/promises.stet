@@ -53,7 +53,6 @@ pub proof fn shown_televotes_have_only_the_awards_read_out(show: Show) {
   if show.speaking is some(:viewers(named)) {
     heard = show.play.board.televotes
     prove heard + named == show.secrets.televotes[..heard.size + named.size]
-    prove (heard + named).all_distinct(award => award.country)
     prove every country: Country {
       (televote.award_to(heard + named, country) else 0)
         == (televote.award_to(heard, country) else 0) + (televote.award_to(named, country) else 0)

@@ -77,6 +77,15 @@ pub fn Scoreboard.record(edit self, ballot: Ballot) {
 
 // Whether a call reads the next two countries, and gives them two of the awards that are left.
 pub fn Scoreboard.is_next(self, call: Call) -> Bool {
+  claim if @has_reached_televote() and @televotes.size < 12 {
+    result
+      == (running_order(@ballots)[@televotes.size..@televotes.size + 2]
+          == [call.lower.country, call.higher.country]
+        and televote.are_awards(@given() + [call.lower.points, call.higher.points]))
+  } else {
+    not result
+  }
+
   turn = @televotes.size
   if not @has_reached_televote() or turn == 12 { return false }
   order = running_order(@ballots)
@@ -240,9 +249,7 @@ pub fn Scoreboard.leader(self) -> Country {
   claim every country: Country { @points(country) <= @points(result) }
   claim every country: Country { country == result or @is_ahead(result, country) }
 
-  ranked = @standings()
-  prove every country: Country { ranked.has(country) } by { prove Country.all.has(country) }
-  ranked[0]
+  @standings()[0]
 }
 
 pub fn Scoreboard.winner(self) -> Country? {
@@ -322,8 +329,6 @@ pub proof fn each_viewer_award_goes_to_one_country(board: Scoreboard, points: In
   }
 
   pigeonhole(board.given(), given => given, televote.viewer_awards)
-  prove televote.viewer_awards.has(points)
-  prove board.given().has(points)
   if board.given().find(points) is some(turn) {
     recipient = running_order(board.ballots)[turn]
     prove every other: Country {
@@ -340,13 +345,10 @@ pub proof fn only_the_winner_is_left(board: Scoreboard, country: Country) {
 
   if board.is_final() and board.has_reached_televote() {
     by_turn = points_by_turn(board.ballots)
-    (turn, winning_turn) = (turn_of(board.ballots, country), turn_of(board.ballots, board.leader()))
+    turn = turn_of(board.ballots, country)
     unfold televote.wins_some_ending(by_turn, board.given(), turn)
     prove if board.can_win(country) { televote.wins(by_turn, board.given(), turn) }
     awards_follow_the_turns(board, country)
-    awards_follow_the_turns(board, board.leader())
-    prove by_turn[turn] == board.jury_points(country)
-      and by_turn[winning_turn] == board.jury_points(board.leader())
   }
 }
 
@@ -376,11 +378,8 @@ proof fn the_last_leader_can_win(board: Scoreboard) {
     prove every at in 0..12 {
       rival = running_order(board.ballots)[at]
       board.viewer_points(rival) == board.given()[at] and board.jury_points(rival) == by_turn[at]
-    } by {
-      awards_follow_the_turns(board, running_order(board.ballots)[at])
     }
 
     prove televote.wins(by_turn, board.given(), turn)
-    televote.an_ending_has_its_winner(by_turn, board.given(), board.given(), turn)
   }
 }

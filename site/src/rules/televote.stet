@@ -79,15 +79,12 @@ pub fn can_win(jury_points: [Int], given: [Int], turn: Int) -> Bool {
     no_ending_is_better(jury_points, given, ending, best, turn)
   }
 
-  proof unfold wins_some_ending(jury_points, given, turn)
   for rival in 0..12 {
-    invariant every other in 0..rival { not beats(jury_points, best, other, turn) }
-
+    // An i128 can't overflow, whatever the juries' points are.
     lead = i128(jury_points[rival]) + best[rival] - jury_points[turn] - best[turn]
     if lead > 0 or (lead == 0 and best[rival] > best[turn]) { return false }
   }
 
-  prove wins(jury_points, best, turn)
   true
 }
 
@@ -99,18 +96,11 @@ fn best_ending(given: [Int], turn: Int) -> List<Int> {
   claim never panics
 
   left = awards_left(given)
-  best = List.filled_by(12, at => {
+  List.filled_by(12, at => {
     if at < given.size { return given[at] }
     if at == turn { return left[0] }
     left[at - given.size + if at < turn { 1 } else { 0 }]
   })
-
-  prove every at in given.size..12 { left.has(best[at]) }
-  prove every later in 0..12 {
-    every earlier in 0..later { best[earlier] != best[later] }
-  }
-
-  best
 }
 
 // The rest of this file is only for proofs.
@@ -142,8 +132,6 @@ pub proof fn a_winner_is_within_120(jury_points: [Int], given: [Int], turn: Int)
   claim if wins_some_ending(jury_points, given, turn) {
     every points in jury_points { jury_points[turn] + 120 >= points }
   }
-
-  unfold wins_some_ending(jury_points, given, turn)
 }
 
 pub proof fn awards_only_narrow_the_race(
@@ -154,16 +142,6 @@ pub proof fn awards_only_narrow_the_race(
 ) {
   require given.is_prefix_of(later)
   claim if wins_some_ending(jury_points, later, turn) { wins_some_ending(jury_points, given, turn) }
-
-  unfold wins_some_ending(jury_points, given, turn)
-  unfold wins_some_ending(jury_points, later, turn)
-}
-
-pub proof fn an_ending_has_its_winner(jury_points: [Int], given: [Int], ending: [Int], turn: Int) {
-  require jury_points.size == 12 and 0 <= turn < 12 and is_ending(ending, given)
-  claim if wins(jury_points, ending, turn) { wins_some_ending(jury_points, given, turn) }
-
-  unfold wins_some_ending(jury_points, given, turn)
 }
 
 pub proof fn someone_can_win(jury_points: [Int], given: [Int]) {
@@ -172,11 +150,6 @@ pub proof fn someone_can_win(jury_points: [Int], given: [Int]) {
 
   ending = best_ending(given, 0)
   someone_leads(jury_points, ending, 12)
-  prove every turn in 0..12 {
-    if wins(jury_points, ending, turn) { wins_some_ending(jury_points, given, turn) }
-  } by {
-    an_ending_has_its_winner(jury_points, given, ending, turn)
-  }
 }
 
 proof fn someone_leads(jury_points: [Int], ending: [Int], count: Int) {
@@ -196,15 +169,6 @@ proof fn each_award_leaves_one_fewer(given: [Int]) {
     before = given[..given.size - 1]
     each_award_leaves_one_fewer(before)
     prove every points: Int { given.has(points) == (before.has(points) or points == last) }
-    prove not before.has(last)
-    if viewer_awards.find(last) is some(at) {
-      count_differs_at(
-        viewer_awards,
-        at,
-        points => not given.has(points),
-        points => not before.has(points),
-      )
-    }
   }
 }
 
@@ -225,8 +189,11 @@ proof fn no_ending_is_better(
   claim wins(jury_points, best, turn)
 
   left = awards_left(given)
-  prove every at in given.size..12 { left.has(ending[at]) }
+
+  // The country gets no less in the best ending.
   prove best[turn] >= ending[turn]
+
+  // Whatever a rival gets there, a rival at least as strong gets as much in the other ending.
   prove every rival in 0..12 {
     rival == turn or any other in rival..12 { other != turn and ending[other] >= best[rival] }
   } by {
@@ -256,9 +223,6 @@ proof fn some_rival_gets_as_much(ending: [Int], left: [Int], from: Int, turn: In
 
   rivals = if from < turn { ending[from..turn] + ending[turn + 1..] } else { ending[from..] }
   if every other in from..12 { other == turn or ending[other] < left[place] } {
-    prove rivals.all_distinct(points => points)
-    prove every points in rivals { left.has(points) and points < left[place] }
-    prove every points in rivals { left[place + 1..].has(points) }
     pigeonhole(rivals, points => points, left[place + 1..])
   }
 }
