@@ -178,3 +178,17 @@ test "on a phone, a call brings the stage into view" {
   (top, bottom) = (tab.bounding_box(css(".caption")), tab.bounding_box(css(".prospects")))
   expect top.y >= bar.y + bar.height and bottom.y + bottom.height <= footer.y
 }
+
+test "the Rules fit a small phone, from their heading to their button" {
+  set_time_limit(120s)
+  tab = open_after(7, 0)
+  tab.resize(360, 640)
+  tab.click("Rules")
+  wait(1s)
+  expect tab.bounding_box(css(".bunting")).y > tab.bounding_box(css("dialog")).y
+}
+
+test "clicking and typing at random in the televote breaks nothing" {
+  set_time_limit(120s)
+  open_after(7, 15).run_random_steps(60)
+}
