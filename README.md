@@ -21,6 +21,7 @@ It's written in Stet, whose pages are experimental. It has only been tried in Ch
 
 - **A player can look ahead.** Entering a night's number again, here or in another browser, gives the same votes. It's play money, and sharing a night matters more.
 - **While juries remain, being out follows a simple rule, which errs on the safe side.** A country is compared with each rival as if that one got nothing more. So a country that can't win may still have a bar and a price until the last jury has voted. The worst and best cases, and a hedge, count that country.
+- **A call is one move, as a jury is.** After its first award, a country that has just lost its chance keeps its bar and its price until the second has been read. Betting is closed meanwhile.
 - **Play goes on when the browser can't save,** with a warning. A reload then returns to the last save, which takes back any later bets, juries and calls.
 
 ## How it works
@@ -36,8 +37,9 @@ It's written in Stet, whose pages are experimental. It has only been tried in Ch
 - **A preview** on the chart keeps each old bar as a dashed outline. The amount is the new bar's, and stands beyond both, so that no outline crosses it.
 - **Your first bet** is your first purchase, whenever you made it.
 - **Tabs** share one night. A move in one clears the slip in the others. If a tab has missed a save, it takes that up in place of the move that you asked for.
-- **A save** is played again when it's loaded, under the edition of the rules that its night began with (lineup.stet). So any change to the juries or the prices needs a new edition, and a rollback to a version from before editions would reprice or lose newer saves.
+- **A save** is played again when it's loaded, under the edition of the rules that its night began with (lineup.stet). So any change to the votes or the prices needs a new edition, and a rollback would reprice or lose newer saves. A save counts the six calls as juries 13 to 18.
 - **A night saved before the televote** finishes with its last jury, at its old prices and with four rumors. There a country is out once twelve points from every remaining jury wouldn't take it past the leader.
+- **On a phone,** picking a country scrolls to the slip and the top of the chart, and making a call scrolls to the stage.
 - **After a reload** the slip names the country in the race on which you hold the most tickets, and among equals the highest on the scoreboard. Its number of tickets is empty.
 - **A lost save** is one that's damaged or breaks the rules when the page opens. A fresh night replaces it, with an alert that doesn't stop play. That stays until you dismiss it, reload or start another night, or another tab starts a night with a different number.
 
@@ -50,25 +52,29 @@ These hold for every call that returns. It isn't proved that the code never pani
 **The voting**
 
 - Every jury gives each of 1 to 8, 10 and 12 points to exactly one country, gives nothing else, and never votes for itself (ballots.stet).
-- Each jury votes once. The winner has the most points, and a tie goes to more twelves and then to the order of singing. A country that's out never comes back, and never wins (scoreboard.stet). It's out just when every twelve that it could still get wouldn't put it ahead of every rival's present score, though a night from the first edition may keep it in longer.
-- The points on screen are those of the juries heard, and the awards read out so far. No country is placed below one with fewer points (broadcast.stet, promises.stet). How the screen orders a tie is only tested.
+- Each jury votes once. The televote comes after the last, and is read in twos from the bottom of the juries' standings. By the end, each of its twelve awards has gone to exactly one country (scoreboard.stet).
+- Nobody has won until everyone has voted. The winner has the most points, and a tie goes to more televote points, then to more twelves, and then to the order of singing. A country that's out never comes back, and never wins, and someone is always in the race (scoreboard.stet).
+- While juries remain, a country is out just when every twelve that it could still get, plus 120, would leave it short of a rival's present points. With no televote, it's out just when those twelves wouldn't put it ahead of every rival, though a night from the first edition may keep it in longer (scoreboard.stet).
+- After the last jury, and after each call, a country is in the race just when some way of handing out the remaining awards makes it win (televote.stet, scoreboard.stet).
+- The points on screen are those of the rounds heard, and the awards read out so far. A country shows televote points just when its award has been read. No country is placed below one with fewer points (broadcast.stet, promises.stet). How the screen orders a tie is only tested.
+- The points that a country is said to need are the fewest that would put it in the lead, tiebreaks included (broadcast.stet).
 
 **Prices**
 
-- Prices draw only on public information and trades. Two games with the same scoreboard and the same trades have the same quotes, the same prices on screen and the same lines of earlier prices, whatever a jury is in the middle of saying (promises.stet). That the stars, friendships and order of juries on that scoreboard give no hint of the surprises is only tested.
+- Prices draw only on public information and trades. Two games with the same scoreboard and the same trades have the same quotes, the same prices on screen and the same lines of earlier prices, whatever a jury or a call is in the middle of saying (promises.stet). That scoreboard, which also decides the bars and who's out, has only the juries and calls that have finished (shows.stet). That the stars, friendships and order of juries on that scoreboard give no hint of the surprises is only tested.
 - The price on screen is the bookmaker's own. Each earlier one comes from the scoreboard as it stood then, and the trades made by then (broadcast.stet, history.stet, game.stet).
 
 **Trading**
 
-- Buying tickets and selling them straight back never makes money. Nor does any run of trades between two juries that ends with the tickets that it began with (promises.stet, shows.stet).
-- No trade is made while a jury speaks (shows.stet). Each tab has its own copy of the night, and checks for a save that it missed before it trades, calls a jury or starts a night (app.stet). That the check finds one, so that a second tab can't bet at the old prices, is only tested.
+- Buying tickets and selling them straight back never makes money. Nor does any run of trades within one round of betting that ends with the tickets that it began with (promises.stet, shows.stet).
+- No trade is made while a jury speaks or a call is read (shows.stet). Each tab has its own copy of the night, and checks for a save that it missed before it trades, calls a jury, makes a call or starts a night (app.stet). That the check finds one, so that a second tab can't bet at the old prices, is only tested.
 - At any other time before the result, you can buy what your cash covers, and sell what you hold if it fetches anything, on any country that isn't out. Nothing else is accepted. A trade costs what was quoted, and one that's refused changes nothing (game.stet, shows.stet).
 - You start with ♪1,000 (shows.stet). You never owe cash or tickets, and the list of your trades accounts for all of both (game.stet).
 
 **Your result**
 
 - Every country that isn't out has a bar on the chart, whose amount is your result if it wins: ♪100 for each ticket on it, less what your trades cost (payoffs.stet, promises.stet). A bar's length is only tested.
-- A sure profit is sure. The worst and best cases are your lowest and highest results among the countries that aren't out, no jury can lower the worst case, and your final result is at least that (game.stet, review.stet).
+- A sure profit is sure. The worst and best cases are your lowest and highest results among the countries that aren't out, no jury or call can lower the worst case, and your final result is at least that (game.stet, review.stet).
 - Your final result is the winner's bar, and what your trades came to "In hindsight" adds up to it. Your first trade is always a purchase, and the figure for holding it is what you'd have made with no other (review.stet, game.stet). That the table lists every trade is only tested.
 
 **Hedging**
@@ -78,8 +84,8 @@ These hold for every call that returns. It isn't proved that the code never pani
 
 **Saving**
 
-- Any night that's written as a save comes back from it just as it was, except that a jury that was speaking has finished (promises.stet, diary.stet). That's for one version of the game. That an earlier version's saves keep their juries and prices is only tested, on sixty nights.
-- The page saves after every trade, and whenever a jury is called (evening.stet, app.stet). Handing that save to the browser, and fetching it after a reload, are only tested.
+- Any night that's written as a save comes back from it just as it was, except that a jury or call that was being read has finished (promises.stet, diary.stet). That's for one version of the game. That an earlier version's saves keep their juries and prices is only tested, on sixty nights.
+- The page saves after every trade, and whenever a jury is called or a call is made (evening.stet, app.stet). Handing that save to the browser, and fetching it after a reload, are only tested.
 - The country chosen for the slip after a reload is your largest holding in the race, and the highest in the standings among equals (game.stet). Putting it on the slip is only tested.
 
 The compiler also checks that the code which sets prices can't call the modules that deal a night or keep its secrets (package.stet).
@@ -87,9 +93,11 @@ The compiler also checks that the code which sets prices can't call the modules 
 ## What's only tested
 
 - The bookmaker's formula and its fee, the lines of paper profit, and that a full hedge evens out every bar. model.tests plays random nights of purchases, sales and hedges beside a plain model, which works out its own hedges and takes only the forecast from the program's pricing.
-- That juries favor good songs and friends.
+- That juries favor good songs and friends, that viewers favor good songs and ignore friendships, and that the juries' winner loses on 40% to 60% of nights 1 to 300. It loses on 160.
+- That a night's number keeps the songs, juries and first four rumors that it had before the televote.
 - That the forecast's trials follow the contest's rules, that its favorite wins about as often as it says, and that each source of rumors is right about as often as the page says.
-- The rest of what the page does: its figures, charts and map, the pace of a jury, reloading, damaged saves, two tabs, and fitting a phone. The tests run the chimes, but nobody has listened to them.
+- The page's tests with exact amounts mostly play a saved night from before the televote, for whose prices they were worked out. The model plays both kinds.
+- The rest of what the page does: its figures, charts and map, the pace of a jury or a call, reloading, damaged saves, two tabs, and fitting a phone. The tests run the chimes, but nobody has listened to them.
 
 ## Stet's parts
 

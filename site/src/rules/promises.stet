@@ -50,6 +50,13 @@ pub proof fn shown_televotes_have_only_the_awards_read_out(show: Show) {
     }
   }
 
+  // At any other time, it has those of the calls that have finished.
+  claim if show.speaking is not some(:viewers(_)) {
+    every row in broadcast.rows(show.play, show.speaking) {
+      row.from_viewers == show.play.board.viewer_points(row.country)
+    }
+  }
+
   if show.speaking is some(:viewers(named)) {
     heard = show.play.board.televotes
     prove heard + named == show.secrets.televotes[..heard.size + named.size]
