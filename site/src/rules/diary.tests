@@ -36,6 +36,7 @@ test "a saved night keeps its juries and its prices" {
   expect fingerprint(12, "") == 912_989_160
   expect fingerprint(12, `,"edition":"second"`) == 981_304_342
   expect fingerprint(18, `,"edition":"third"`) == 13_033_506
+  expect fingerprint(18, `,"edition":"fourth"`) == 13_033_506
 }
 
 test "a diary is refused if its trades couldn't have been made" {

@@ -4,6 +4,7 @@ import ./ballots { Ballot }
 import ./countries { Country, Tally }
 import ./forecast { Chances }
 import ./market { Order, note, payout }
+import ./offer { Offer }
 import ./scoreboard { Scoreboard }
 import ./televote { Call }
 
@@ -11,8 +12,9 @@ pub const stake = 1000 * note
 
 pub type Refusal = closed | no_tickets | out_of_the_race | too_few_held | too_dear | worthless
 
-// `rounds` is how many juries and calls had been heard when the trade was made.
-pub data Trade { rounds: Size, order: Order, charge: Int }
+// `rounds` is how many juries and calls had been heard when the trade was made. `charge` is what
+// was really paid, after the welcome offer's `discount`.
+pub data Trade { rounds: Size, order: Order, charge: Int, discount: Int }
 
 // How many tickets on a country these trades leave the player with.
 pub spec fn net_tickets(trades: [Trade], country: Country) -> Int {
@@ -26,6 +28,7 @@ pub type Game {
   pub readonly cash: Int = stake,
   pub readonly tickets: Tally = [0; 12],
   pub readonly trades: List<Trade> = [],
+  pub readonly saving: Int = 0,  // This is the offer's discount, less any that was given back.
 }
   claim identical(@chances, forecast.forecast(@board))
   // Each round that was heard left one forecast behind: that of the scoreboard just before it.
@@ -41,6 +44,7 @@ pub type Game {
   // The list of trades accounts for all the cash and all the tickets.
   claim @cash == stake - @trades.sum(trade => trade.charge)
   claim every country: Country { @tickets[Int(country)] == net_tickets(@trades, country) }
+  claim @saving == @trades.sum(trade => trade.discount)
   // It begins with a purchase, and is in order of time.
   claim if @trades.first() is some(bet) { bet.order.change > 0 }
   claim every trade in @trades { trade.rounds <= @board.rounds() }
@@ -56,7 +60,17 @@ pub fn Game.held(self, country: Country) -> Int { @tickets[Int(country)] }
 
 pub fn Game.price(self, country: Country) -> Int { market.prices(@chances, @tickets)[Int(country)] }
 
-pub fn Game.quote(self, order: Order) -> Int { market.charge(@chances, @tickets, order) }
+pub fn Game.offer(self) -> Offer {
+  if not @board.lineup.has_offer() or @board.rounds() > 0 { return :over }
+  bet = @trades.first() else return :open
+  :taken(bet.order.country, @saving)
+}
+
+pub fn Game.usual_quote(self, order: Order) -> Int { market.charge(@chances, @tickets, order) }
+
+pub fn Game.discount(self, order: Order) -> Int { @offer().discount(@chances, @tickets, order) }
+
+pub fn Game.quote(self, order: Order) -> Int { @usual_quote(order) - @discount(order) }
 
 // Why the bookmaker would turn an order down, or none if it would be taken.
 pub fn Game.refusal(self, order: Order) -> Refusal? {
@@ -88,7 +102,8 @@ pub fn Game.trade(edit self, order: Order) {
   claim if succeeds { @cash == old @cash - (old self).quote(order) }
   claim if succeeds { @tickets == order.applied_to(old @tickets) }
   claim if succeeds {
-    made = Trade { rounds: @board.rounds(), order, charge: (old self).quote(order) }
+    (charged, taken_off) = ((old self).quote(order), (old self).discount(order))
+    made = Trade { rounds: @board.rounds(), order, charge: charged, discount: taken_off }
     @trades == old @trades + [made]
   }
 
@@ -96,10 +111,11 @@ pub fn Game.trade(edit self, order: Order) {
   claim @wealth() <= (old self).wealth()
 
   if @refusal(order) is some(reason) { fail reason }
-  charge = @quote(order)
+  (charge, discount) = (@quote(order), @discount(order))
   @cash -= charge
+  @saving += discount
   @tickets = order.applied_to(@tickets)
-  @trades.push(Trade { rounds: @board.rounds(), order, charge })
+  @trades.push(Trade { rounds: @board.rounds(), order, charge, discount })
 }
 
 pub fn Game.hear(edit self, ballot: Ballot) {
@@ -179,8 +195,11 @@ pub fn Game.after(self, orders: [Order]) -> Game? {
   next
 }
 
-// The player's cash, and what the tickets would sell for if there were no fee.
-pub spec fn Game.wealth(self) -> Int { @cash + market.value(@chances, @tickets) }
+// The player's cash, and what the tickets would sell for if there were no fee. Before the first
+// jury, selling them would give the discount back.
+pub spec fn Game.wealth(self) -> Int {
+  @cash + market.value(@chances, @tickets) - if @board.rounds() == 0 { @saving } else { 0 }
+}
 
 // What the player will have made by the end, if there are no more trades and this country wins.
 pub fn Game.profit_if(self, winner: Country) -> Int { @cash + @held(winner) * payout - stake }

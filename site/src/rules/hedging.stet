@@ -79,16 +79,21 @@ fn level_out(present: Game, contenders: [Country], level: Int, percent: Percent)
   })
 
   var orders = List<Order>(), cash = present.cash, tickets = present.tickets
+  var welcome = present.offer()
   for order in wanted.sorted_by(order => order.change) {
     invariant if present.after_each(orders) is some(end) {
       end.cash == cash and end.tickets == tickets and identical(end.chances, present.chances)
     }
 
-    charge = market.charge(present.chances, tickets, order)
+    invariant if present.after_each(orders) is some(end) { end.offer() == welcome }
+
+    discount = welcome.discount(present.chances, tickets, order)
+    charge = market.charge(present.chances, tickets, order) - discount
     if not is_taken(order, charge, cash) { continue }
     orders.push(order)
     cash -= charge
     tickets = order.applied_to(tickets)
+    welcome = welcome.after(order, discount)
   }
 
   weakest = contenders.min_by(country => tickets[Int(country)]) else panic("someone can win")
@@ -107,7 +112,7 @@ fn is_taken(order: Order, charge: Int, cash: Int) -> Bool {
     }
   }
 
-  if order.change > 0 { charge <= cash } else { order.change < 0 and charge < 0 }
+  if order.change > 0 { max(order.change, charge) <= cash } else { order.change < 0 and charge < 0 }
 }
 
 // A level is any number from the smallest holding on a contender to the largest.

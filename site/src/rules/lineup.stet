@@ -18,13 +18,15 @@ pub type Stars = Int where 1 <= it <= 5
 // A save is played again when it's loaded, so a night keeps the rules that it began under. In the
 // first edition, the bookmaker left the twelves that were still to come out of a tiebreak, and a
 // country that could draw level stayed in the race even if it would lose the tie. The third
-// added the televote.
-pub type Edition = first | second | third
+// added the televote, and the fourth the welcome offer.
+pub type Edition = first | second | third | fourth
 pub const latest_edition = Edition.third
 
 pub data Lineup { press: [Stars; 12], friendships: List<Border>, edition: Edition = latest_edition }
 
 pub fn Lineup.has_televote(self) -> Bool { @edition is not (:first | :second) }
+
+pub fn Lineup.has_offer(self) -> Bool { @edition is not (:first | :second | :third) }
 
 pub fn Lineup.stars(self, country: Country) -> Stars { @press[Int(country)] }
 

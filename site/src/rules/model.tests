@@ -17,7 +17,15 @@ import ./scoreboard { Scoreboard }
 import ./shows { Show }
 import ./televote { Call }
 
-data Books { chances: Chances, cash: Int = 1000_00, tickets: [Int; 12] = [0; 12] }
+// `is_early` is whether it's a night with the welcome offer, and no jury has been called.
+data Books {
+  chances: Chances,
+  cash: Int = 1000_00,
+  tickets: [Int; 12] = [0; 12],
+  is_early: Bool = false,
+  first_bet: Country? = none,
+  saving: Int = 0,
+}
 
 // What the scoring rule makes of the tickets, in payouts. It's 100 ln Σ chance × e^(tickets / 100).
 fn Books.score(self) -> F64 {
@@ -39,15 +47,29 @@ fn Books.profit_if(self, winner: Country) -> Int {
   @cash + 100_00 * @tickets[Int(winner)] - 1000_00
 }
 
+// What an order would add to the cash if there were no offer.
+fn Books.usual_gain(self, order: Order) -> Int {
+  var next = copy self
+  next.tickets[Int(order.country)] += order.change
+  amount = (money(next.score()) - money(@score())).abs()
+  fee = (amount + 49) / 50
+  if order.change > 0 { -max(amount + fee, order.change) } else { amount - fee }
+}
+
 // None if the bookmaker should refuse the order.
 fn Books.after(self, order: Order) -> Books? {
   at = Int(order.country)
   if order.change == 0 or @chances[at] == 0.0 or @tickets[at] + order.change < 0 { return none }
   var next = self
   next.tickets[at] += order.change
-  amount = (money(next.score()) - money(@score())).abs()
-  fee = (amount + 49) / 50
-  next.cash += if order.change > 0 { -max(amount + fee, order.change) } else { amount - fee }
+  next.first_bet = @first_bet else order.country
+  if @is_early and @first_bet is none { next.saving = -@usual_gain(order) / 10 }
+  if @is_early and @first_bet == order.country and order.change < 0 {
+    smaller_bet = Order { ..order, change: next.tickets[at] }
+    next.saving = min(@saving, -Books { chances: @chances }.usual_gain(smaller_bet) / 10)
+  }
+
+  next.cash += @usual_gain(order) + next.saving - @saving
   if next.cash < 0 or next.cash == @cash { none } else { next }
 }
 
@@ -107,6 +129,20 @@ fn orders_for(move: Move, show: Show) -> List<Order> {
     }
     :hedge(percent) => Hedge(show.play).plan(percent)
   }
+}
+
+fn make_move(edit show: Show, edit books: Books, move: Move, is_open: Bool) {
+  orders = orders_for(move, show)
+  if move is :hedge(percent) { expect orders == books.hedge(percent) }
+  var next = some(books)
+  for order in orders {
+    next = if is_open { next?.after(order) } else { none }
+  }
+
+  expect show.trade(orders) == (next is not none)
+  books = next else books
+  expect show.play.cash == books.cash and show.play.tickets == books.tickets
+  expect show.play.saving == books.saving
 }
 
 fn check_chart(show: Show, books: Books) {
@@ -184,25 +220,16 @@ fn fresh_show(number: NightNumber, edition: Edition) -> Show {
 
 // Returns the night as it ended.
 fn play_beside_the_model(number: NightNumber, edition: Edition, moves: [(Turn, Move)]) -> Show {
-  last = if edition == :third { 18 } else { 12 }
+  last = if edition == :second { 12 } else { 18 }
   var show = fresh_show(number, edition)
   var board = copy show.secrets.opening, points = [0; 12]
-  var books = Books { chances: forecast.forecast(board) }
+  var books = Books { chances: forecast.forecast(board), is_early: edition == :fourth }
   var idle = copy books  // This player stops after the first bet.
   var prices = List<List<Int>>(), course = List<Int>(), idle_course = List<Int>()
   for rounds in 0..=last {
     for (_, move) in moves.filter(((turn, _)) => min(turn, last) == rounds) {
-      orders = orders_for(move, show)
-      if move is :hedge(percent) { expect orders == books.hedge(percent) }
-      var next = some(books)
-      for order in orders {
-        next = if rounds < last { next?.after(order) } else { none }
-      }
-
-      expect show.trade(orders) == (next is not none)
-      books = next else books
+      make_move(edit show, edit books, move, rounds < last)
       if idle.tickets.sum() == 0 { idle = copy books }
-      expect show.play.cash == books.cash and show.play.tickets == books.tickets
     }
 
     check_chart(show, books)
@@ -211,6 +238,7 @@ fn play_beside_the_model(number: NightNumber, edition: Edition, moves: [(Turn, M
     course.push(books.cash + money(books.score()) - 1000_00)
     idle_course.push(idle.cash + money(idle.score()) - 1000_00)
     if rounds == last { break }
+    books.is_early = false
     if rounds < 12 {
       ballot = copy show.secrets.ballots[rounds]
       hear_jury(edit show, ballot, edit points, books)
@@ -224,7 +252,7 @@ fn play_beside_the_model(number: NightNumber, edition: Edition, moves: [(Turn, M
     was_in_the_race = books.in_the_race()
     books.chances = forecast.forecast(board)
     expect books.in_the_race().all(country => was_in_the_race.has(country))
-    if edition == :third and rounds < 11 { check_race_with_juries_to_come(board, points, books) }
+    if last == 18 and rounds < 11 { check_race_with_juries_to_come(board, points, books) }
     idle.chances = books.chances
   }
 
@@ -244,13 +272,31 @@ fn play_beside_the_model(number: NightNumber, edition: Edition, moves: [(Turn, M
   show
 }
 
+type Modeled = Edition where it != :first
+
 test "any night agrees with the model" (
   number: NightNumber,
-  is_old: Bool,
+  edition: Modeled,
   moves: [(Turn, Move); 24],
 ) {
   set_time_limit(120s)
-  _ = play_beside_the_model(number, if is_old { :second } else { :third }, moves)
+  _ = play_beside_the_model(number, edition, moves)
+}
+
+test "any trading before the first jury agrees with the model" (
+  number: NightNumber,
+  bet: (Country, Share),
+  moves: [Move; 6],
+) {
+  set_time_limit(120s)
+  var show = fresh_show(number, :fourth)
+  var books = Books { chances: show.play.chances, is_early: true }
+  make_move(edit show, edit books, :buy(bet.0, bet.1), true)
+  for move in moves {
+    make_move(edit show, edit books, move, true)
+    check_full_hedge(show)
+    expect show.play.cash <= 1000_00
+  }
 }
 
 test "a night with purchases, sales and hedges agrees with the model" {
@@ -264,6 +310,16 @@ test "a night with purchases, sales and hedges agrees with the model" {
   trades =
     play_beside_the_model(each(1..=8), each(Edition.second, Edition.third), moves).play.trades
   expect trades.size > 5 and trades.any(trade => trade.order.change < 0)
+}
+
+test "a night with a discount, of which some is given back, agrees with the model" {
+  set_time_limit(120s)
+  moves: List<(Turn, Move)> = [
+    (0, :buy(:fjorland, 120)), (0, :buy(:fjorland, 60)), (0, :sell(25)), (0, :buy(:elsinia, 20)),
+    (0, :hedge(20)), (1, :sell(50)), (3, :buy(:kestria, 20)), (14, :hedge(100)),
+  ]
+  ended = play_beside_the_model(each(1..=4), :fourth, moves).play
+  expect 0 < ended.saving < ended.trades[0].discount
 }
 
 test "a bold player's hedge is the model's" (

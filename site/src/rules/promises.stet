@@ -12,7 +12,8 @@ import ./televote
 pub proof fn prices_need_only_the_scoreboard_and_trades(one: Game, other: Game, order: Order) {
   require identical(one.board, other.board) and one.tickets == other.tickets
   claim one.price(order.country) == other.price(order.country)
-  claim one.quote(order) == other.quote(order)
+  claim one.usual_quote(order) == other.usual_quote(order)
+  claim if one.trades == other.trades { one.quote(order) == other.quote(order) }
 }
 
 // The same goes for the prices on screen, and for the line of earlier prices beside each.
