@@ -26,7 +26,8 @@ It's written in Stet, whose pages are experimental. It has only been tried in Ch
 - **A player can look ahead.** Entering a night's number again, here or in another browser, gives the same votes. It's play money, and sharing a night matters more.
 - **While juries remain, being out follows a simple rule, which errs on the safe side.** A country is compared with each rival as if that one got nothing more. So a country that can't win may still have a bar and a price until the last jury has voted. The worst and best cases, and a hedge, count that country.
 - **A call is one move, as a jury is.** After its first award, a country that has just lost its chance keeps its bar and its price until the second has been read. Betting is closed meanwhile.
-- **Play goes on when the browser can't save,** with a warning. A reload then returns to the last save, which takes back any later bets, juries and calls.
+- **Play goes on when the browser can't save,** with a warning. A reload then returns to the last save, which takes back any later bets, juries and calls. If that takes back your first bet, its discount goes too, and the offer is open again.
+- **The welcome offer can pay for a small sure profit,** if you keep the tickets and buy all their rivals. On night 7, 10 Fjorland and a full hedge lock in ♪1.33 before any jury. Nothing is sold back, so SPEC.md allows it.
 
 ## How it works
 

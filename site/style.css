@@ -57,11 +57,14 @@ body {
 .slip form { display: flex; flex-direction: column; align-items: stretch; justify-content: space-between; gap: 8px; max-width: none; }
 .payout { --flag-width: 120px; display: grid; justify-items: center; gap: 10px; margin: auto; text-align: center; animation: pop 0.5s; }
 .payout h3 { color: var(--gold); font-size: 26px; }
+.offer { padding: 2px 8px; border-radius: 6px; background: var(--raised); font-size: 12px; text-align: center; }
+.offer b { color: var(--gold); }
 .presets { display: flex; gap: 6px; }
 .presets button { flex: 1; }
 .terms { min-height: 2lh; color: var(--muted-foreground); font-size: 13px; }
 .terms b { color: var(--foreground); }
 .deal { width: 100%; border: 0; background: var(--gold); color: var(--ink); font-weight: 700; }
+.deal .usual { color: inherit; font-size: 12px; font-weight: 400; }
 .deal:disabled { background: var(--border); color: var(--foreground); }
 
 .rumor { display: flex; align-items: center; justify-content: start; gap: 10px; padding: 8px 12px; border: 1px solid #67307c; border-radius: 14px 14px 14px 3px; background: #33164f; font-size: 13px; line-height: 1.25; text-align: start; white-space: normal; }
@@ -84,7 +87,7 @@ body {
   .floor { grid-template: "rumors" "stage" "board" "slip" "payoffs" / minmax(0, 1fr); }
 
   /* Scrolling to the slip brings as much of the chart below it as the screen has room for. */
-  .slip { scroll-margin-bottom: max(100px, 100dvh - 490px); }
+  .slip { scroll-margin-block: 8px max(100px, 100dvh - 490px); }
 }
 
 @media (prefers-reduced-motion: reduce) {

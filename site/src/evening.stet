@@ -28,6 +28,7 @@ live saved = storage.slot<Diary?>("douze-points-night", none, on.outside_change:
 pub live number = @show.secrets.number
 pub live play = @show.play
 pub live speaking = @show.speaking
+pub live is_offer_open = @show.is_offer_open()
 pub live gossip = rumors.rumors_for(@show.secrets)
 pub live latest = broadcast.latest(@play, @speaking)
 pub live televotes = broadcast.televotes(@play, @speaking)

@@ -188,10 +188,11 @@ test "a night saved before the televote finishes without one, and a fresh night 
   expect shown(tab, ".trading .figure") == "+♪3,823.69"
   expect tab.count(css(".rumor")) == 4 and tab.count(css(".sources, .call")) == 0
 
-  // Fjorland now has 204 chances in 1,012, so 20 tickets are worth 436.63, and their fee is 8.74.
+  // Fjorland now has 204 chances in 1,012, so 20 tickets are worth 436.63. Their fee is 8.74, and
+  // the welcome offer takes off 44.53.
   start_night(tab, 7)
   buy(tab, "Fjorland", 20)
-  expect shown(tab, "#cash") == "♪554.63"
+  expect shown(tab, "#cash") == "♪599.16"
   hear_juries(tab, 12)
   expect tab.count(css("q")) == 5 and tab.is_enabled("Start the televote")
   tab.click("Rules")

@@ -20,7 +20,7 @@ pub type Stars = Int where 1 <= it <= 5
 // country that could draw level stayed in the race even if it would lose the tie. The third
 // added the televote, and the fourth the welcome offer.
 pub type Edition = first | second | third | fourth
-pub const latest_edition = Edition.third
+pub const latest_edition = Edition.fourth
 
 pub data Lineup { press: [Stars; 12], friendships: List<Border>, edition: Edition = latest_edition }
 

@@ -77,6 +77,9 @@ pub spec fn Show.rounds_called(self) -> Int {
   @play.board.rounds() + if @speaking is none { 0 } else { 1 }
 }
 
+// The offer ends as soon as the first jury is called, though the game hasn't heard it yet.
+pub fn Show.is_offer_open(self) -> Bool { @speaking is none and @play.offer() is :open }
+
 // Makes all of the trades, or else none of them and returns false.
 pub fn Show.trade(edit self, orders: [Order]) -> Bool {
   claim result == (old @speaking is none and (old @play).after(orders) is not none)

@@ -27,7 +27,7 @@ pub view HedgeForm() {
       <Change label="Worst case" from={evening.play.worst_profit()} to={@hedged.worst_profit()}/>
       <Change label="Best case" from={evening.play.best_profit()} to={@hedged.best_profit()}/>
     </dl>
-    <p class="terms" role="status">{terms()}</p>
+    <p class="terms" role="status">{terms()}<slip.GivenBack/></p>
     <button id="deal" class="deal" disabled={draft.preview is none}>
       if draft.preview is not none and @hedged.worst_profit() > 0 {
         "Lock in {money.signed(@hedged.worst_profit())}"

@@ -19,11 +19,17 @@ pub view OrderForm() {
     <Song country={draft.country}/>
     <Amount/>
     <p class="terms" role="status">
-      if @refusal is some(reason) { {explanation(reason)} } else { <Terms/> }
+      if @refusal is some(reason) { {explanation(reason)} } else { <Terms/><slip.GivenBack/> }
     </p>
     <button id="deal" class="deal" disabled={@refusal is not none}>
       if @refusal is none {
         "{draft.mode.label} {draft.count} for {money.exact(evening.play.quote(draft.order))}"
+        if evening.is_offer_open {
+          " "
+          <small class="usual">
+            "usually "<s>{money.exact(evening.play.usual_quote(draft.order))}</s>
+          </small>
+        }
       } else {
         "{draft.mode.label} tickets"
       }

@@ -37,6 +37,9 @@ view Forms() {
   >
     view label(mode) { {mode.label} }
   </tabs.Tabs>
+  if evening.is_offer_open {
+    <p class="offer"><b>"10% off"</b>" your first bet, until the first jury"</p>
+  }
   <tabs.Panel id="mode">
     if draft.mode == :hedge { <HedgeForm/> } else { <OrderForm/> }
   </tabs.Panel>
@@ -46,6 +49,15 @@ view Forms() {
 pub fn open_for(country: Country) {
   draft.pick(country)
   Window.scroll_into_view("slip")
+}
+
+// Warns if the sales on the slip would give back some of the welcome offer's discount.
+pub view GivenBack() {
+  amount = evening.play.saving - (draft.preview?.saving else return)
+
+  if amount > 0 {
+    " This includes giving back "<b>{money.exact(amount)}</b>" of your discount, as no jury has voted."
+  }
 }
 
 pub fn why_closed() -> Str {
