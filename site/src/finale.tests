@@ -136,6 +136,44 @@ test "the winner's total is split, and the lines, trades and rumors cover the te
   expect traded[11..].join(" ") == "436,204 470,206 503,192 536,206 570,212 603,220 636,216 670,145"
 }
 
+test "the results go by what was really paid, and the offer's saving is named" {
+  set_time_limit(120s)
+  tab = open_night(7)
+  buy(tab, "Fjorland", 20)
+  tab.reload()
+  buy(tab, "Elsinia", 20)
+  finish(tab, 18)
+  expect tab.is_visible("Elsinia wins with 198 points")
+  expect shown(tab, ".figure") == "+♪1,490.78 | −♪400.84"
+  expect shown(tab, ".saving") == "The welcome offer saved you ♪44.53."
+  expect tab.is_visible("That was 20 tickets on Fjorland, for ♪400.84.")
+  expect tab.texts(css(".ledger td")) == [
+    "Bought 20 on Fjorland", "0", "−♪400.84", "−♪400.84",
+    "Bought 20 on Elsinia", "0", "−♪108.38", "+♪1,891.62",
+  ]
+}
+
+test "a first bet after the first jury has no saving to name" {
+  set_time_limit(120s)
+  tab = open_night(7)
+  hear_juries(tab, 1)
+  buy(tab, "Fjorland", 20)
+  finish(tab, 17)
+  expect shown(tab, ".figure") == "−♪908.91 | −♪908.91" and tab.count(css(".saving")) == 0
+}
+
+test "the saving leaves out what a sale gave back" {
+  set_time_limit(120s)
+  (sold, saving) = each((11, "The welcome offer saved you ♪19.18."), (20, ""))
+  tab = open_night(7)
+  buy(tab, "Fjorland", 20)
+  tab.click("Sell")
+  tab.type("Tickets", "{sold}")
+  tab.click(css("#deal"))
+  finish(tab, 18)
+  expect shown(tab, ".saving") == saving and shown(tab, ".holding .figure") == "−♪400.84"
+}
+
 test "a tiebreak is named, and so is the juries' winner only if it's another country" {
   set_time_limit(120s)
   tied = open_after(10, 18)

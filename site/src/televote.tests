@@ -3,7 +3,7 @@
 //   Juries    20   28   32   41   43   60   62   62   68   79   98  103
 //   Viewers   10   40    0   70   30   80   50   60  120   20  100   90
 import test_tabs { BrowserTab, css, open_tab, wait }
-import ./playing { buy, make_calls, open_after, shown }
+import ./playing { buy, make_calls, open_after, open_night, shown }
 
 with test_tabs
 
@@ -181,7 +181,7 @@ test "on a phone, a call brings the stage into view" {
 
 test "the Rules fit a small phone, from their heading to their button" {
   set_time_limit(120s)
-  tab = open_after(7, 0)
+  tab = each(open_after(7, 0), open_night(7))
   tab.resize(360, 640)
   tab.click("Rules")
   wait(1s)

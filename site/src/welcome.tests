@@ -1,6 +1,8 @@
 // The welcome offer, as the page shows it. rules/offer.tests explains night 7's amounts.
 import test_tabs { BrowserTab, css, open_tab }
-import ./playing { buy, hear_juries, open_night, open_on_save, save_key, shown, start_night }
+import ./playing {
+  buy, hear_juries, open_after, open_night, open_on_save, save_key, shown, start_night,
+}
 
 with test_tabs
 
@@ -149,5 +151,19 @@ test "the offer and its longest costs fit the slip at every width" {
       ["html", ".slip", ".offer", "#deal"].filter(part => tab.overflows_horizontally(css(part)))
     expect "{width}: {cramped.join(" ")}" == "{width}: "
     expect tab.bounding_box(css("#deal")).height < 40.0
+  }
+}
+
+test "the Rules give the offer, unless the night began before it" {
+  set_time_limit(120s)
+  tab = open_after(7, 0)
+  for has_offer in [false, true] {
+    tab.click("Rules")
+    tab.click(css("summary"))
+    expect tab.has_text(css("dialog"), "your first bet is 10% off.") == has_offer
+    expect tab.has_text(css("dialog"), "you give back their discount") == has_offer
+    expect tab.has_text(css("dialog"), "This night began before the welcome offer") != has_offer
+    tab.click("Let’s play")
+    start_night(tab, 7)
   }
 }

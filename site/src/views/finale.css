@@ -27,7 +27,7 @@ dt { font-weight: 700; }
 .holding dt { color: var(--sky); }
 dd { margin: 0; }
 .figure { font-size: 30px; font-weight: 800; line-height: 1.2; }
-.figure + dd { color: var(--muted-foreground); }
+.figure ~ dd { color: var(--muted-foreground); }
 
 @media (width < 820px) {
   .finale { grid-template-columns: minmax(0, 1fr); }

@@ -87,6 +87,9 @@ view Comparison(summary: Review) {
           "After {evening.play.trades.size.with_noun("trade", "trades")}, "
           "you go home with {money.exact(stake + summary.trading.profit)}."
         </dd>
+        if evening.play.saving > 0 {
+          <dd class="saving">"The welcome offer saved you {money.exact(evening.play.saving)}."</dd>
+        }
       </div>
       if evening.play.trades.first() is some(bet) {
         <div class="holding">

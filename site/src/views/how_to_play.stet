@@ -19,6 +19,7 @@ pub view HowToPlay(on.close) {
         <li>
           <b>"Back a song."</b>
           " A ticket pays ♪100 if its country wins, so a price of ♪20 means about one chance in five."
+          if evening.play.board.lineup.has_offer() { " Before the first jury, your first bet is 10% off." }
         </li>
         <li>
           <b>"Call the juries."</b>
@@ -58,6 +59,16 @@ pub view HowToPlay(on.close) {
         <p>
           "Prices come from the stars, the friendships, the points so far, the awards that are left "
           "and your own trades. Buying pushes a price up, and the bookmaker takes {fee_percent}% of every trade."
+        </p>
+        <p>
+          if evening.play.board.lineup.has_offer() {
+            "The welcome offer takes a tenth off your first purchase, fee included and rounded down "
+            "to ♪0.01. It ends with that purchase, or when the first jury is called. If you sell "
+            "those tickets before the first jury, you give back their discount, so selling straight "
+            "back never makes money."
+          } else {
+            "This night began before the welcome offer was added, so its first bet isn’t 10% off."
+          }
         </p>
       </details>
       <button class="primary" autofocus on.click={on.close()}>"Let’s play"</button>
