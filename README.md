@@ -74,10 +74,17 @@ These hold for every call that returns. It isn't proved that the code never pani
 
 **Trading**
 
-- Buying tickets and selling them straight back never makes money. Nor does any run of trades within one round of betting that ends with the tickets that it began with (promises.stet, shows.stet).
+- Buying tickets and selling them straight back never makes money. Nor does any run of trades within one round of betting that ends with the tickets that it began with. Both hold with the welcome offer too (promises.stet, shows.stet).
 - No trade is made while a jury speaks or a call is read (shows.stet). Each tab has its own copy of the night, and checks for a save that it missed before it trades, calls a jury, makes a call or starts a night (app.stet). That the check finds one, so that a second tab can't bet at the old prices, is only tested.
 - At any other time before the result, you can buy what your cash covers, and sell what you hold if it fetches anything, on any country that isn't out. Nothing else is accepted. A trade costs what was quoted, and one that's refused changes nothing (game.stet, shows.stet).
 - You start with ♪1,000 (shows.stet). You never owe cash or tickets, and the list of your trades accounts for all of both (game.stet).
+
+**The welcome offer**
+
+- Every new night starts with the offer open. It stays open until a trade is made or the first jury is called, and never opens again (shows.stet). That the slip says so is only tested.
+- While it's open, a purchase costs the usual amount less a tenth, rounded down. Every other purchase costs the usual amount. Only a night's first trade can have a discount (game.stet), and a reload changes none of this (promises.stet). That another tab takes up the used offer, and that the slip shows the amount that's quoted, are only tested.
+- A sale fetches the usual amount, unless it's of your first bet's country before the first jury. Then it gives back no more than you've saved, and all of it once you hold none of those tickets (game.stet). How much a partial sale gives back is only tested, and so is that it leaves you with less cash than buying fewer would have.
+- The saving is what the offer took off, less what sales gave back (game.stet). Prices depend on the scoreboard and the tickets held, and not on what was paid (promises.stet). That a night has the same forecasts with the offer as without, and that an older save has no offer, are only tested.
 
 **Your result**
 
@@ -104,7 +111,7 @@ The compiler also checks that the code which sets prices can't call the modules 
 - That juries favor good songs and friends, that viewers favor good songs and ignore friendships, and that the juries' winner loses on 40% to 60% of nights 1 to 300. It loses on 160.
 - That a night's number keeps the songs, juries and first four rumors that it had before the televote.
 - That the forecast's trials follow the contest's rules, that its favorite wins about as often as it says, and that each source of rumors is right about as often as the page says.
-- The page's tests with exact amounts mostly play a saved night from before the televote, for whose prices they were worked out. The model plays both kinds.
+- The page's tests with exact amounts mostly play a saved night from before the televote, for whose prices they were worked out. The model plays those, nights with a televote, and nights that have the offer too.
 - The rest of what the page does: its figures, charts and map, the pace of a jury or a call, reloading, damaged saves, two tabs, and fitting a phone. The tests run the chimes, but nobody has listened to them.
 
 ## Stet's parts

@@ -49,6 +49,18 @@ pub type Game {
   claim if @trades.first() is some(bet) { bet.order.change > 0 }
   claim every trade in @trades { trade.rounds <= @board.rounds() }
   claim every later in 1..@trades.size { @trades[later - 1].rounds <= @trades[later].rounds }
+  // The offer is had once at most, on the first trade, and only before the first jury.
+  claim every at, trade in @trades {
+    if trade.discount > 0 { at == 0 and trade.rounds == 0 and @board.lineup.has_offer() }
+  }
+  // No more is given back than was had. Before the first jury, selling all of the first bet gives
+  // it all back.
+  claim @saving >= 0
+  claim if @saving > 0 and @board.rounds() == 0 {
+    @board.lineup.has_offer()
+      and @trades.first() is some(bet)
+      and @tickets[Int(bet.order.country)] > 0
+  }
 
 pub fn Game.new(board: Scoreboard) -> Game {
   require board.ballots.is_empty()
@@ -70,7 +82,33 @@ pub fn Game.usual_quote(self, order: Order) -> Int { market.charge(@chances, @ti
 
 pub fn Game.discount(self, order: Order) -> Int { @offer().discount(@chances, @tickets, order) }
 
-pub fn Game.quote(self, order: Order) -> Int { @usual_quote(order) - @discount(order) }
+pub fn Game.quote(self, order: Order) -> Int {
+  spec is_early = @board.lineup.has_offer() and @board.rounds() == 0
+  spec usual = @usual_quote(order)
+
+  // An early first purchase is a tenth off, rounded down, and any other costs the usual amount.
+  claim if order.change > 0 {
+    if is_early and @trades.is_empty() {
+      10 * (usual - result) <= usual < 10 * (usual - result + 1)
+    } else {
+      result == usual
+    }
+  }
+
+  // A sale fetches the usual amount too, unless it sells the first bet's country before any jury.
+  claim if order.change < 0 {
+    if is_early and @trades.first()?.order.country == order.country {
+      usual <= result <= usual + @saving
+    } else {
+      result == usual
+    }
+  }
+
+  // The offer never makes a purchase free.
+  claim if order.change > 0 { result > 0 }
+
+  @usual_quote(order) - @discount(order)
+}
 
 // Why the bookmaker would turn an order down, or none if it would be taken.
 pub fn Game.refusal(self, order: Order) -> Refusal? {
@@ -105,6 +143,10 @@ pub fn Game.trade(edit self, order: Order) {
     (charged, taken_off) = ((old self).quote(order), (old self).discount(order))
     made = Trade { rounds: @board.rounds(), order, charge: charged, discount: taken_off }
     @trades == old @trades + [made]
+  }
+
+  claim if succeeds {
+    @saving == old @saving + (old self).usual_quote(order) - (old self).quote(order)
   }
 
   claim identical(@board, old @board) and identical(@chances, old @chances)
@@ -182,12 +224,16 @@ pub fn Game.after(self, orders: [Order]) -> Game? {
     identical(end.board, @board) and @trades.is_prefix_of(end.trades)
   }
 
+  // Once there's been a trade, no run of them adds to the saving.
+  claim if result is some(end) and @trades.size > 0 { end.saving <= @saving }
+
   var next = copy self
   for at, order in orders {
     invariant identical(some(next), @after_each(orders[..at]))
 
     // No single trade adds to wealth, which is why no run of them can.
     invariant next.wealth() <= @wealth() and identical(next.chances, @chances)
+    invariant if @trades.size > 0 { next.trades.size > 0 and next.saving <= @saving }
 
     next = try next.after_order(order)
   }

@@ -47,10 +47,15 @@ pub type Show {
     @rounds_called() >= (old self).rounds_called() and (old @play.trades).is_prefix_of(@play.trades)
   }
 
+  // The welcome offer never comes back once it has ended.
+  claim every method {
+    if @is_offer_open() { (old self).is_offer_open() }
+  }
+
 pub fn Show.new(number: NightNumber) -> Show {
   claim result.secrets.number == number and result.secrets.edition() == latest_edition
   claim result.rounds_called() == 0 and result.play.trades.is_empty()
-  claim result.play.cash == 1000_00
+  claim result.play.cash == 1000_00 and result.is_offer_open()
 
   secrets = Night(number)
   Show { secrets, play: Game(secrets.opening) }
@@ -78,7 +83,12 @@ pub spec fn Show.rounds_called(self) -> Int {
 }
 
 // The offer ends as soon as the first jury is called, though the game hasn't heard it yet.
-pub fn Show.is_offer_open(self) -> Bool { @speaking is none and @play.offer() is :open }
+pub fn Show.is_offer_open(self) -> Bool {
+  claim result
+    == (@play.board.lineup.has_offer() and @rounds_called() == 0 and @play.trades.is_empty())
+
+  @speaking is none and @play.offer() is :open
+}
 
 // Makes all of the trades, or else none of them and returns false.
 pub fn Show.trade(edit self, orders: [Order]) -> Bool {

@@ -19,7 +19,9 @@ pub view HowToPlay(on.close) {
         <li>
           <b>"Back a song."</b>
           " A ticket pays ♪100 if its country wins, so a price of ♪20 means about one chance in five."
-          if evening.play.board.lineup.has_offer() { " Before the first jury, your first bet is 10% off." }
+          if evening.play.board.lineup.has_offer() {
+            " Before the first jury, your first bet is 10% off."
+          }
         </li>
         <li>
           <b>"Call the juries."</b>

@@ -56,7 +56,9 @@ pub view GivenBack() {
   amount = evening.play.saving - (draft.preview?.saving else return)
 
   if amount > 0 {
-    " This includes giving back "<b>{money.exact(amount)}</b>" of your discount, as no jury has voted."
+    " This includes giving back "
+    <b>{money.exact(amount)}</b>
+    " of your discount, as no jury has voted."
   }
 }
 
