@@ -55,13 +55,18 @@ site/src/rules has the rules, with no vars or views. A night in progress is one 
 
 ## What's proved
 
-These hold for every call that returns. It isn't proved that the code never panics. A proof about the screen stops at the values that the rules work out: passing those to a view, and drawing them, is only tested.
+The rules below are proved, with four gaps that they share:
+
+- **Errors.** It isn't proved that the code never stops with an error, or that every night can be played to its end.
+- **The screen.** The proofs cover the figures that the rules work out. Showing them, on the slip or anywhere else, is only tested.
+- **Reloads and other tabs.** The proofs cover one tab's copy of the night. Storing a save in the browser, fetching it, and noticing another tab's are only tested. When the browser can't save, a reload or another tab can bring back the old prices and a used offer.
+- **The bookmaker's sums.** It's only tested that its prices are sensible, that a trade's usual cost follows from the price on screen, and that its fee is 2%.
 
 **The voting**
 
 - Every jury gives each of 1 to 8, 10 and 12 points to exactly one country, gives nothing else, and never votes for itself (ballots.stet).
 - Each jury votes once. The televote comes after the last, and is read in twos from the bottom of the juries' standings. By the end, each of its twelve awards has gone to exactly one country (scoreboard.stet).
-- Nobody has won until everyone has voted. The winner has the most points, and a tie goes to more televote points, then to more twelves, and then to the order of singing. A country that's out never comes back, and never wins, and someone is always in the race (scoreboard.stet).
+- Nobody has won until everyone has voted. The winner has the most points, and a tie goes to more televote points, then to more twelves, and then to the first in the alphabet. A country that's out never comes back, and never wins, and someone is always in the race (scoreboard.stet).
 - While juries remain, a country is out just when every twelve that it could still get, plus 120, would leave it short of a rival's present points. With no televote, it's out just when those twelves wouldn't put it ahead of every rival, though a night from the first edition may keep it in longer (scoreboard.stet).
 - After the last jury, and after each call, a country is in the race just when some way of handing out the remaining awards makes it win (televote.stet, scoreboard.stet).
 - The points on screen are those of the rounds heard, and the awards read out so far. A country shows televote points just when its award has been read. No country is placed below one with fewer points (broadcast.stet, promises.stet). How the screen orders a tie is only tested.
@@ -69,39 +74,41 @@ These hold for every call that returns. It isn't proved that the code never pani
 
 **Prices**
 
-- Prices draw only on public information and trades. Two games with the same scoreboard and the same trades have the same quotes, the same prices on screen and the same lines of earlier prices, whatever a jury or a call is in the middle of saying (promises.stet). That scoreboard, which also decides the bars and who's out, has only the juries and calls that have finished (shows.stet). That the stars, friendships and order of juries on that scoreboard give no hint of the surprises is only tested.
+- Prices draw only on public information and trades. Two games with the same scoreboard and the same trades have the same quotes, prices and lines of earlier prices (promises.stet). That the stars, friendships and order of juries give no hint of the songs' hidden surprises is only tested.
+- Prices, bars and who's out don't change while a jury speaks or a call is read (shows.stet, promises.stet).
 - The price on screen is the bookmaker's own. Each earlier one comes from the scoreboard as it stood then, and the trades made by then (broadcast.stet, history.stet, game.stet).
 
 **Trading**
 
 - Buying tickets and selling them straight back never makes money. Nor does any run of trades within one round of betting that ends with the tickets that it began with. Both hold with the welcome offer too (promises.stet, shows.stet).
-- No trade is made while a jury speaks or a call is read (shows.stet). Each tab has its own copy of the night, and checks for a save that it missed before it trades, calls a jury, makes a call or starts a night (app.stet). That the check finds one, so that a second tab can't bet at the old prices, is only tested.
-- At any other time before the result, you can buy what your cash covers, and sell what you hold if it fetches anything, on any country that isn't out. Nothing else is accepted. A trade costs what was quoted, and one that's refused changes nothing (game.stet, shows.stet).
+- A tab makes no trade while a jury speaks or a call is read in it (shows.stet). It looks for another tab's save before it trades, calls a jury, makes a call or starts a night (app.stet).
+- At any other time before the result, you can buy what your cash covers, and sell what you hold if it fetches anything, on any country that isn't out. Nothing else is accepted. A trade costs what was quoted, and one that's refused changes nothing (game.stet, shows.stet). How many tickets the slider, the amount buttons and "All in" give is only tested.
 - You start with ♪1,000 (shows.stet). You never owe cash or tickets, and the list of your trades accounts for all of both (game.stet).
 
 **The welcome offer**
 
-- Every new night starts with the offer open. It stays open until a trade is made or the first jury is called, and never opens again (shows.stet). That the slip says so is only tested.
-- While it's open, a purchase costs the usual amount less a tenth, rounded down. Every other purchase costs the usual amount. Only a night's first trade can have a discount (game.stet), and a reload changes none of this (promises.stet). That another tab takes up the used offer, and that the slip shows the amount that's quoted, are only tested.
-- A sale fetches the usual amount, unless it's of your first bet's country before the first jury. Then it gives back no more than you've saved, and all of it once you hold none of those tickets (game.stet). How much a partial sale gives back is only tested, and so is that it leaves you with less cash than buying fewer would have.
+- Every new night starts with the offer open. It stays open until a trade is made or the first jury is called, and never opens again (shows.stet).
+- While it's open, a purchase has a discount of a tenth of its usual cost, rounded down to ♪0.01. Every other purchase costs the usual amount, and only a night's first trade can have a discount (game.stet).
+- A sale fetches the usual amount, unless you sell your first bet's country before the first jury. That gives back no more than your discount, and all of it if you keep none of that country's tickets (game.stet). How much a partial sale gives back is only tested. So is the rule that buying extra tickets and selling them back costs more than buying fewer.
 - The saving is what the offer took off, less what sales gave back (game.stet). Prices depend on the scoreboard and the tickets held, and not on what was paid (promises.stet). That a night has the same forecasts with the offer as without, and that an older save has no offer, are only tested.
 
 **Your result**
 
 - Every country that isn't out has a bar on the chart, whose amount is your result if it wins: ♪100 for each ticket on it, less what your trades cost (payoffs.stet, promises.stet). A bar's length is only tested.
-- A sure profit is sure. The worst and best cases are your lowest and highest results among the countries that aren't out, no jury or call can lower the worst case, and your final result is at least that (game.stet, review.stet).
+- The worst and best cases are your lowest and highest results among the countries that aren't out (game.stet).
+- A sure profit is sure, unless you trade again. No jury or call can lower the worst case, and your final result is at least that (game.stet, review.stet).
 - Your final result is the winner's bar, and what your trades came to "In hindsight" adds up to it. Your first trade is always a purchase, and the figure for holding it is what you'd have made with no other (review.stet, game.stet). That the table lists every trade is only tested.
 
 **Hedging**
 
-- No level leaves a better worst case than the full hedge does, and no lower level leaves as good a one. If no full hedge is offered, no level would improve the worst case. Each level is judged by the worst case that its orders would really leave (hedging.stet). That those are the right orders for the level, rounded and in order as above, is only tested.
-- A hedge that's offered is accepted, and leaves exactly the worst case of its preview (promises.stet). That this is better than the one before is checked on every call, and so is that the bookmaker takes each of its orders.
+- A full hedge aims for one number of tickets on every country in the race. Of the numbers from your smallest holding on them to your largest, it picks the one whose orders leave the best worst case, and the lowest on a tie. If no full hedge is offered, none of them would improve your worst case (hedging.stet). Working out the orders for each number is only tested, so it isn't proved that a hedge evens out the bars, or is offered whenever one could help.
+- While betting is open, a hedge that's offered is accepted, and leaves exactly the worst case of its preview (promises.stet). Each time, before it offers a hedge, the code checks that the bookmaker would take its orders, and that it improves your worst case.
 
 **Saving**
 
-- Any night that's written as a save comes back from it just as it was, except that a jury or call that was being read has finished (promises.stet, diary.stet). That's for one version of the game. That an earlier version's saves keep their juries and prices is only tested, on sixty nights.
-- The page saves after every trade, and whenever a jury is called or a call is made (evening.stet, app.stet). Handing that save to the browser, and fetching it after a reload, are only tested.
-- The country chosen for the slip after a reload is your largest holding in the race, and the highest in the standings among equals (game.stet). Putting it on the slip is only tested.
+- A night comes back from its save just as it was, with its offer open or used, except that a jury or call that was being read has finished (promises.stet, diary.stet). That's for one version of the game. That an earlier version's saves keep their juries and prices is only tested, on sixty nights.
+- The page tries to save after every trade, and whenever a jury is called or a call is made (evening.stet, app.stet).
+- The country chosen for the slip after a reload is your largest holding in the race, and the highest in the standings among equals (game.stet).
 
 The compiler also checks that the code which sets prices can't call the modules that deal a night or keep its secrets (package.stet).
 
