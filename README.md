@@ -17,10 +17,6 @@ The night is saved in your browser. A friend who enters its number under "New ni
 
 It's written in Stet, whose pages are experimental. It has only been tried in Chromium.
 
-## A question for the owner
-
-**Should selling before the first jury give the discount back?** It does today, though the ticket didn't ask for that. SPEC.md says that buying a ticket and selling it straight back never makes money, and 10% off is more than the two fees: on night 7, 20 Fjorland would cost ♪400.84 and sell at once for ♪427.89. So that sale fetches ♪383.36. The other way to keep the rule would be to refuse such sales.
-
 ## Limits
 
 - **A player can look ahead.** Entering a night's number again, here or in another browser, gives the same votes. It's play money, and sharing a night matters more.
@@ -37,7 +33,7 @@ It's written in Stet, whose pages are experimental. It has only been tried in Ch
 - **Rumors:** three come at the start, one after the sixth jury, and one when the last jury has finished. That one is from a switchboard operator, right 7 times in 10, who says which of the juries' top two gets more from the viewers.
 - **The bookmaker** sees the stars, the friendships, the order of the juries and the points so far. It estimates each surprise from those, and plays out the rest of the voting 1,000 times, including the televote with the awards that are left. Your trades then move its prices by a logarithmic market scoring rule, and it takes 2% of each.
 - **The welcome offer** takes a tenth off the usual cost of a night's first purchase, fee included and rounded down to ♪0.01. Your cash need only cover the rest. It ends with that purchase, or when the first jury is called, and a refused purchase doesn't use it. Prices move as they would without it, and every result goes by what you really paid.
-- **Selling the discounted tickets before the first jury** gives their discount back, out of what they fetch. You keep no more of it than a first purchase of the tickets that you still hold on that country would have had. That goes for a hedge's sales too, and buying again doesn't restore it. Once the first jury is called, the discount is yours. The final screen names what you kept, if anything.
+- **Selling the discounted tickets before the first jury** gives their discount back, out of what they fetch. Otherwise selling straight back would make money, since 10% off is more than the two fees. You keep no more of it than a first purchase of the tickets that you still hold on that country would have had. That goes for a hedge's sales too, and buying again doesn't restore it. Once the first jury is called, the discount is yours. The final screen names what you kept, if anything.
 - **Betting** is closed while a jury speaks or a call is read, and a reload doesn't take either back. Prices, bars and who's out change only when it has finished. You can't borrow, or sell what you don't hold.
 - **A country is out,** while juries remain, once every twelve still open to it, plus 120, would leave it short of the leader's present points. After the last jury, it's in the race just when some way of handing out the remaining awards makes it win, so even the leader can be out.
 - **A full hedge** brings every country in the race to one number of tickets, the level. Of all the numbers from your smallest holding on those countries to your largest, it takes the one with the highest worst case after fees, and the lowest on a tie. Below 100%, each holding goes that share of the way to the same level, with sales rounded up and purchases down. Each country gets at most one order. They run from the largest sale to the largest purchase, with equals in alphabetical order, and any that the bookmaker would refuse is left out. A hedge that wouldn't improve the worst case isn't offered.
