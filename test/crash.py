@@ -1,0 +1,37 @@
+#!/usr/bin/env python3
+"""Kills a real browser two seconds after a move, and opens the page again."""
+import time
+
+from support.chromium import open_browser
+
+
+def crash(browser):
+    time.sleep(2)
+    browser.kill()
+    browser.launch()
+
+
+def expect(browser, expected):
+    found = browser.shown("h1 small, .purse dd, .progress, .offer, [role=alert]:not(:empty)")
+    assert found == expected, f"found {found!r}, expected {expected!r}"
+
+
+purse = "Betting Night 7 | ♪599.16 | −♪400.84 | +♪1,599.16"
+
+# The wait gives the browser time to write the night as it was before the bet.
+with open_browser() as browser:
+    browser.start_night(7)
+    time.sleep(15)
+    browser.buy("fjorland", 20)
+    browser.hear_juries(1)
+    crash(browser)
+    expect(browser, f"{purse} | 1 of 12 juries")
+
+# Here it has had no time to write anything.
+with open_browser() as browser:
+    browser.start_night(7)
+    browser.buy("fjorland", 20)
+    crash(browser)
+    expect(browser, f"{purse} | 0 of 12 juries")
+    browser.visit()
+    expect(browser, f"{purse} | 0 of 12 juries")
