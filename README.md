@@ -8,11 +8,12 @@ A betting game for the voting at an invented song contest. You get ♪1,000 of p
 4. Watch the bar chart, which has your result under every possible winner. If your pick takes off, the Hedge slider can turn every bar green.
 5. See whether your trading beat holding your first bet, and which rumors were true.
 
-The night is saved in your browser. A friend who enters its number under "New night" gets the same songs, rumors, juries and televote.
+The night is saved in your browser, and comes back after a crash. A friend who enters its number under "New night" gets the same songs, rumors, juries and televote.
 
     stet run --watch    # serves the page at http://127.0.0.1:8080
     stet prove          # proves the claims
     stet test           # runs the tests, some of which need Chromium
+    stet test --scripts # also runs those in test/, which need Python 3
     stet release        # writes the site to site/dist
 
 It's written in Stet, whose pages are experimental. It has only been tried in Chromium.
@@ -22,6 +23,8 @@ It's written in Stet, whose pages are experimental. It has only been tried in Ch
 - **A player can look ahead.** Entering a night's number again, here or in another browser, gives the same votes. It's play money, and sharing a night matters more.
 - **While juries remain, being out follows a simple rule, which errs on the safe side.** A country is compared with each rival as if that one got nothing more. So a country that can't win may still have a bar and a price until the last jury has voted. The worst and best cases, and a hedge, count that country.
 - **A call is one move, as a jury is.** After its first award, a country that has just lost its chance keeps its bar and its price until the second has been read. Betting is closed meanwhile.
+- **A crash can take back the last moment's moves.** A move is on disk well within two seconds, as the night's backup. A crash can still take back up to a minute, with no warning, if the browser refuses the backup, if the tab was closed before it was written, or if the moves were made in a page from before there were backups. Such a page doesn't date its saves, so if it's played just after a crash, the backup counts as later.
+- **If the browser won't open the backup,** the page goes on from its other copy, or with a fresh night. A later backup comes back the next time that it opens, unless you've made a move meanwhile.
 - **Play goes on when the browser can't save,** with a warning. A reload then returns to the last save, which takes back any later bets, juries and calls. If that takes back your first bet, its discount goes too, and the offer is open again.
 - **The welcome offer can pay for a small sure profit,** if you keep the tickets and buy all their rivals. On night 7, 10 Fjorland and a full hedge lock in ♪1.33 before any jury. Nothing is sold back, so SPEC.md allows it.
 
@@ -41,11 +44,12 @@ It's written in Stet, whose pages are experimental. It has only been tried in Ch
 - **Your first bet** is your first purchase, whenever you made it.
 - **Tabs** share one night. A move in one clears the slip in the others. If a tab has missed a save, it takes that up in place of the move that you asked for.
 - **A save** is played again when it's loaded, under the edition of the rules that its night began with (lineup.stet). So any change to the votes or the prices needs a new edition, and a rollback would reprice or lose newer saves. A save counts the six calls as juries 13 to 18.
+- **A night has two copies:** the save in local storage, which tabs share, and a backup in IndexedDB, which outlasts a crash (backup.stet). The page shows nothing until it has looked at both, and then opens the later. If one is damaged, it opens the other.
 - **A night saved before the welcome offer** finishes without it, even if it has no trades yet.
 - **A night saved before the televote** finishes with its last jury, at its old prices and with four rumors. There a country is out once twelve points from every remaining jury wouldn't take it past the leader.
 - **On a phone,** picking a country scrolls to the slip and the top of the chart, and making a call scrolls to the stage.
 - **After a reload** the slip names the country in the race on which you hold the most tickets, and among equals the highest on the scoreboard. Its number of tickets is empty.
-- **A lost save** is one that's damaged or breaks the rules when the page opens. A fresh night replaces it, with an alert that doesn't stop play. That stays until you dismiss it, reload or start another night, or another tab starts a night with a different number.
+- **A lost save** is one that's damaged or breaks the rules when the page opens, and has no sound copy. A fresh night replaces it, with an alert that doesn't stop play. That stays until you dismiss it, reload or start another night, or another tab starts a night with a different number.
 
 site/src/rules has the rules, with no vars or views. A night in progress is one `Show` (shows.stet). evening.stet keeps that, draft.stet keeps the betting slip, and site/src/views draws them.
 
@@ -55,7 +59,7 @@ The rules below are proved, with four gaps that they share:
 
 - **Errors.** It isn't proved that the code never stops with an error, or that every night can be played to its end.
 - **The screen.** The proofs cover the figures that the rules work out. Showing them, on the slip or anywhere else, is only tested.
-- **Reloads and other tabs.** The proofs cover one tab's copy of the night. Storing a save in the browser, fetching it, and noticing another tab's are only tested. When the browser can't save, a reload or another tab can bring back the old prices and a used offer.
+- **Reloads and other tabs.** The proofs cover one tab's copy of the night. Storing a save in the browser, fetching it, choosing the later copy after a crash, and noticing another tab's are only tested. When the browser can't save, a reload or another tab can bring back the old prices and a used offer.
 - **The bookmaker's sums.** It's only tested that its prices are sensible, that a trade's usual cost follows from the price on screen, and that its fee is 2%.
 
 **The voting**
@@ -103,7 +107,7 @@ The rules below are proved, with four gaps that they share:
 **Saving**
 
 - A night comes back from its save just as it was, with its offer open or used, except that a jury or call that was being read has finished (promises.stet, diary.stet). That's for one version of the game. That an earlier version's saves keep their juries and prices is only tested, on sixty nights.
-- The page tries to save after every trade, and whenever a jury is called or a call is made (evening.stet, app.stet).
+- The page tries to save the night, and to back it up, after every trade, and whenever a jury is called or a call is made (evening.stet, backup.stet, app.stet).
 - The country chosen for the slip after a reload is your largest holding in the race, and the highest in the standings among equals (game.stet).
 
 The compiler also checks that the code which sets prices can't call the modules that deal a night or keep its secrets (package.stet).
@@ -115,8 +119,9 @@ The compiler also checks that the code which sets prices can't call the modules 
 - That a night's number keeps the songs, juries and first four rumors that it had before the televote.
 - That the forecast's trials follow the contest's rules, that its favorite wins about as often as it says, and that each source of rumors is right about as often as the page says.
 - The page's tests with exact amounts mostly play a saved night from before the televote, for whose prices they were worked out. The model plays those, nights with a televote, and nights that have the offer too.
+- That a night comes back after a crash. crash.tests takes back each number of the latest writes, and test/crash.py kills a real browser.
 - The rest of what the page does: its figures, charts and map, the pace of a jury or a call, reloading, damaged saves, two tabs, and fitting a phone. The tests run the chimes, but nobody has listened to them.
 
 ## Stet's parts
 
-The page uses the starter's look, icons, dialog, tabs and tooltips, and extra/data_table for the list of trades. The scoreboard doesn't use data_table, since its rows are buttons that slide to their places, in an order that nobody may change. It has no toasts, since the slip and the stage already say what has happened, and no shortcuts, since the one button that's pressed often keeps the focus. A lost save gets the look's alert, since it may stay all night, and a toast would cover the chart.
+The page uses the starter's look, icons, dialog, tabs and tooltips, and extra/data_table for the list of trades. The scoreboard doesn't use data_table, since its rows are buttons that slide to their places, in an order that nobody may change. It has no toasts, since the slip and the stage already say what has happened, and no shortcuts, since the one button that's pressed often keeps the focus. The backup is a file, and not a slot in `:unsent`, which doesn't say when it has put back what a crash took. A lost save gets the look's alert, since it may stay all night, and a toast would cover the chart.

@@ -5,10 +5,10 @@ import time
 from support.chromium import open_browser
 
 
-def crash(browser):
+def crash(browser, first_script=""):
     time.sleep(2)
     browser.kill()
-    browser.launch()
+    browser.launch(first_script)
 
 
 def expect(browser, expected):
@@ -33,5 +33,14 @@ with open_browser() as browser:
     browser.buy("fjorland", 20)
     crash(browser)
     expect(browser, f"{purse} | 0 of 12 juries")
+    browser.visit()
+    expect(browser, f"{purse} | 0 of 12 juries")
+
+# If the browser won't open the backup this time, the fresh night mustn't take its place.
+with open_browser() as browser:
+    browser.start_night(7)
+    browser.buy("fjorland", 20)
+    crash(browser, "localStorage.clear(); indexedDB.open = () => { throw new Error('refused') }")
+    assert browser.shown("#cash") == "♪1,000.00"
     browser.visit()
     expect(browser, f"{purse} | 0 of 12 juries")

@@ -23,25 +23,30 @@ claim before evening.start(_) { evening.was_up_to_date returned true }
 
 view Page() {
   <div class="dark arena">
-    <TopBar on.start={start(value)}/>
-    if evening.has_lost_save { <LostSave/> }
-    if evening.is_reviewing and evening.play.board.winner() is some(winner) {
-      <Finale
-        winner={winner}
-        on.back={evening.set_reviewing(false)}
-        on.again={start(evening.random_number())}
-      />
-    } else {
-      <main class="floor">
-        <Whispers/>
-        <Stage/>
-        <Board/>
-        <Slip/>
-        <PayoffChart/>
-      </main>
-    }
+    // A move made any sooner could take the place of a later save.
+    if evening.is_loaded { <Evening/> }
     <tooltips.Tooltips/>
   </div>
+}
+
+view Evening() {
+  <TopBar on.start={start(value)}/>
+  if evening.has_lost_save { <LostSave/> }
+  if evening.is_reviewing and evening.play.board.winner() is some(winner) {
+    <Finale
+      winner={winner}
+      on.back={evening.set_reviewing(false)}
+      on.again={start(evening.random_number())}
+    />
+  } else {
+    <main class="floor">
+      <Whispers/>
+      <Stage/>
+      <Board/>
+      <Slip/>
+      <PayoffChart/>
+    </main>
+  }
 }
 
 fn start(number: NightNumber) {

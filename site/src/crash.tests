@@ -2,7 +2,7 @@
 // kills a real one.
 import test_tabs { BrowserTab, css, open_blank_tab, open_tab, role, wait }
 import ./playing {
-  buy, hear_juries, open_after, open_night, open_on_save, save_key, shown, start_night,
+  backup_key, buy, hear_juries, open_after, open_night, open_on_save, save_key, shown, start_night,
 }
 
 with test_tabs
@@ -40,33 +40,106 @@ fn make(tab: BrowserTab, move: Move) {
   }
 }
 
-type Opening = first_visit | older_save | televote
-type Moves = List<Move> where it.size <= 5
-
-test "whatever was played, and however much of it a crash takes, the latest night comes back" (
-  opening: Opening,
-  moves: Moves,
-  written: u8,
-) {
-  set_time_limit(240s)
-  tab = match opening {
-    :first_visit => open_tab("/")
-    :older_save => open_after(7, 0)
-    :televote => open_after(7, 12)
-  }
-
-  if opening == :first_visit { tab.click("Let’s play") }
-  var history = [Map<Text, Text?>(), local_texts(tab)].list()
-  for move in moves {
+test "whatever was played, and however much of it a crash takes, the latest night comes back" {
+  set_time_limit(120s)
+  tab = each(open_night(4242), open_after(7, 0), open_after(7, 12))
+  var history: List<Map<Text, Text?>> = [Map(), local_texts(tab)]
+  for move in [:buy, Move.all[each(0..Move.all.size)]] {
     make(tab, move)
     history.push(local_texts(tab))
   }
 
+  // Each crash but the first also takes what the page wrote as it recovered from the one before.
   before = shown(tab, figures)
-  on_disk = history[Int(written) % history.size]
-  reopened = crash(tab, on_disk)
-  expect shown(reopened, figures) == before and reopened.count(role(:alert)) == 0
+  var reopened = tab
+  for on_disk in history {
+    reopened = crash(reopened, on_disk)
+    expect shown(reopened, figures) == before and reopened.count(role(:alert)) == 0
+  }
+}
 
-  // The second crash takes whatever the page wrote as it recovered from the first.
-  expect shown(crash(reopened, on_disk), figures) == before
+test "a crash before the first move keeps the same night" {
+  tab = open_tab("/")
+  tab.click("Let’s play")
+  before = shown(tab, figures)
+  expect shown(crash(tab, Map()), figures) == before
+}
+
+const older_save = `{"number":7,"juries_called":3,`
+  + `"trades":[{"juries":0,"country":"fjorland","change":20}],"edition":"fourth"}`
+
+test "a night that was saved before there were backups carries on where it is" {
+  set_time_limit(120s)
+  tab = open_on_save(older_save)
+  expect shown(tab, "#cash, #row-fjorland :is(.points, .price)") == "♪599.16 | 36 | ♪75.34"
+  hear_juries(tab, 1)
+  tab.reload()
+  expect tab.is_visible("4 of 12 juries")
+  start_night(tab, 4242)
+  tab.reload()
+  expect tab.is_visible("Betting Night 4242")
+}
+
+test "a later save from a tab with the earlier page isn't replaced by the backup" {
+  tab = open_night(4242)
+  tab.store(:local, save_key, older_save, is_heard: false)
+  tab.reload()
+  expect shown(tab, "h1 small, .progress") == "Betting Night 7 | 3 of 12 juries"
+}
+
+test "a backup that has fallen behind doesn't replace the later save, and catches up" {
+  tab = open_night(7)
+  behind = tab.stored_file(backup_key) else panic("a night has a backup")
+  buy(tab, "Fjorland", 20)
+  tab.store_file(backup_key, behind.body)
+  tab.reload()
+  expect shown(tab, "#cash") == "♪599.16" and shown(crash(tab, Map()), "#cash") == "♪599.16"
+}
+
+test "a move is later than the one before, though the clock has been put back" {
+  set_time_limit(120s)
+  tab = open_night(4242)
+  tab.store_file(
+    backup_key,
+    (`{"saved_at":"2099-01-01T00:00:00Z","night":` + "{older_save}}").bytes,
+  )
+  tab.reload()
+  on_disk = local_texts(tab)
+  hear_juries(tab, 1)
+  expect crash(tab, on_disk).is_visible("4 of 12 juries")
+}
+
+test "two tabs take turns, and the last move of either comes back in both" {
+  set_time_limit(120s)
+  first = open_night(7)
+  second = open_tab("/")
+  buy(first, "Fjorland", 20)
+  on_disk = local_texts(first)
+  hear_juries(second, 1)
+  first.click(css("#call"))
+  second.close()
+  for tab in [crash(first, on_disk), open_tab("/")] {
+    expect shown(tab, "#cash, .progress") == "♪599.16 | 2 of 12 juries"
+  }
+}
+
+test "if one copy of the night is damaged, the other takes its place" {
+  set_time_limit(120s)
+  tab = open_night(7)
+  buy(tab, "Fjorland", 20)
+  against_the_rules = `{"number":7,"juries_called":99,"trades":[]}`
+  damaged = each(
+    Text("nonsense"),
+    Text(against_the_rules),
+    `{"saved_at":"2099-01-01T00:00:00Z","night":` + "{against_the_rules}}",
+  )
+  each(tab.store(:local, save_key, damaged), tab.store_file(backup_key, damaged.bytes))
+  tab.reload()
+  expect shown(tab, "#cash") == "♪599.16" and tab.count(role(:alert)) == 0
+}
+
+test "the player is told if a crash leaves only a damaged backup" {
+  tab = open_night(7)
+  tab.store_file(backup_key, "nonsense".bytes)
+  expect crash(tab, Map()).has_text(role(:alert), "Your saved night couldn’t be loaded")
 }

@@ -1,5 +1,6 @@
 // The page's state, and all the ways in which it can change.
 import storage
+import ./backup { Fetched }
 import ./chimes
 import ./rules/ballots { awards }
 import ./rules/broadcast
@@ -45,16 +46,42 @@ pub fn start(number: NightNumber) {
   save()
 }
 
-// A fresh night is saved at once, so that a reload doesn't deal new rumors.
+// Nothing is shown or saved until both copies of the night have been looked at.
 task resume_on_load {
-  if saved_show() is some(earlier) {
+  fetched = await backup.fetch()
+  @saved.read_again()
+  open_latest(fetched)
+  @is_loaded = true
+}
+
+fn open_latest(fetched: Fetched) {
+  in_slot = saved_show()
+  if fetched is :found(kept)
+      and (in_slot is none or kept.is_later_than_slot())
+      and Show.resumed(kept.night) is some(recovered) {
+    put_on(recovered)
+    save()
+  } else if in_slot is some(earlier) {
     put_on(earlier)
+    night = @show.to_diary()
+    is_backed_up = fetched is :found(kept) and kept.night == night
+    if not is_backed_up and fetched is not :unavailable { backup.keep(night, true) }
   } else {
-    @has_lost_save = @saved.is_unreadable or @saved.found is not none
+    open_fresh(fetched)
+  }
+}
+
+// A fresh night is saved at once, so that a reload doesn't deal new rumors.
+fn open_fresh(fetched: Fetched) {
+  had_backup = fetched is :found(_) | :damaged
+  @has_lost_save = had_backup or @saved.is_unreadable or @saved.found is not none
+  if fetched is :unavailable {
+    // There may be a backup, which mustn't give way to this night unless it's played.
+    backup.forget_slot_time()
+    @saved.set(@show.to_diary())
+  } else {
     save()
   }
-
-  @is_loaded = true
 }
 
 pub fn dismiss_lost_save() { @has_lost_save = false }
@@ -91,7 +118,13 @@ fn put_on(take next: Show) {
   @show = next
 }
 
-fn save() { @saved.set(@show.to_diary()) }
+fn save() {
+  claim backup.keep called
+
+  night = @show.to_diary()
+  @saved.set(copy night)
+  backup.keep(night, not @saved.has_failed)
+}
 
 pub fn set_reviewing(is_shown: Bool) { @is_reviewing = is_shown }
 

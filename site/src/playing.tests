@@ -2,6 +2,7 @@
 import test_tabs { BrowserTab, css, open_blank_tab, open_tab }
 
 pub const save_key = "douze-points-night"
+pub const backup_key = "douze-points-backup"
 
 pub fn open_night(number: Int) -> BrowserTab {
   tab = open_tab("/")

@@ -213,10 +213,7 @@ test "a saved hedge comes back with the trades that it made, though there's a be
 
 test "a save that's damaged or breaks the rules gives a fresh night, and says so once" {
   set_time_limit(120s)
-  tab = open_night(7)
-  tab.store(
-    :local,
-    save_key,
+  tab = open_on_save(
     each(
       "nonsense",
       `{"number":7,"juries_called":13,"trades":[]}`,
@@ -227,9 +224,8 @@ test "a save that's damaged or breaks the rules gives a fresh night, and says so
       `{"number":7,"juries_called":72057594037927936,"trades":[]}`,
       `{"number":7,"juries_called":1,"trades":[{"juries":0,"country":"istrel","change":-5}]}`,
       `{"number":7,"juries_called":1,"trades":[{"juries":2,"country":"istrel","change":5}]}`,
-    ),
+    )
   )
-  tab.reload()
   expect shown(tab, "#cash, .progress") == "♪1,000.00 | 0 of 12 juries"
   expect tab.has_text(role(:alert), lost_save)
   fresh = shown(tab, "h1, .rumor")

@@ -47,7 +47,8 @@ class Browser:
     def __init__(self, profile, address):
         self.profile, self.address = profile, address
 
-    def launch(self):
+    def launch(self, first_script=""):
+        """Starts the browser and opens the page, which runs `first_script` before its own."""
         # Chromium reads commands from descriptor 3, and writes its replies to 4.
         (its_input, commands), (replies, its_output) = os.pipe(), os.pipe()
         ends = [fcntl.fcntl(end, fcntl.F_DUPFD, 5) for end in (its_input, its_output)]
@@ -68,7 +69,10 @@ class Browser:
         tab = self.send("Target.createTarget", url="about:blank")
         self.session = self.send("Target.attachToTarget", **tab, flatten=True)
         self.resize(1280, 800)
+        self.send("Page.enable")
+        added = self.send("Page.addScriptToEvaluateOnNewDocument", source=first_script)
         self.visit()
+        self.send("Page.removeScriptToEvaluateOnNewDocument", **added)
 
     def kill(self):
         """Ends all of this browser's processes at once, with no chance to write anything."""
