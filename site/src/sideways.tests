@@ -1,0 +1,34 @@
+// Phones that are held sideways, and other windows that are wider than they're tall.
+import test_tabs { BoundingBox, BrowserTab, css, open_blank_tab, wait }
+import ./playing { buy, hear_juries, open_night, shown, start_night }
+
+with test_tabs
+
+// The parts of the slip that are off the screen, cut short, or under a bar that stays on it.
+fn hidden_parts(tab: BrowserTab, width: Int, height: Int) -> List<Text> {
+  bars = tab.bounding_boxes(css(".top-bar, .stage footer"))
+  parts: List<Text> = ["[aria-label=Country]", "[aria-label=Tickets]", "#deal"]
+  parts.filter(part => {
+    box = tab.bounding_box(css(part))
+    is_on_screen = box.x >= 0.0
+      and box.x + box.width <= F64(width)
+      and box.y >= 0.0
+      and box.y + box.height <= F64(height)
+    not is_on_screen or bars.any(bar => bar.overlaps(box)) or tab.overflows_horizontally(css(part))
+  })
+}
+
+test "on a phone held sideways, picking a country shows it, its tickets and the whole button" {
+  set_time_limit(120s)
+  (width, height) = each((568, 320), (667, 375), (740, 360), (844, 390))
+  tab = open_night(7)
+  tab.resize(width, height)
+  tab.click(css("#row-fjorland button"))
+  wait(1s)
+  expect hidden_parts(tab, width, height) == []
+  expect tab.value("Country") == "fjorland" and tab.value("Tickets") == "10"
+  tab.click("Buy 10 for ♪192.60 usually ♪213.99")
+  expect shown(tab, "#cash") == "♪807.40"
+  hear_juries(tab, 1)
+  expect tab.is_visible("1 of 12 juries")
+}
