@@ -32,3 +32,32 @@ test "on a phone held sideways, picking a country shows it, its tickets and the 
   hear_juries(tab, 1)
   expect tab.is_visible("1 of 12 juries")
 }
+
+// These are each side of every size at which the layout changes.
+const widths = [568, 699, 700, 819, 820, 899, 900, 1179, 1180, 1600]
+const heights = [320, 439, 440, 559, 560, 700]
+
+test "on any sideways screen, a purchase or a sale is in view, with the offer or without" {
+  set_time_limit(240s)
+  tab = open_blank_tab()
+  if each(false, true) { tab.add_touch_screen() }  // It makes the controls larger.
+  tab.visit("/")
+  tab.click("Let’s play")
+  start_night(tab, 7)
+
+  // This sale gives back a discount, so its terms are the longest.
+  (held, mode) = each((0, "Buy"), (20, "Buy"), (20, "Sell"))
+  if held > 0 { buy(tab, "Corvenna", held) }
+  tab.click(mode)
+  for width in widths {
+    for height in heights.filter(height => height < width) {
+      tab.resize(width, height)
+      for picker in ["#row-corvenna button", ".rumor:first-child"] {
+        tab.click(css(picker))
+        wait(1s)
+        expect (width, height, hidden_parts(tab, width, height)) == (width, height, [])
+        expect shown(tab, "#deal").starts_with("{mode} {tab.value("Tickets")} for ♪")
+      }
+    }
+  }
+}
