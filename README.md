@@ -47,7 +47,7 @@ It's written in Stet, whose pages are experimental. It has only been tried in Ch
 - **A night has two copies:** the save in local storage, which tabs share, and a backup in IndexedDB, which outlasts a crash (backup.stet). The page shows nothing until it has looked at both, and then opens the later. If one is damaged, it opens the other.
 - **A night saved before the welcome offer** finishes without it, even if it has no trades yet.
 - **A night saved before the televote** finishes with its last jury, at its old prices and with four rumors. There a country is out once twelve points from every remaining jury wouldn't take it past the leader.
-- **On a phone,** picking a country scrolls to the slip and the top of the chart, and making a call scrolls to the stage.
+- **On a phone,** picking a country scrolls to the slip and the top of the chart, and making a call scrolls to the stage. On a low, sideways screen, from 568 by 320 up, the slip is laid out wide, so that picking a country shows it, the number of tickets and the whole button.
 - **After a reload** the slip names the country in the race on which you hold the most tickets, and among equals the highest on the scoreboard. Its number of tickets is empty.
 - **A lost save** is one that's damaged or breaks the rules when the page opens, and has no sound copy. A fresh night replaces it, with an alert that doesn't stop play. That stays until you dismiss it, reload or start another night, or another tab starts a night with a different number.
 
@@ -120,7 +120,7 @@ The compiler also checks that the code which sets prices can't call the modules 
 - That the forecast's trials follow the contest's rules, that its favorite wins about as often as it says, and that each source of rumors is right about as often as the page says.
 - The page's tests with exact amounts mostly play a saved night from before the televote, for whose prices they were worked out. The model plays those, nights with a televote, and nights that have the offer too.
 - That a night comes back after a crash. crash.tests takes back each number of the latest writes, and test/crash.py kills a real browser.
-- The rest of what the page does: its figures, charts and map, the pace of a jury or a call, reloading, damaged saves, two tabs, and fitting a phone. The tests run the chimes, but nobody has listened to them.
+- The rest of what the page does: its figures, charts and map, the pace of a jury or a call, reloading, damaged saves, two tabs, and fitting a phone, upright or sideways. The tests run the chimes, but nobody has listened to them.
 
 ## Stet's parts
 

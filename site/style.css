@@ -90,6 +90,30 @@ body {
   .slip { scroll-margin-block: 8px max(100px, 100dvh - 490px); }
 }
 
+/* On a phone held sideways the slip is wide and low, so that it fits between the purse and the jury's button. */
+@media (568px <= width < 900px) and (height < 560px), (width >= 900px) and (height < 440px) {
+  :root { scroll-padding-block: 56px 66px; }
+  .slip:has(form) { flex-flow: row wrap; align-items: center; gap: 0 12px; padding-block: 0 4px; scroll-margin-block: 0; }
+  .slip [role="tablist"] { flex: 1; }
+  .slip [role="tabpanel"] { flex-basis: 100%; }
+  .slip form:has(.dial) { display: grid; grid-template-columns: 1fr 1fr; align-items: start; gap: 4px 12px; }
+
+  /* The lines that can wrap come last, where they can't push the button out of sight. */
+  .slip form:has(.song) { display: grid; grid-template-columns: auto minmax(0, 1fr) 60%; align-items: center; gap: 4px 8px; }
+  .slip .song { display: contents; }
+  .slip .presets { grid-area: 2 / 1 / auto / 3; gap: 4px; }
+  .slip .presets button { flex: auto; padding-inline: 0; }
+  .slip .song ~ .deal { grid-area: 2 / 3; }
+  .slip .song ~ .terms { grid-area: 3 / 1 / auto / -1; min-height: 0; }
+  .slip .song p { grid-area: 4 / 1 / auto / 3; }
+  .slip .song .friends { grid-area: 4 / 3; }
+}
+
+/* There it needs the whole width, even where the scoreboard and the stage are side by side. */
+@media (820px <= width < 900px) and (height < 560px), (width >= 900px) and (height < 440px) {
+  .floor { grid-template: "rumors rumors" "board stage" "slip slip" "payoffs payoffs" 260px / 420px minmax(0, 1fr); }
+}
+
 @media (prefers-reduced-motion: reduce) {
   * { animation: none !important; transition: none !important; }
 }

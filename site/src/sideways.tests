@@ -1,5 +1,5 @@
 // Phones that are held sideways, and other windows that are wider than they're tall.
-import test_tabs { BoundingBox, BrowserTab, css, open_blank_tab, wait }
+import test_tabs { BrowserTab, css, open_blank_tab, wait }
 import ./playing { buy, hear_juries, open_night, shown, start_night }
 
 with test_tabs
@@ -33,17 +33,23 @@ test "on a phone held sideways, picking a country shows it, its tickets and the 
   expect tab.is_visible("1 of 12 juries")
 }
 
+// Opens night 7. A touch screen has larger controls.
+fn open_on_device(has_touch: Bool) -> BrowserTab {
+  tab = open_blank_tab()
+  if has_touch { tab.add_touch_screen() }
+  tab.visit("/")
+  tab.click("Let’s play")
+  start_night(tab, 7)
+  tab
+}
+
 // These are each side of every size at which the layout changes.
 const widths = [568, 699, 700, 819, 820, 899, 900, 1179, 1180, 1600]
 const heights = [320, 439, 440, 559, 560, 700]
 
 test "on any sideways screen, a purchase or a sale is in view, with the offer or without" {
   set_time_limit(240s)
-  tab = open_blank_tab()
-  if each(false, true) { tab.add_touch_screen() }  // It makes the controls larger.
-  tab.visit("/")
-  tab.click("Let’s play")
-  start_night(tab, 7)
+  tab = open_on_device(each(false, true))
 
   // This sale gives back a discount, so its terms are the longest.
   (held, mode) = each((0, "Buy"), (20, "Buy"), (20, "Sell"))
@@ -60,4 +66,29 @@ test "on any sideways screen, a purchase or a sale is in view, with the offer or
       }
     }
   }
+}
+
+test "the longest cost, and each amount's button, fit the smallest sideways phone" {
+  set_time_limit(120s)
+  tab = open_on_device(true)
+  tab.resize(568, 320)
+  tab.click(css("#row-jorvania button"))
+  tab.click("All in")
+  expect hidden_parts(tab, 568, 320) == []
+  for mode in ["Buy", "Sell"] {
+    tab.click(mode)
+    expect not tab.overflows_horizontally(css("html, .slip, .presets, .presets button"))
+  }
+}
+
+test "a hedge's button is in view on the smallest sideways phone too" {
+  set_time_limit(120s)
+  tab = open_on_device(true)
+  tab.resize(568, 320)
+  buy(tab, "Fjorland", 20)
+  tab.click(css("#row-fjorland button"))
+  tab.click("Hedge")
+  wait(1s)
+  deal = tab.bounding_box(css("#deal"))
+  expect deal.y + deal.height <= tab.bounding_box(css(".stage footer")).y
 }
