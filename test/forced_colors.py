@@ -6,6 +6,9 @@ from pathlib import Path
 
 from support.chromium import matches, open_browser
 
+# These are hidden, or dimmed on purpose.
+NOT_FOR_READING = ":is(.sr-only, :disabled, .gone, .out:not([aria-current=true]))"
+
 faults = []
 
 
@@ -46,8 +49,17 @@ def expect_plain(browser, where, selector, count, low, high=1):
 
 
 def expect_readable(browser, where, selector):
-    if faint := measure(browser, "faintTexts", selector, ".sr-only", screenshot(browser)):
+    if faint := measure(browser, "faintTexts", selector, NOT_FOR_READING, screenshot(browser)):
         faults.append(f"{where}: these are faint: {faint}")
+
+
+def expect_all_plain(browser, where):
+    """Every text on the screen can be read, and every bar and line of a chart can be seen."""
+    expect_readable(browser, where, "body")
+    for mark in [".bar", ".outline", ".course line", "polyline", ".sparkline path"]:
+        selector = f"{mark}:not({NOT_FOR_READING}, {NOT_FOR_READING} *)"
+        if 0 in (shares := plain_shares(browser, selector)):
+            faults.append(f"{where}: some of {mark} are faint: {shares}")
 
 
 for theme in ["dark", "light"]:
@@ -74,5 +86,22 @@ for theme in ["dark", "light"]:
         expect_readable(browser, f"{theme}, the final chart", ".course")
         for line in ["polyline.trading", "polyline.holding"]:
             expect_plain(browser, f"{theme}, the final chart", line, 1, low=0.003)
+
+for theme, width, height in [("dark", 1280, 1200), ("light", 1280, 1200), ("light", 390, 2400)]:
+    with open_browser() as browser:
+        force_colors(browser, theme)
+        browser.resize(width, height)
+        browser.start_night(7)
+        browser.buy("fjorland", 20)
+
+        # At the last of these, Corvenna has had its televote and is out.
+        for rounds, country in [(0, "elsinia"), (2, "aldmark"), (14, "corvenna")]:
+            browser.hear_juries(rounds)
+            browser.click(f"#row-{country} button")
+            expect_all_plain(browser, f"{theme}, {width} wide, {country} picked")
+
+        browser.hear_juries(2)
+        browser.click("button", "See how you did")
+        expect_all_plain(browser, f"{theme}, {width} wide, the final screen")
 
 sys.exit("\n".join(faults) or 0)
