@@ -41,6 +41,7 @@ It's written in Stet, whose pages are experimental. It has only been tried in Ch
 - **A country is out,** while juries remain, once every twelve still open to it, plus 120, would leave it short of the leader's present points. After the last jury, it's in the race just when some way of handing out the remaining awards makes it win, so even the leader can be out.
 - **A full hedge** brings every country in the race to one number of tickets, the level. Of all the numbers from your smallest holding on those countries to your largest, it takes the one with the highest worst case after fees, and the lowest on a tie. Below 100%, each holding goes that share of the way to the same level, with sales rounded up and purchases down. Each country gets at most one order. They run from the largest sale to the largest purchase, with equals in alphabetical order, and any that the bookmaker would refuse is left out. A hedge that wouldn't improve the worst case isn't offered.
 - **A preview** on the chart keeps each old bar as a dashed outline. The amount is the new bar's, and stands beyond both, so that no outline crosses it.
+- **In forced colors,** as in Windows's contrast themes, the charts and the picked row take the theme's colors. A bar is solid, and points up for a gain or down for a loss (right or left on a narrow screen). A preview's is striped.
 - **Your first bet** is your first purchase, whenever you made it.
 - **Tabs** share one night. A move in one clears the slip in the others. If a tab has missed a save, it takes that up in place of the move that you asked for.
 - **A save** is played again when it's loaded, under the edition of the rules that its night began with (lineup.stet). So any change to the votes or the prices needs a new edition, and a rollback would reprice or lose newer saves. A save counts the six calls as juries 13 to 18.
@@ -120,6 +121,7 @@ The compiler also checks that the code which sets prices can't call the modules 
 - That the forecast's trials follow the contest's rules, that its favorite wins about as often as it says, and that each source of rumors is right about as often as the page says.
 - The page's tests with exact amounts mostly play a saved night from before the televote, for whose prices they were worked out. The model plays those, nights with a televote, and nights that have the offer too.
 - That a night comes back after a crash. crash.tests takes back each number of the latest writes, and test/crash.py kills a real browser.
+- That texts, bars and lines stand out in forced colors. test/forced_colors.py measures their pixels in Chromium's own dark and light themes. Nobody has tried Windows itself.
 - The rest of what the page does: its figures, charts and map, the pace of a jury or a call, reloading, damaged saves, two tabs, and fitting a phone, upright or sideways. The tests run the chimes, but nobody has listened to them.
 
 ## Stet's parts

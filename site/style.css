@@ -114,6 +114,11 @@ body {
   .floor { grid-template: "rumors rumors" "board stage" "slip slip" "payoffs payoffs" 260px / 420px minmax(0, 1fr); }
 }
 
+/* Without its gold, the button needs an edge. */
+@media (forced-colors: active) {
+  .deal { border: 1px solid; }
+}
+
 @media (prefers-reduced-motion: reduce) {
   * { animation: none !important; transition: none !important; }
 }

@@ -1,4 +1,4 @@
-// Measures what's really drawn, from screenshots. Each function gives one figure for each match.
+// Measures what's really drawn, from screenshots.
 
 async function luminances(png) {
   const bytes = Uint8Array.from(atob(png), letter => letter.charCodeAt(0))
@@ -25,7 +25,8 @@ function contrast(one, other) {
 // How many of each match's pixels differ by 3 to 1 from what's behind it, and how many it has.
 async function plainPixels(selector, withMatches, withoutMatches) {
   const [drawn, behind] = [await luminances(withMatches), await luminances(withoutMatches)]
-  return [...document.querySelectorAll(selector)].map(element => {
+  const laidOut = [...document.querySelectorAll(selector)].filter(it => it.checkVisibility())
+  return laidOut.map(element => {
     const around = element.getBoundingClientRect()
     const box = new DOMRect(around.x - 1, around.y - 1, around.width + 1, around.height + 1)
     const [front, back] = [drawn(box), behind(box)]

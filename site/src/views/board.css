@@ -50,3 +50,10 @@ li { position: absolute; inset: 0 0 auto; height: calc(100% / 12); margin: 0; pa
 @media (width < 380px) {
   .entry { --flag-width: 20px; grid-template-columns: 16px 20px 1fr 30px 34px 68px; gap: 4px; padding: 0 4px; }
 }
+
+/* The look leaves the picked row's colors alone, and the browser leaves a drawing's. */
+@media (forced-colors: active) {
+  .entry[aria-current="true"] { background: Highlight; color: HighlightText; box-shadow: none; }
+  .entry[aria-current="true"] * { background: none; color: inherit; box-shadow: none; opacity: 1; }
+  .sparkline, .sparkline path { stroke: currentColor; }
+}

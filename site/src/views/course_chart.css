@@ -13,3 +13,13 @@ polyline { fill: none; stroke: currentColor; stroke-linecap: round; stroke-linej
 @media (width < 560px) {
   text { font-size: 20px; }
 }
+
+/* The browser leaves a drawing's colors alone. The dashes have an edge, for where they lie on the other line. */
+@media (forced-colors: active) {
+  line, line.zero { stroke: CanvasText; }
+  line, polyline { vector-effect: non-scaling-stroke; }
+  text { fill: CanvasText; }
+  .trading { color: CanvasText; }
+  .holding { color: LinkText; }
+  polyline.holding { filter: drop-shadow(0 0 1px Canvas) drop-shadow(0 0 1px Canvas) drop-shadow(0 0 1px Canvas); }
+}

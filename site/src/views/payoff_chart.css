@@ -37,3 +37,8 @@ li { display: flex; flex-direction: column-reverse; margin: 0; }
   .loss .result { inset: 50% 100% auto auto; }
   .out .result { inset: 50% auto auto var(--zero); }
 }
+
+/* Forced colors would otherwise replace a bar's background, and drop a preview's stripes. */
+@media (forced-colors: active) {
+  .track .bar { forced-color-adjust: none; color: CanvasText; }
+}
