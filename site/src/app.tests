@@ -150,3 +150,19 @@ test "clicking and typing at random breaks nothing" {
   tab = open_night(7)
   tab.run_random_steps(80)
 }
+
+test "the stage asks for a first bet only until it's been placed" {
+  set_time_limit(120s)
+  tab = open_night(7)
+  expect shown(tab, ".caption h2") == "Place your first bet"
+  buy(tab, "Fjorland", 20)
+  expect shown(tab, ".caption h2") == "Over to the juries"
+  tab.reload()
+  expect shown(tab, ".caption h2") == "Over to the juries"
+  expect shown(open_tab("/"), ".caption h2") == "Over to the juries"
+  tab.click("Sell")
+  tab.click("Sell 20 for ♪383.36")
+  expect shown(tab, ".caption h2") == "Over to the juries"
+  start_night(tab, 4242)
+  expect shown(tab, ".caption h2") == "Place your first bet"
+}
