@@ -1,8 +1,11 @@
 // These play night 7. Its first two juries give these points, from Aldmark to Lumeria:
 //   Elsinia  10  1  6  0  0  12  8  4  5  2  3   7
 //   Istrel    7  6  1  5  8  12  4  3  0  2  0  10
+import json
 import test_tabs { css, open_tab, wait }
-import ./playing { buy, hear_juries, open_night, open_old_night, shown, start_night }
+import ./playing { buy, hear_juries, open_night, open_old_night, open_on_save, shown, start_night }
+import ./rules/diary { Diary, Entry }
+import ./rules/lineup { Edition }
 import ./views/atlas
 
 with test_tabs
@@ -165,4 +168,19 @@ test "the stage asks for a first bet only until it's been placed" {
   expect shown(tab, ".caption h2") == "Over to the juries"
   start_night(tab, 4242)
   expect shown(tab, ".caption h2") == "Place your first bet"
+}
+
+test "in every edition, the stage's headline follows the trades until a jury is called" {
+  set_time_limit(120s)
+  changes = [5, -2, -3].first_items(each(0..=3))
+  trades = changes.map(change => Entry { juries: 0, country: :fjorland, change })
+  edition = Edition.all[each(0..Edition.all.size)]
+  tab = open_on_save(json.encode(Diary { number: 7, juries_called: 0, trades, edition }))
+  expected = if trades.is_empty() { "Place your first bet" } else { "Over to the juries" }
+  expect shown(tab, ".caption h2") == expected
+  tab.click(css("#call"))
+  expect shown(tab, ".caption h2").ends_with(" calling!")
+  tab.click("Skip")
+  buy(tab, "Elsinia", 1)
+  expect shown(tab, ".caption h2") == "Fjorland, douze points!"
 }
