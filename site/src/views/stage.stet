@@ -26,8 +26,12 @@ pub view Stage() {
       <h2 aria-live="polite">
         if @is_televote_on {
           {viewers.headline()}
+        } else if evening.latest is some(reading) {
+          {headline(reading)}
+        } else if evening.play.trades.is_empty() {
+          "Place your first bet"
         } else {
-          {evening.latest.map(reading => headline(reading)) else "Place your first bet"}
+          "Over to the juries"
         }
       </h2>
     </div>
