@@ -183,3 +183,15 @@ test "a tiebreak is named, and so is the juries' winner only if it's another cou
   tied.close()
   expect shown(open_after(5, 18), ".sources").ends_with("from the viewers.")
 }
+
+test "with 37 trades, a choice of 50 rows a page can be undone" {
+  set_time_limit(240s)
+  tab = open_night(7)
+  for _ in 0..37 { buy(tab, "Fjorland", 1) }
+  finish(tab, 18)
+  expect shown(tab, ".trading .figure") == "−♪879.52" and tab.count(css(".ledger td b")) == 25
+  for (choice, rows) in [(50, 37), (10, 10)] {
+    tab.type("Rows per page", "{choice}")
+    expect tab.count(css(".ledger td b")) == rows and tab.is_visible("Rows per page")
+  }
+}
