@@ -1,7 +1,12 @@
 // Night 7's juries end with Fjorland on 103 points and Elsinia on 98. trading.tests explains the
 // amounts, and televote.tests has its televote.
+import json
 import test_tabs { BrowserTab, css }
-import ./playing { buy, hear_juries, make_calls, open_after, open_night, open_old_night, shown }
+import ./playing {
+  buy, hear_juries, make_calls, open_after, open_night, open_old_night, open_on_save, save_key,
+  shown,
+}
+import ./rules/diary { Diary, Entry }
 
 with test_tabs
 
@@ -194,4 +199,30 @@ test "with 37 trades, a choice of 50 rows a page can be undone" {
     tab.type("Rows per page", "{choice}")
     expect tab.count(css(".ledger td b")) == rows and tab.is_visible("Rows per page")
   }
+}
+
+fn finished_night(trades: Int) -> Text {
+  entries = List.filled(trades, Entry { juries: 0, country: :jorvania, change: 1 })
+  json.encode(Diary { number: 7, juries_called: 18, trades: entries, edition: :fourth })
+}
+
+test "the choice of rows a page is there just when there are over 25 trades, whatever is chosen" {
+  set_time_limit(120s)
+  trades = each(0, 11, 25, 26, 50, 51, 100, 101)
+  tab = open_on_save(finished_night(trades))
+  expect tab.is_visible("Rows per page") == (trades > 25)
+  if trades <= 25 { return }
+  for rows in [100, 10, 50, 25] {
+    tab.type("Rows per page", "{rows}")
+    expect tab.count(css(".ledger td b")) == min(rows, trades) and tab.is_visible("Rows per page")
+  }
+}
+
+test "no trade is out of reach when another tab's shorter night takes over the table" {
+  set_time_limit(120s)
+  tab = open_on_save(finished_night(37))
+  tab.type("Rows per page", "10")
+  tab.store(:local, save_key, finished_night(11))
+  tab.click("Next page")
+  expect tab.count(css(".ledger td b")) == 1
 }
