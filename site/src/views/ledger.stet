@@ -7,6 +7,8 @@ import ../rules/game { Trade }
 import ../rules/review
 import ./money
 
+const usual_page_size = data_table.Query {}.page_size
+
 pub data Entry { number: Int, rounds: Int, deal: Text, cash: Int, outcome: Int }
 pub Entry is fields.Fields
 
@@ -47,6 +49,6 @@ pub view Ledger(winner: Country) {
         }
       }
     </data_table.Table>
-    if @table.page_count > 1 { <data_table.Footer table={@table}/> }
+    if @table.page_count > 1 or @trades.size > usual_page_size { <data_table.Footer table={@table}/> }
   </section>
 }
