@@ -25,7 +25,7 @@ It's written in Stet, whose pages are experimental. It has only been tried in Ch
 - **A call is one move, as a jury is.** After its first award, a country that has just lost its chance keeps its bar and its price until the second has been read. Betting is closed meanwhile.
 - **A crash can take back the last moment's moves.** A move is on disk well within two seconds, as the night's backup. A crash can still take back up to a minute, with no warning, if the browser refuses the backup, if the tab was closed before it was written, or if the moves were made in a page from before there were backups. Such a page doesn't date its saves, so if it's played just after a crash, the backup counts as later.
 - **If the browser won't open the backup,** the page goes on from its other copy, or with a fresh night. A later backup comes back the next time that it opens, unless you've made a move meanwhile.
-- **Play goes on when the browser can't save,** with a warning. A reload then returns to the last save, which takes back any later bets, juries and calls. If that takes back your first bet, its discount goes too, and the offer is open again.
+- **Play goes on when the browser can't save,** with a warning. A reload then returns to the last save or backup, which takes back any later bets, juries and calls. If that takes back your first bet, its discount goes too, and the offer is open again.
 - **The welcome offer can pay for a small sure profit,** if you keep the tickets and buy all their rivals. On night 7, 10 Fjorland and a full hedge lock in ♪1.33 before any jury. Nothing is sold back, so SPEC.md allows it.
 
 ## How it works
@@ -42,7 +42,8 @@ It's written in Stet, whose pages are experimental. It has only been tried in Ch
 - **A full hedge** brings every country in the race to one number of tickets, the level. Of all the numbers from your smallest holding on those countries to your largest, it takes the one with the highest worst case after fees, and the lowest on a tie. Below 100%, each holding goes that share of the way to the same level, with sales rounded up and purchases down. Each country gets at most one order. They run from the largest sale to the largest purchase, with equals in alphabetical order, and any that the bookmaker would refuse is left out. A hedge that wouldn't improve the worst case isn't offered.
 - **A preview** on the chart keeps each old bar as a dashed outline. The amount is the new bar's, and stands beyond both, so that no outline crosses it.
 - **In forced colors,** as in Windows's contrast themes, the charts and the picked row take the theme's colors. A bar is solid, and points up for a gain or down for a loss (right or left on a narrow screen). A preview's is striped.
-- **Your first bet** is your first purchase, whenever you made it.
+- **Your first bet** is your first purchase, whenever you made it. From then until the first jury is called, the stage says "Over to the juries", even if you've sold it.
+- **The list of trades** has a choice of rows a page whenever there are more than 25.
 - **Tabs** share one night. A move in one clears the slip in the others. If a tab has missed a save, it takes that up in place of the move that you asked for.
 - **A save** is played again when it's loaded, under the edition of the rules that its night began with (lineup.stet). So any change to the votes or the prices needs a new edition, and a rollback would reprice or lose newer saves. A save counts the six calls as juries 13 to 18.
 - **A night has two copies:** the save in local storage, which tabs share, and a backup in IndexedDB, which outlasts a crash (backup.stet). The page shows nothing until it has looked at both, and then opens the later. If one is damaged, it opens the other.
@@ -108,7 +109,7 @@ The rules below are proved, with four gaps that they share:
 **Saving**
 
 - A night comes back from its save just as it was, with its offer open or used, except that a jury or call that was being read has finished (promises.stet, diary.stet). That's for one version of the game. That an earlier version's saves keep their juries and prices is only tested, on sixty nights.
-- The page tries to save the night, and to back it up, after every trade, and whenever a jury is called or a call is made (evening.stet, backup.stet, app.stet).
+- The page tries to save the night, and to back it up, after every trade, and whenever a jury is called or a call is made (evening.stet, backup.stet, app.stet). What it then writes is only tested.
 - The country chosen for the slip after a reload is your largest holding in the race, and the highest in the standings among equals (game.stet).
 
 The compiler also checks that the code which sets prices can't call the modules that deal a night or keep its secrets (package.stet).

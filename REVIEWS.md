@@ -1,5 +1,7 @@
 # Reviews
 
+The owner has since settled all that these reviews raised. Gaps 1 to 4 stay as they are, and README.md gives them. Gaps 5 to 7 and the two small things have been fixed.
+
 ## 2027-01-08, at ca4aa15 (after the welcome offer)
 
 **No bug was found.** Everything below was tried on the released page, in Chromium only, except for the search for a sure profit, which ran in the rules.

@@ -44,3 +44,19 @@ with open_browser() as browser:
     assert browser.shown("#cash") == "♪1,000.00"
     browser.visit()
     expect(browser, f"{purse} | 0 of 12 juries")
+
+# If only the backup can be written, it's later than the save that the browser kept.
+with open_browser() as browser:
+    browser.start_night(7)
+    browser.evaluate("""{
+      const set = Storage.prototype.setItem
+      Storage.prototype.setItem = function (key, text) {
+        if (text.length > (this.getItem(key) ?? "").length) throw new Error("full")
+        set.call(this, key, text)
+      }
+    }""")
+    browser.buy("fjorland", 20)
+    browser.wait_for("document.body.innerText.includes(\"couldn't be saved\")")
+    time.sleep(2)
+    browser.visit()
+    expect(browser, f"{purse} | 0 of 12 juries")

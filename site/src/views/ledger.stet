@@ -49,6 +49,8 @@ pub view Ledger(winner: Country) {
         }
       }
     </data_table.Table>
-    if @table.page_count > 1 or @trades.size > usual_page_size { <data_table.Footer table={@table}/> }
+    if @table.page_count > 1 or @trades.size > usual_page_size {
+      <data_table.Footer table={@table}/>
+    }
   </section>
 }
