@@ -65,6 +65,27 @@ test "a crash before the first move keeps the same night" {
   expect shown(crash(tab, Map()), figures) == before
 }
 
+test "a crash doesn't take back a call that has begun, or the end of the night" {
+  set_time_limit(120s)
+  tab = open_night(7)
+  buy(tab, "Fjorland", 20)
+  hear_juries(tab, 13)
+  tab.type("Country", "Elsinia")
+  tab.type("Tickets", "5")
+  tab.click("Buy 5 for ♪182.94")
+  on_disk = local_texts(tab)
+  tab.click("Make the next call")
+  expect shown(tab, "#call") == "Reading the televote…"
+
+  reopened = crash(tab, on_disk)
+  expect shown(reopened, "#cash, .caption h2, .progress")
+    == "♪416.22 | 70 points to Drumlia, in the lead! | 2 of 6 calls"
+  expect reopened.count(role(:alert)) == 0
+  expect reopened.value("Country") == "fjorland" and reopened.value("Tickets") == ""
+  hear_juries(reopened, 4)
+  expect shown(crash(reopened, on_disk), ".trading .figure") == "−♪83.78"
+}
+
 const older_save = `{"number":7,"juries_called":3,`
   + `"trades":[{"juries":0,"country":"fjorland","change":20}],"edition":"fourth"}`
 

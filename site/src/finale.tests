@@ -226,3 +226,12 @@ test "no trade is out of reach when another tab's shorter night takes over the t
   tab.click("Next page")
   expect tab.count(css(".ledger td b")) == 1
 }
+
+test "with no televote, a tie in points and in twelves goes by the alphabet" {
+  set_time_limit(120s)
+  tab = open_on_save(`{"number":167,"juries_called":12,"trades":[],"edition":"second"}`)
+  expect tab.is_visible("Fjorland wins with 83 points")
+  expect shown(tab, ".champion p")
+    == "“Slowly, Slowly” by Glacier Boys, ahead of Halcyra on a tiebreak"
+  expect shown(tab, ".course h2") == "Paper profit after each jury"
+}

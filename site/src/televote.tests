@@ -3,7 +3,7 @@
 //   Juries    20   28   32   41   43   60   62   62   68   79   98  103
 //   Viewers   10   40    0   70   30   80   50   60  120   20  100   90
 import test_tabs { BrowserTab, css, open_tab, wait }
-import ./playing { buy, make_calls, open_after, open_night, shown }
+import ./playing { buy, hear_juries, make_calls, open_after, open_night, save_key, shown }
 
 with test_tabs
 
@@ -51,6 +51,26 @@ test "six calls read the countries in pairs, from the bottom to the top" {
   expect points(tab) == [99, 73, 140, 111, 198, 193, 188, 68, 122, 30, 32, 112]
   expect points(tab).sum() == 1366 and tab.count(css("#call, .prospects")) == 0
   expect tab.is_visible("90 points to Fjorland. Elsinia wins!")
+}
+
+test "a call is ticked off in the row of flags, and saved as one more jury" {
+  set_time_limit(120s)
+  tab = open_night(7)
+  buy(tab, "Fjorland", 20)
+  hear_juries(tab, 13)
+  buy(tab, "Elsinia", 5)
+  expect shown(tab, "#cash") == "♪416.22"
+  to_come: List<Text> = [
+    "Kestria", "Drumlia", "Brisavia", "Corvenna", "Lumeria", "Istrel", "Galdova", "Aldmark",
+    "Elsinia", "Fjorland",
+  ]
+  statuses = tab.texts(css(".roll .sr-only"))
+  expect statuses[..2] == ["Jorvania has had its televote", "Halcyra has had its televote"]
+  expect statuses[2..] == to_come.map(name => "{name} is still to come")
+  expect shown(tab, ".roll [aria-current=true]") == "Kestria is still to come"
+  expect tab.stored(:local, save_key)
+    == `{"number":7,"juries_called":13,"trades":[{"juries":0,"country":"fjorland","change":20},`
+      + `{"juries":13,"country":"elsinia","change":5}],"edition":"fourth"}`
 }
 
 test "a call pauses before each award, and the market waits until it has finished" {

@@ -189,3 +189,16 @@ test "the slip is the same whichever countries were passed on the way" {
     }
   }
 }
+
+test "the slip names a country's friends until they've voted" {
+  set_time_limit(120s)
+  tab = open_night(7)
+  tab.type("Country", "Halcyra")
+  expect shown(tab, ".friends") == "No friendly neighbors tonight"
+  tab.type("Country", "Aldmark")
+  expect shown(tab, ".friends") == "♥ Still to vote: Elsinia, Fjorland"
+  hear_juries(tab, 1)
+  expect shown(tab, ".friends") == "♥ Still to vote: Fjorland"
+  hear_juries(tab, 7)
+  expect shown(tab, ".friends") == "♥ Its friends have all voted"
+}
