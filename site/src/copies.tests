@@ -1,0 +1,85 @@
+// Which copy of a night is opened, and what's then written. crash.tests has the ways in which the
+// copies come to differ, and test/crash.py has a backup that the browser won't open.
+import json
+import test_tabs { BrowserTab, open_tab, role }
+import ./playing { backup_key, save_key, shown }
+
+with test_tabs
+
+const date_key = "douze-points-saved-at"
+const monday = "2026-01-05T00:00:00Z"
+const tuesday = "2026-01-06T00:00:00Z"
+const wednesday = "2026-01-07T00:00:00Z"
+
+// The page wouldn't write these spaces, so a test can tell whether it has written over them.
+const night_7 = `{"number": 7, "juries_called": 1, "trades": [], "edition": "fourth"}`
+const night_8 = `{"number": 8, "juries_called": 1, "trades": [], "edition": "fourth"}`
+
+fn tuesdays_backup(night: Str) -> Text { "\{\"night\": {night}, \"saved_at\": \"{tuesday}\"}" }
+
+// A tab can't be given a file until it has opened the page once.
+fn open_on_copies(slot: Str?, slot_date: Str?, backup: Str?) -> BrowserTab {
+  tab = open_tab("/")
+  tab.click("Let’s play")
+  tab.store(:local, save_key, slot, is_heard: false)
+  tab.store(:local, date_key, slot_date, is_heard: false)
+  tab.store_file(backup_key, backup?.bytes)
+  tab.reload()
+  tab
+}
+
+fn backup_text(tab: BrowserTab) -> Text {
+  tab.stored_file(backup_key)?.text() else panic("a night has a backup")
+}
+
+// Both copies have the night that's on the screen, and the same date.
+fn expect_copies_agree(tab: BrowserTab) {
+  slot = json.parse(tab.stored(:local, save_key) else panic("a night is saved"))
+  backup = json.parse(backup_text(tab))
+  expect shown(tab, "h1 small") == "Betting Night {slot.at("number").int()}"
+  expect backup.at("night").at("number").int() == slot.at("number").int()
+  expect tab.stored(:local, date_key) == backup.at("saved_at").text()
+}
+
+test "the backup is opened and saved again if the slot is earlier, undated, damaged or missing" {
+  set_time_limit(120s)
+  (slot, slot_date) = each<(Text?, Text?)>(
+    (night_7, monday),
+    (night_7, none),
+    ("nonsense", wednesday),
+    (none, wednesday),
+  )
+  tab = open_on_copies(slot, slot_date, tuesdays_backup(night_8))
+  expect shown(tab, "h1 small") == "Betting Night 8" and tab.count(role(:alert)) == 0
+  expect_copies_agree(tab)
+}
+
+test "the slot is opened, kept as it is and backed up, unless a sound backup is later" {
+  set_time_limit(120s)
+  (slot_date, backup) = each<(Text?, Text?)>(
+    (wednesday, tuesdays_backup(night_8)),
+    (tuesday, tuesdays_backup(night_8)),
+    (monday, tuesdays_backup(`{"number":8,"juries_called":99,"trades":[]}`)),
+    (monday, "nonsense"),
+    (none, none),
+  )
+  tab = open_on_copies(night_7, slot_date, backup)
+  expect shown(tab, "h1 small") == "Betting Night 7" and tab.count(role(:alert)) == 0
+  expect tab.stored(:local, save_key) == night_7
+  expect_copies_agree(tab)
+}
+
+test "nothing is written if the backup already has the slot's night" {
+  tab = open_on_copies(night_7, wednesday, tuesdays_backup(night_7))
+  expect tab.stored(:local, save_key) == night_7 and tab.stored(:local, date_key) == wednesday
+  expect backup_text(tab) == tuesdays_backup(night_7)
+}
+
+test "with no sound copy, a fresh night goes in both, with an alert if there was any copy" {
+  set_time_limit(120s)
+  (slot, backup) = (each<Text?>(none, "nonsense"), each<Text?>(none, "nonsense"))
+  tab = open_on_copies(slot, none, backup)
+  expect shown(tab, ".progress") == "0 of 12 juries"
+  expect (tab.count(role(:alert)) == 0) == (slot is none and backup is none)
+  expect_copies_agree(tab)
+}
