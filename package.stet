@@ -7,9 +7,10 @@ limits site
   // The code that sets prices can't deal itself a night, to look at the secrets. A Show and a
   // Diary each deal one too.
   only site/src/rules/shows, site/src/rules/diary may use site/src/rules/night.stet
-  only site/src/app, site/src/evening, site/src/rules/promises may use site/src/rules/shows.stet
-  only site/src/backup, site/src/evening, site/src/rules/shows, site/src/rules/promises may use site/src/rules/diary.stet
-  only site/src/evening may use site/src/backup.stet
+  only site/src/app, site/src/copies, site/src/evening, site/src/rules/promises may use site/src/rules/shows.stet
+  only site/src/backup, site/src/copies, site/src/rules/shows, site/src/rules/promises may use site/src/rules/diary.stet
+  only site/src/copies may use site/src/backup.stet
+  only site/src/evening may use site/src/copies.stet
 
   // Nor can it ask the page for the player's rumors.
   only site/src/app, site/src/draft, site/src/views/ may use site/src/evening.stet

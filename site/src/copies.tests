@@ -6,7 +6,7 @@ import ./playing { backup_key, save_key, shown }
 
 with test_tabs
 
-const date_key = "douze-points-saved-at"
+const saved_at_key = "douze-points-saved-at"
 const monday = "2026-01-05T00:00:00Z"
 const tuesday = "2026-01-06T00:00:00Z"
 const wednesday = "2026-01-07T00:00:00Z"
@@ -18,12 +18,12 @@ const night_8 = `{"number": 8, "juries_called": 1, "trades": [], "edition": "fou
 fn tuesdays_backup(night: Str) -> Text { "\{\"night\": {night}, \"saved_at\": \"{tuesday}\"}" }
 
 // A tab can't be given a file until it has opened the page once.
-fn open_on_copies(slot: Str?, slot_date: Str?, backup: Str?) -> BrowserTab {
+fn open_on_copies(in_slot: Str?, date: Str?, in_backup: Str?) -> BrowserTab {
   tab = open_tab("/")
   tab.click("Let’s play")
-  tab.store(:local, save_key, slot, is_heard: false)
-  tab.store(:local, date_key, slot_date, is_heard: false)
-  tab.store_file(backup_key, backup?.bytes)
+  tab.store(:local, save_key, in_slot, is_heard: false)
+  tab.store(:local, saved_at_key, date, is_heard: false)
+  tab.store_file(backup_key, in_backup?.bytes)
   tab.reload()
   tab
 }
@@ -34,36 +34,36 @@ fn backup_text(tab: BrowserTab) -> Text {
 
 // Both copies have the night that's on the screen, and the same date.
 fn expect_copies_agree(tab: BrowserTab) {
-  slot = json.parse(tab.stored(:local, save_key) else panic("a night is saved"))
-  backup = json.parse(backup_text(tab))
-  expect shown(tab, "h1 small") == "Betting Night {slot.at("number").int()}"
-  expect backup.at("night").at("number").int() == slot.at("number").int()
-  expect tab.stored(:local, date_key) == backup.at("saved_at").text()
+  in_slot = json.parse(tab.stored(:local, save_key) else panic("a night is saved"))
+  in_backup = json.parse(backup_text(tab))
+  expect shown(tab, "h1 small") == "Betting Night {in_slot.at("number").int()}"
+  expect in_backup.at("night").at("number").int() == in_slot.at("number").int()
+  expect tab.stored(:local, saved_at_key) == in_backup.at("saved_at").text()
 }
 
 test "the backup is opened and saved again if the slot is earlier, undated, damaged or missing" {
   set_time_limit(120s)
-  (slot, slot_date) = each<(Text?, Text?)>(
+  (in_slot, date) = each<(Text?, Text?)>(
     (night_7, monday),
     (night_7, none),
     ("nonsense", wednesday),
     (none, wednesday),
   )
-  tab = open_on_copies(slot, slot_date, tuesdays_backup(night_8))
+  tab = open_on_copies(in_slot, date, tuesdays_backup(night_8))
   expect shown(tab, "h1 small") == "Betting Night 8" and tab.count(role(:alert)) == 0
   expect_copies_agree(tab)
 }
 
 test "the slot is opened, kept as it is and backed up, unless a sound backup is later" {
   set_time_limit(120s)
-  (slot_date, backup) = each<(Text?, Text?)>(
+  (date, in_backup) = each<(Text?, Text?)>(
     (wednesday, tuesdays_backup(night_8)),
     (tuesday, tuesdays_backup(night_8)),
     (monday, tuesdays_backup(`{"number":8,"juries_called":99,"trades":[]}`)),
     (monday, "nonsense"),
     (none, none),
   )
-  tab = open_on_copies(night_7, slot_date, backup)
+  tab = open_on_copies(night_7, date, in_backup)
   expect shown(tab, "h1 small") == "Betting Night 7" and tab.count(role(:alert)) == 0
   expect tab.stored(:local, save_key) == night_7
   expect_copies_agree(tab)
@@ -71,15 +71,15 @@ test "the slot is opened, kept as it is and backed up, unless a sound backup is 
 
 test "nothing is written if the backup already has the slot's night" {
   tab = open_on_copies(night_7, wednesday, tuesdays_backup(night_7))
-  expect tab.stored(:local, save_key) == night_7 and tab.stored(:local, date_key) == wednesday
+  expect tab.stored(:local, save_key) == night_7 and tab.stored(:local, saved_at_key) == wednesday
   expect backup_text(tab) == tuesdays_backup(night_7)
 }
 
 test "with no sound copy, a fresh night goes in both, with an alert if there was any copy" {
   set_time_limit(120s)
-  (slot, backup) = (each<Text?>(none, "nonsense"), each<Text?>(none, "nonsense"))
-  tab = open_on_copies(slot, none, backup)
+  (in_slot, in_backup) = (each<Text?>(none, "nonsense"), each<Text?>(none, "nonsense"))
+  tab = open_on_copies(in_slot, none, in_backup)
   expect shown(tab, ".progress") == "0 of 12 juries"
-  expect (tab.count(role(:alert)) == 0) == (slot is none and backup is none)
+  expect (tab.count(role(:alert)) == 0) == (in_slot is none and in_backup is none)
   expect_copies_agree(tab)
 }

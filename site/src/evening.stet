@@ -1,10 +1,9 @@
 // The page's state, and all the ways in which it can change.
-import storage
-import ./backup { Fetched }
 import ./chimes
+import ./copies
+import ./pace
 import ./rules/ballots { awards }
 import ./rules/broadcast
-import ./rules/diary { Diary }
 import ./rules/market { Order }
 import ./rules/night { NightNumber }
 import ./rules/rumors { Rumor }
@@ -24,8 +23,6 @@ pub var has_lost_save = false
 // How many times this tab has taken up another tab's save.
 pub var times_resumed = 0
 
-live saved = storage.slot<Diary?>("douze-points-night", none, on.outside_change: resume())
-
 pub live number = @show.secrets.number
 pub live play = @show.play
 pub live speaking = @show.speaking
@@ -43,74 +40,34 @@ pub fn random_number() -> NightNumber { 1 + Random.below(99_999) }
 pub fn start(number: NightNumber) {
   put_on(Show(number))
   dismiss_lost_save()
-  save()
+  copies.save(@show)
 }
 
 // Nothing is shown or saved until both copies of the night have been looked at.
-task resume_on_load {
-  fetched = await backup.fetch()
-  @saved.read_again()
-  open_latest(fetched)
+task open_on_load {
+  opened = await copies.open(@show)
+  put_on(opened.show)
+  @has_lost_save = opened.has_lost_save
   @is_loaded = true
-}
-
-fn open_latest(fetched: Fetched) {
-  in_slot = saved_show()
-  if fetched is :found(kept)
-      and (in_slot is none or kept.is_later_than_slot())
-      and Show.resumed(kept.night) is some(recovered) {
-    put_on(recovered)
-    save()
-  } else if in_slot is some(earlier) {
-    put_on(earlier)
-    night = @show.to_diary()
-    is_backed_up = fetched is :found(kept) and kept.night == night
-    if not is_backed_up and fetched is not :unavailable { backup.keep(night, true) }
-  } else {
-    open_fresh(fetched)
-  }
-}
-
-// A fresh night is saved at once, so that a reload doesn't deal new rumors.
-fn open_fresh(fetched: Fetched) {
-  had_backup = fetched is :found(_) | :damaged
-  @has_lost_save = had_backup or @saved.is_unreadable or @saved.found is not none
-  if fetched is :unavailable {
-    // There may be a backup, which mustn't give way to this night unless it's played.
-    backup.forget_slot_time()
-    @saved.set(@show.to_diary())
-  } else {
-    save()
-  }
 }
 
 pub fn dismiss_lost_save() { @has_lost_save = false }
 
-// A tab isn't told of other tabs' saves while it's frozen, or in the back/forward cache.
-task catch_up_on_waking {
-  loop {
-    await Window.wait_for(["visibilitychange", "pageshow"])
-    @saved.read_again()
-  }
+task follow_other_tabs {
+  run while @is_loaded and copies.has_missed_a_save
+
+  _ = was_up_to_date()
 }
 
 // Takes up any save that this tab has missed. If there was one, the caller drops its move, since
 // the player chose that without seeing it.
 pub fn was_up_to_date() -> Bool {
-  before = copy @times_resumed
-  @saved.read_again()
-  @times_resumed == before
-}
-
-// Takes up the saved night, which another tab has changed.
-fn resume() {
-  next = saved_show() else return
+  next = copies.take_missed() else return true
   if next.secrets.number != @number { dismiss_lost_save() }
   put_on(next)
   @times_resumed += 1
+  false
 }
-
-fn saved_show() -> Show? { Show.resumed(try @saved.value) }
 
 fn put_on(take next: Show) {
   read_out.stop()
@@ -118,30 +75,22 @@ fn put_on(take next: Show) {
   @show = next
 }
 
-fn save() {
-  claim backup.keep called
-
-  night = @show.to_diary()
-  @saved.set(copy night)
-  backup.keep(night, not @saved.has_failed)
-}
-
 pub fn set_reviewing(is_shown: Bool) { @is_reviewing = is_shown }
 
 // Makes all of the trades, or else none of them and returns false.
 pub fn trade(orders: [Order]) -> Bool {
-  claim after Show.trade(_, _) returned true { save called }
+  claim after Show.trade(_, _) returned true { copies.save called }
 
   if not @show.trade(orders) { return false }
-  save()
+  copies.save(@show)
   true
 }
 
 pub fn call_next() {
-  claim after Show.call_next(_) returned true { save called }
+  claim after Show.call_next(_) returned true { copies.save called }
 
   if not @show.call_next() { return }
-  save()
+  copies.save(@show)
   read_out()
 }
 
@@ -156,31 +105,17 @@ action read_out() {
   if @speaking is some(:viewers(_)) {
     for _ in 0..2 {
       turn = @televotes.size
-      await sleep(pause_before_televote(turn))
+      await sleep(pace.before_viewer_award(turn))
       @show.read_next_award()
       chimes.ring(@televotes[turn].points / 10)
     }
   } else {
     for award in awards {
-      await sleep(pause_before(award))
+      await sleep(pace.before_jury_award(award))
       @show.read_next_award()
       chimes.ring(award)
     }
   }
 
   @show.finish_reading()
-}
-
-table pause_before(award: Int) -> Duration {
-  1       => 1200ms
-  8 or 10 => 900ms
-  12      => 2s
-  else    => 250ms
-}
-
-// The last call's first award decides the night, since it leaves only one other.
-table pause_before_televote(turn: Int) -> Duration {
-  10   => 6s
-  11   => 4s
-  else => 2500ms
 }
