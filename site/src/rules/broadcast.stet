@@ -50,6 +50,11 @@ pub fn Speech.award_to(self, country: Country) -> Int {
   }
 }
 
+// Whether a country has had the speaking jury's twelve. Only those count in a tiebreak.
+fn Speech.gives_twelve_to(self, country: Country) -> Bool {
+  self is :jury(reading) and reading.award_to(country) == top_award
+}
+
 // All of the viewers' awards that have been read out.
 pub fn televotes(played: Game, speaking: Speech?) -> List<Award> {
   :viewers(named) = speaking else return played.board.televotes
@@ -160,10 +165,10 @@ pub fn rows(played: Game, speaking: Speech?) -> List<Row> {
   read_so_far = televotes(played, speaking)
   var points = [0; 12], from_viewers = [0; 12], twelves = [0; 12]
   for index, country in Country.all {
-    award = speaking?.award_to(country) else 0
-    points[index] = played.board.points(country) + award
+    points[index] = played.board.points(country) + (speaking?.award_to(country) else 0)
     from_viewers[index] = televote.award_to(read_so_far, country) else 0
-    twelves[index] = played.board.twelves(country) + if award == top_award { 1 } else { 0 }
+    has_new_twelve = speaking?.gives_twelve_to(country) else false
+    twelves[index] = played.board.twelves(country) + if has_new_twelve { 1 } else { 0 }
   }
 
   ranked = Country.all.sorted_by(country => {

@@ -2,7 +2,7 @@
 import random
 import ./ballots { Ballot, awards }
 import ./countries { Country }
-import ./lineup { Edition, Lineup, surprise_spread, taste_spread, viewer_taste_spread }
+import ./lineup { Lineup, surprise_spread, taste_spread, viewer_taste_spread }
 import ./scoreboard { Scoreboard, rank }
 import ./televote
 
@@ -69,7 +69,7 @@ data Mark { singer: Country, value: F64 }
 // What every trial starts from. `expected` has a list of marks for each jury that's waiting, and
 // `unread` has the viewers' mark for each country that's still to get one of `awards_left`.
 data Outlook {
-  edition: Edition,
+  forecasts_twelves: Bool,
   points: List<Int>,
   from_viewers: List<Int>,
   twelves: List<Int>,
@@ -84,7 +84,7 @@ fn Outlook.new(board: Scoreboard) -> Outlook {
   unread =
     Country.all.filter(singer => songs.has_televote() and board.viewer_points(singer) is none)
   Outlook {
-    edition: songs.edition,
+    forecasts_twelves: songs.forecasts_twelves(),
     points: Country.all.map(country => board.points(country)),
     from_viewers: Country.all.map(country => board.viewer_points(country) else 0),
     twelves: Country.all.map(country => board.twelves(country)),
@@ -110,7 +110,7 @@ fn Outlook.imagine_winner(self, surprises: [F64], edit rng: random.Rng) -> Count
 
     marks.sort_with((a, b) => a.value < b.value)
     for place, mark in marks[1..] { totals[Int(mark.singer)] += awards[place] }
-    if @edition != :first { twelves[Int(marks[marks.size - 1].singer)] += 1 }
+    if @forecasts_twelves { twelves[Int(marks[marks.size - 1].singer)] += 1 }
   }
 
   var from_viewers = copy @from_viewers, viewer_marks = copy @unread

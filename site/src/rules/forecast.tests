@@ -1,4 +1,5 @@
 import ./countries { Border }
+import ./lineup { Edition }
 import ./night { Night, NightNumber }
 import ./samples { board_after, even_board, make_calls, vote }
 

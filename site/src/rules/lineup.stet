@@ -15,14 +15,18 @@ pub const viewer_taste_spread = 50.0
 
 pub type Stars = Int where 1 <= it <= 5
 
-// A save is played again when it's loaded, so a night keeps the rules that it began under. In the
-// first edition, the bookmaker left the twelves that were still to come out of a tiebreak, and a
-// country that could draw level stayed in the race even if it would lose the tie. The third
-// added the televote, and the fourth the welcome offer.
+// A save is played again when it's loaded, so a night keeps the rules that it began under. Each
+// difference between the editions has a method of Lineup, below.
 pub type Edition = first | second | third | fourth
 pub const latest_edition = Edition.fourth
 
 pub data Lineup { press: [Stars; 12], friendships: List<Border>, edition: Edition = latest_edition }
+
+// Whether a country that could only draw level stays in the race, even if it would lose the tie.
+pub fn Lineup.keeps_tie_losers(self) -> Bool { @edition == :first }
+
+// Whether the forecast counts the twelves that are still to come, when it breaks a tie.
+pub fn Lineup.forecasts_twelves(self) -> Bool { @edition != :first }
 
 pub fn Lineup.has_televote(self) -> Bool { @edition is not (:first | :second) }
 

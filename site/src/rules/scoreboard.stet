@@ -222,10 +222,6 @@ spec fn juries_prefer(cast: [Ballot], one: Country, other: Country) -> Bool {
 pub fn Scoreboard.standings(self) -> List<Country> {
   claim is_permutation(result, Country.all)
   claim every lower in 0..result.size {
-    every higher in 0..lower { @points(result[higher]) >= @points(result[lower]) }
-  }
-
-  claim every lower in 0..result.size {
     every higher in 0..lower { @is_ahead(result[higher], result[lower]) }
   }
 
@@ -246,7 +242,6 @@ pub spec fn Scoreboard.is_ahead(self, one: Country, other: Country) -> Bool {
 }
 
 pub fn Scoreboard.leader(self) -> Country {
-  claim every country: Country { @points(country) <= @points(result) }
   claim every country: Country { country == result or @is_ahead(result, country) }
 
   @standings()[0]
@@ -254,10 +249,7 @@ pub fn Scoreboard.leader(self) -> Country {
 
 pub fn Scoreboard.winner(self) -> Country? {
   claim (result is none) == (@waiting.size > 0 or (@lineup.has_televote() and @televotes.size < 12))
-  claim if result is some(winner) {
-    @can_win(winner) and every other: Country { @points(other) <= @points(winner) }
-  }
-
+  claim if result is some(winner) { @can_win(winner) }
   claim if result is some(winner) {
     every other: Country { other == winner or @is_ahead(winner, other) }
   }
@@ -275,20 +267,36 @@ pub fn Scoreboard.can_win(self, country: Country) -> Bool {
     every rival: Country { rival == country or @could_end_ahead(country, rival) }
   }
 
+  // This names the edition itself, so that a slip in `keeps_tie_losers` can't excuse another.
   claim if has_hope { result }
   claim if result and @lineup.edition != :first { has_hope }
 
   if @has_reached_televote() {
-    return televote.can_win(points_by_turn(@ballots), @given(), turn_of(@ballots, country))
+    televote.can_win(points_by_turn(@ballots), @given(), turn_of(@ballots, country))
+  } else if @is_final() {
+    country == @leader()
+  } else if @lineup.keeps_tie_losers() {
+    @can_draw_level(country)
+  } else {
+    @can_take_the_lead(country)
   }
+}
 
-  leader = @leader()
-  if @is_final() { return country == leader }
-  to_come = @waiting.count(jury => jury != country)
+// Whether every twelve still open to a country would bring it up to the leader's points.
+fn Scoreboard.can_draw_level(self, country: Country) -> Bool {
+  @points(country) + top_award * @twelves_open_to(country) >= @points(@leader())
+}
+
+// Whether those twelves, and the top award of any televote, would rank it above the leader.
+fn Scoreboard.can_take_the_lead(self, country: Country) -> Bool {
+  to_come = @twelves_open_to(country)
   from_viewers = if @lineup.has_televote() { top_viewer_award } else { 0 }
   reach = @points(country) + top_award * to_come + from_viewers
-  if @lineup.edition == :first { return reach >= @points(leader) }
-  rank(country, reach, from_viewers, @twelves(country) + to_come) <= @rank_of(leader)
+  rank(country, reach, from_viewers, @twelves(country) + to_come) <= @rank_of(@leader())
+}
+
+fn Scoreboard.twelves_open_to(self, country: Country) -> Int {
+  @waiting.count(jury => jury != country)
 }
 
 // Whether the most that a country can still get would put it ahead of a rival who got nothing.
