@@ -23,7 +23,7 @@ with open_browser() as browser:
     browser.start_night(7)
     time.sleep(15)
     browser.buy("fjorland", 20)
-    browser.hear_juries(1)
+    browser.hear_rounds(1)
     crash(browser)
     expect(browser, f"{purse} | 1 of 12 juries")
 

@@ -70,7 +70,7 @@ for theme in ["dark", "light"]:
         assert browser.shown(".result") == " | ".join(["−401"] * 5 + ["+1,599"] + ["−401"] * 6)
         expect_plain(browser, f"{theme}, a bet", ".bar", 12, low=0.75)
 
-        browser.hear_juries(3)
+        browser.hear_rounds(3)
         assert browser.shown(".entry[aria-current=true] :is(.points, .price)") == "36 | ♪75.34"
         expect_readable(browser, f"{theme}, the picked row", ".entry[aria-current=true]")
 
@@ -81,7 +81,7 @@ for theme in ["dark", "light"]:
         expect_plain(browser, f"{theme}, a preview", ".outline", 12, low=0.01, high=0.25)
 
         # With one bet, the two lines lie on top of each other.
-        browser.hear_juries(15)
+        browser.hear_rounds(15)
         browser.click("button", "See how you did")
         expect_readable(browser, f"{theme}, the final chart", ".course")
         for line in ["polyline.trading", "polyline.holding"]:
@@ -96,11 +96,11 @@ for theme, width, height in [("dark", 1280, 1200), ("light", 1280, 1200), ("ligh
 
         # At the last of these, Corvenna has had its televote and is out.
         for rounds, country in [(0, "elsinia"), (2, "aldmark"), (14, "corvenna")]:
-            browser.hear_juries(rounds)
+            browser.hear_rounds(rounds)
             browser.click(f"#row-{country} button")
             expect_all_plain(browser, f"{theme}, {width} wide, {country} picked")
 
-        browser.hear_juries(2)
+        browser.hear_rounds(2)
         browser.click("button", "See how you did")
         expect_all_plain(browser, f"{theme}, {width} wide, the final screen")
 

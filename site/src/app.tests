@@ -3,7 +3,7 @@
 //   Istrel    7  6  1  5  8  12  4  3  0  2  0  10
 import json
 import test_tabs { css, open_tab, wait }
-import ./playing { buy, hear_juries, open_night, open_old_night, open_on_save, shown, start_night }
+import ./playing { buy, hear_rounds, open_night, open_old_night, open_on_save, shown, start_night }
 import ./rules/diary { Diary, Entry }
 import ./rules/lineup { Edition }
 import ./views/atlas
@@ -12,7 +12,7 @@ with test_tabs
 
 test "the scoreboard adds up the juries' points, and ranks the countries" {
   tab = open_night(7)
-  hear_juries(tab, 2)
+  hear_rounds(tab, 2)
   expect shown(tab, ".points") == "17 | 7 | 7 | 5 | 8 | 24 | 12 | 7 | 5 | 4 | 3 | 17"
   expect shown(tab, ".place") == "2 | 6 | 7 | 9 | 5 | 1 | 4 | 8 | 10 | 11 | 12 | 3"
   expect shown(tab, ".board .award") == "+7 | +6 | +1 | +5 | +8 | +12 | +4 | +3 | +2 | +10"
@@ -59,7 +59,7 @@ test "a new night cuts off the jury that was speaking" {
 
 test "a bad night number is refused, and canceling keeps the night" {
   tab = open_night(7)
-  hear_juries(tab, 1)
+  hear_rounds(tab, 1)
   tab.click("New night")
   for number in ["", "0", "100000", "abc"] {
     tab.type("Night number", number)
@@ -72,7 +72,7 @@ test "a bad night number is refused, and canceling keeps the night" {
 
 test "the map shows the friendships, and where the latest jury's points went" {
   tab = open_night(7)
-  hear_juries(tab, 2)
+  hear_rounds(tab, 2)
   expect shown(tab, ".given") == "7 | 6 | 1 | 5 | 8 | 12 | 4 | 3 | 2 | 10"
   expect tab.attribute(css(".voting"), "id") == "land-istrel"
   expect tab.attribute(css(".flight.douze"), "d") == atlas.flight(:istrel, :fjorland)
@@ -83,7 +83,7 @@ test "the map shows the friendships, and where the latest jury's points went" {
 
 test "three rumors come at the start, and the leak after the sixth jury" {
   tab = open_night(7)
-  hear_juries(tab, 5)
+  hear_rounds(tab, 5)
   expect tab.texts(css(".whisper > *")) == [
     "Corvenna is underrated. That high note was live.",
     "A sound engineer · right 9 times in 10",
@@ -92,7 +92,7 @@ test "three rumors come at the start, and the leak after the sixth jury" {
     "Drumlia is overrated. The jurors have read the lyrics.",
     "An interpreter · right 8 times in 10",
   ]
-  hear_juries(tab, 1)
+  hear_rounds(tab, 1)
   tab.click(css("q", text: "I saw the envelope. Kestria’s twelve goes to Elsinia."))
   expect shown(tab, ".song i") == "“To Be With You or Not”"
 }
@@ -116,7 +116,7 @@ test "the sound stays off after a reload" {
 
 test "a row's line follows its price" {
   tab = open_old_night(7)
-  hear_juries(tab, 2)
+  hear_rounds(tab, 2)
 
   // Fjorland's price goes from 16.30 to 46.15, and then to 75.99 at the top of the box.
   expect tab.attribute(css("#row-fjorland polyline"), "points") == "2,19.3 32,10.6 62,2.0"
@@ -127,7 +127,7 @@ test "a jury's award doesn't hide the tickets held on a narrow phone" {
   tab = open_night(7)
   tab.resize(320, 640)
   buy(tab, "Fjorland", 20)
-  hear_juries(tab, 1)
+  hear_rounds(tab, 1)
   wait(2s)
   award = tab.bounding_box(css("#row-fjorland .award"))
   expect not tab.bounding_box(css("#row-fjorland .held")).overlaps(award)
@@ -136,7 +136,7 @@ test "a jury's award doesn't hide the tickets held on a narrow phone" {
 test "names, holdings, prices and the order of juries have room at every width" {
   set_time_limit(120s)
   tab = open_night(7)
-  hear_juries(tab, 2)
+  hear_rounds(tab, 2)
   buy(tab, "Drumlia", 100)  // It has five stars, which leave the least room.
   wait(2s)
   for width in [320, 340, 360, 379, 380, 459, 460, 819, 820, 1179, 1180, 1600] {
@@ -173,9 +173,9 @@ test "the stage asks for a first bet only until it's been placed" {
 test "in every edition, the stage's headline follows the trades until a jury is called" {
   set_time_limit(120s)
   changes = [5, -2, -3].first_items(each(0..=3))
-  trades = changes.map(change => Entry { juries: 0, country: :fjorland, change })
+  trades = changes.map(change => Entry { rounds: 0, country: :fjorland, change })
   edition = Edition.all[each(0..Edition.all.size)]
-  tab = open_on_save(json.encode(Diary { number: 7, juries_called: 0, trades, edition }))
+  tab = open_on_save(json.encode(Diary { number: 7, rounds_called: 0, trades, edition }))
   expected = if trades.is_empty() { "Place your first bet" } else { "Over to the juries" }
   expect shown(tab, ".caption h2") == expected
   tab.click(css("#call"))

@@ -1,5 +1,5 @@
 import test_tabs { BoundingBox, BrowserTab, css, wait }
-import ./playing { buy, hear_juries, open_night, open_old_night, shown }
+import ./playing { buy, hear_rounds, open_night, open_old_night, shown }
 
 with test_tabs
 
@@ -19,7 +19,7 @@ test "the old bar's outline doesn't cross out a hedge's best case" {
   set_time_limit(120s)
   tab = open_old_night(4242)
   buy(tab, "Kestria", 30)
-  hear_juries(tab, 7)
+  hear_rounds(tab, 7)
   tab.click("Hedge")
   expect shown(tab, ".slip dd b, #payoff-kestria .result") == "+♪473.37 | +♪1,973.37 | +1,973"
   expect crossed_amounts(tab) == 0
@@ -29,7 +29,7 @@ test "no outline crosses an amount, whether bars grow, shrink or change sides, a
   set_time_limit(120s)
   tab = open_night(7)
   buy(tab, "Fjorland", 20)
-  hear_juries(tab, 2)
+  hear_rounds(tab, 2)
   for width in [320, 699, 700, 1180, 1600] {
     tab.resize(width, 700)
     for (mode, count) in [("Buy", 1), ("Buy", 7), ("Sell", 1), ("Sell", 4), ("Sell", 20)] {

@@ -2,7 +2,7 @@
 // kills a real one.
 import test_tabs { BrowserTab, css, open_blank_tab, open_tab, role, wait }
 import ./playing {
-  backup_key, buy, hear_juries, open_after, open_night, open_on_save, save_key, shown, start_night,
+  backup_key, buy, hear_rounds, open_after, open_night, open_on_save, save_key, shown, start_night,
 }
 
 with test_tabs
@@ -34,7 +34,7 @@ fn make(tab: BrowserTab, move: Move) {
       tab.click(if move == :sell { "Sell" } else { "Hedge" })
       if tab.is_enabled(css("#deal")) { tab.click(css("#deal")) }
     }
-    :call => hear_juries(tab, 1)
+    :call => hear_rounds(tab, 1)
     :new_night => start_night(tab, 7)
     :reload => tab.reload()
   }
@@ -69,7 +69,7 @@ test "a crash doesn't take back a call that has begun, or the end of the night" 
   set_time_limit(120s)
   tab = open_night(7)
   buy(tab, "Fjorland", 20)
-  hear_juries(tab, 13)
+  hear_rounds(tab, 13)
   tab.type("Country", "Elsinia")
   tab.type("Tickets", "5")
   tab.click("Buy 5 for ♪182.94")
@@ -82,7 +82,7 @@ test "a crash doesn't take back a call that has begun, or the end of the night" 
     == "♪416.22 | 70 points to Drumlia, in the lead! | 2 of 6 calls"
   expect reopened.count(role(:alert)) == 0
   expect reopened.value("Country") == "fjorland" and reopened.value("Tickets") == ""
-  hear_juries(reopened, 4)
+  hear_rounds(reopened, 4)
   expect shown(crash(reopened, on_disk), ".trading .figure") == "−♪83.78"
 }
 
@@ -93,7 +93,7 @@ test "a night that was saved before there were backups carries on where it is" {
   set_time_limit(120s)
   tab = open_on_save(older_save)
   expect shown(tab, "#cash, #row-fjorland :is(.points, .price)") == "♪599.16 | 36 | ♪75.34"
-  hear_juries(tab, 1)
+  hear_rounds(tab, 1)
   tab.reload()
   expect tab.is_visible("4 of 12 juries")
   start_night(tab, 4242)
@@ -126,7 +126,7 @@ test "a move is later than the one before, though the clock has been put back" {
   )
   tab.reload()
   on_disk = local_texts(tab)
-  hear_juries(tab, 1)
+  hear_rounds(tab, 1)
   expect crash(tab, on_disk).is_visible("4 of 12 juries")
 }
 
@@ -136,7 +136,7 @@ test "two tabs take turns, and the last move of either comes back in both" {
   second = open_tab("/")
   buy(first, "Fjorland", 20)
   on_disk = local_texts(first)
-  hear_juries(second, 1)
+  hear_rounds(second, 1)
   first.click(css("#call"))
   second.close()
   for tab in [crash(first, on_disk), open_tab("/")] {

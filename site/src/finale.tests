@@ -3,15 +3,14 @@
 import json
 import test_tabs { BrowserTab, css }
 import ./playing {
-  buy, hear_juries, make_calls, open_after, open_night, open_old_night, open_on_save, save_key,
-  shown,
+  buy, hear_rounds, open_after, open_night, open_old_night, open_on_save, save_key, shown,
 }
 import ./rules/diary { Diary, Entry }
 
 with test_tabs
 
 fn finish(tab: BrowserTab, rounds_left: Int) {
-  hear_juries(tab, rounds_left)
+  hear_rounds(tab, rounds_left)
   tab.click("See how you did")
 }
 
@@ -23,7 +22,7 @@ test "selling half of the winner does worse than holding it" {
   set_time_limit(120s)
   tab = open_old_night(7)
   buy(tab, "Fjorland", 20)
-  hear_juries(tab, 2)
+  hear_rounds(tab, 2)
   tab.click("Sell")
   tab.click("Half")
   tab.click("Sell 10 for ♪770.40")
@@ -69,7 +68,7 @@ test "a hedge's trades add up to what it gave away, before and after a reload" {
   set_time_limit(120s)
   tab = open_old_night(7)
   buy(tab, "Fjorland", 20)
-  hear_juries(tab, 2)
+  hear_rounds(tab, 2)
   tab.click("Hedge")
   tab.click("Lock in +♪420.08")
   finish(tab, 10)
@@ -116,11 +115,11 @@ test "the winner's total is split, and the lines, trades and rumors cover the te
   set_time_limit(120s)
   tab = open_after(7, 12)
   buy(tab, "Elsinia", 5)
-  make_calls(tab, 1)
+  hear_rounds(tab, 1)
   buy(tab, "Galdova", 20)
-  make_calls(tab, 4)
+  hear_rounds(tab, 4)
   buy(tab, "Fjorland", 3)
-  make_calls(tab, 1)
+  hear_rounds(tab, 1)
   tab.click("See how you did")
   expect tab.is_visible("Elsinia wins with 198 points")
   expect shown(tab, ".sources")
@@ -161,7 +160,7 @@ test "the results go by what was really paid, and the offer's saving is named" {
 test "a first bet after the first jury has no saving to name" {
   set_time_limit(120s)
   tab = open_night(7)
-  hear_juries(tab, 1)
+  hear_rounds(tab, 1)
   buy(tab, "Fjorland", 20)
   finish(tab, 17)
   expect shown(tab, ".figure") == "−♪908.91 | −♪908.91" and tab.count(css(".saving")) == 0
@@ -202,8 +201,8 @@ test "with 37 trades, a choice of 50 rows a page can be undone" {
 }
 
 fn finished_night(trades: Int) -> Text {
-  entries = List.filled(trades, Entry { juries: 0, country: :jorvania, change: 1 })
-  json.encode(Diary { number: 7, juries_called: 18, trades: entries, edition: :fourth })
+  entries = List.filled(trades, Entry { rounds: 0, country: :jorvania, change: 1 })
+  json.encode(Diary { number: 7, rounds_called: 18, trades: entries, edition: :fourth })
 }
 
 test "the choice of rows a page is there just when there are over 25 trades, whatever is chosen" {

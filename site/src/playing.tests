@@ -37,14 +37,13 @@ pub fn start_night(tab: BrowserTab, number: Int) {
   tab.click("Start")
 }
 
-pub fn hear_juries(tab: BrowserTab, count: Int) {
+// Calls the next juries, and after the last of them makes the televote's calls.
+pub fn hear_rounds(tab: BrowserTab, count: Int) {
   for _ in 0..count {
     tab.click(css("#call"))
     tab.click("Skip")
   }
 }
-
-pub fn make_calls(tab: BrowserTab, count: Int) { hear_juries(tab, count) }
 
 // The texts of all that a selector matches, with a bar between them.
 pub fn shown(tab: BrowserTab, selector: Str) -> Text { tab.texts(css(selector)).join(" | ") }

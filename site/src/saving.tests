@@ -1,7 +1,7 @@
 import json
 import test_tabs { css, open_tab, role, wait }
 import ./playing {
-  buy, hear_juries, open_night, open_old_night, open_on_save, save_key, shown, start_night,
+  buy, hear_rounds, open_night, open_old_night, open_on_save, save_key, shown, start_night,
 }
 import ./rules/countries { Country }
 import ./rules/diary { Diary, Entry }
@@ -15,7 +15,7 @@ const lost_save = "Your saved night couldn’t be loaded, so a new one has begun
 test "a reload brings back the night as it was" {
   tab = open_night(7)
   buy(tab, "Fjorland", 20)
-  hear_juries(tab, 2)
+  hear_rounds(tab, 2)
   buy(tab, "Elsinia", 5)
   before = shown(tab, figures)
   tab.reload()
@@ -26,14 +26,14 @@ test "a sale and a hedge each survive a reload, and so do the lines of prices" {
   set_time_limit(120s)
   tab = open_old_night(7)
   buy(tab, "Fjorland", 20)
-  hear_juries(tab, 2)
+  hear_rounds(tab, 2)
   tab.click("Sell")
   tab.click("Half")
   tab.click(css("#deal"))
   tab.reload()
   expect shown(tab, "#cash, .held") == "♪1,408.68 | 10 tickets"
 
-  hear_juries(tab, 1)
+  hear_rounds(tab, 1)
   tab.click("Hedge")
   tab.click(css("#deal"))
   before = shown(tab, figures)
@@ -108,7 +108,7 @@ test "no move in a tab that slept overwrites what was saved meanwhile" {
     (0, "New night", Text("Start")),
     (18, "See how you did", Text("Play another night")),
   )
-  hear_juries(tab, rounds)
+  hear_rounds(tab, rounds)
   tab.click(opener)
   tab.store(:local, save_key, later, is_heard: false)
   tab.click(move)
@@ -120,13 +120,13 @@ test "with no room to save, the night goes on and the player is told" {
   tab = open_night(7)
   tab.set_storage_full(true)
   buy(tab, "Fjorland", 20)
-  hear_juries(tab, 2)
+  hear_rounds(tab, 2)
   tab.hide()
   tab.show()
   expect shown(tab, ".held, .progress") == "2 of 12 juries | 20 tickets"
   expect tab.has_text(role(:alert), "couldn't be saved")
   tab.set_storage_full(false)
-  hear_juries(tab, 1)
+  hear_rounds(tab, 1)
   tab.reload()
   expect shown(tab, ".held, .progress") == "3 of 12 juries | 20 tickets"
 }
@@ -152,7 +152,7 @@ test "a slip that was filled in at the old prices is cleared when another tab ca
   second = open_tab("/")
   first.type("Country", "Fjorland")
   expect first.is_enabled(css("#deal"))
-  hear_juries(second, 1)
+  hear_rounds(second, 1)
   expect first.is_disabled(css("#deal"))
 }
 
@@ -165,7 +165,7 @@ test "a night from the first edition is played to its end at that edition's pric
   tab.store(:local, save_key, `{"number":54,"juries_called":11,"trades":[` + "{bet}]}")
   tab.reload()
   expect shown(tab, "#cash, .held") == "♪468.47 | 400 tickets"
-  hear_juries(tab, 1)
+  hear_rounds(tab, 1)
   tab.reload()
   expect shown(tab, ".holding dd").ends_with("That was 400 tickets on Drumlia, for ♪531.53.")
 }
@@ -181,7 +181,7 @@ test "a night saved before the televote finishes without one, and a fresh night 
   tab.click("Rules")
   expect tab.has_text(css("dialog"), "This night began before the televote")
   tab.click("Let’s play")
-  hear_juries(tab, 5)
+  hear_rounds(tab, 5)
   expect tab.count(css(".rumor")) == 4 and tab.count(css("#call, .prospects")) == 0
   tab.click("See how you did")
   expect tab.is_visible("Fjorland wins with 103 points")
@@ -193,7 +193,7 @@ test "a night saved before the televote finishes without one, and a fresh night 
   start_night(tab, 7)
   buy(tab, "Fjorland", 20)
   expect shown(tab, "#cash") == "♪599.16"
-  hear_juries(tab, 12)
+  hear_rounds(tab, 12)
   expect tab.count(css("q")) == 5 and tab.is_enabled("Start the televote")
   tab.click("Rules")
   expect tab.has_text(css("dialog"), "Read the televote.")
@@ -263,8 +263,8 @@ test "the alert lasts through play, until it's dismissed or another night starts
   tab = open_on_save("nonsense")
   other = open_tab("/")
   buy(tab, "Fjorland", 2)
-  hear_juries(tab, 1)
-  hear_juries(other, 1)
+  hear_rounds(tab, 1)
+  hear_rounds(other, 1)
   wait(10m)
   expect shown(tab, ".held, .progress") == "2 of 12 juries | 2 tickets"
   expect tab.is_visible(lost_save)
@@ -283,7 +283,7 @@ test "after a reload the slip names the largest holding, or else the leader" {
   (tickets, expected) = each((5, "drumlia"), (0, "kestria"))
   tab = open_night(4242)
   if tickets > 0 { buy(tab, "Drumlia", tickets) }
-  hear_juries(tab, 7)
+  hear_rounds(tab, 7)
   tab.reload()
   expect tab.value("Country") == expected and tab.value("Tickets") == ""
 }
@@ -293,9 +293,9 @@ test "the slip names the largest holding in the race, and of equals the highest 
 
   // On night 4242, Corvenna is the first to go out.
   bets = each([Country.corvenna, :corvenna, :jorvania], [Country.aldmark, :drumlia, :jorvania])
-  trades = bets.map(country => Entry { juries: 0, country, change: 1 })
+  trades = bets.map(country => Entry { rounds: 0, country, change: 1 })
   (edition, rounds) = each((Edition.second, 12), (Edition.third, 18))
-  saved = Diary { number: 4242, juries_called: each(0..rounds), trades, edition }
+  saved = Diary { number: 4242, rounds_called: each(0..rounds), trades, edition }
   tab = open_on_save(json.encode(saved))
   in_the_race = Country.all.filter(country => shown(tab, "#row-{country.name} .price") != "out")
   expected = in_the_race.min_by(country => {
@@ -309,7 +309,7 @@ test "the slip names the largest holding in the race, and of equals the highest 
 test "a jury, or another tab's move, leaves the country on the slip" {
   tab = open_on_save(`{"number":4242,"juries_called":6,"trades":[]}`)
   tab.type("Country", "Istrel")
-  hear_juries(tab, 1)
+  hear_rounds(tab, 1)
   buy(open_tab("/"), "Drumlia", 5)
   expect shown(tab, ".held") == "5 tickets" and tab.value("Country") == "istrel"
 }

@@ -1,6 +1,6 @@
 // Phones that are held sideways, and other windows that are wider than they're tall.
 import test_tabs { BrowserTab, css, open_blank_tab, wait }
-import ./playing { buy, hear_juries, open_night, shown, start_night }
+import ./playing { buy, hear_rounds, open_night, shown, start_night }
 
 with test_tabs
 
@@ -29,7 +29,7 @@ test "on a phone held sideways, picking a country shows it, its tickets and the 
   expect tab.value("Country") == "fjorland" and tab.value("Tickets") == "10"
   tab.click("Buy 10 for ♪192.60 usually ♪213.99")
   expect shown(tab, "#cash") == "♪807.40"
-  hear_juries(tab, 1)
+  hear_rounds(tab, 1)
   expect tab.is_visible("1 of 12 juries")
 }
 

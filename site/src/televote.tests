@@ -3,7 +3,7 @@
 //   Juries    20   28   32   41   43   60   62   62   68   79   98  103
 //   Viewers   10   40    0   70   30   80   50   60  120   20  100   90
 import test_tabs { BrowserTab, css, open_tab, wait }
-import ./playing { buy, hear_juries, make_calls, open_after, open_night, save_key, shown }
+import ./playing { buy, hear_rounds, open_after, open_night, save_key, shown }
 
 with test_tabs
 
@@ -40,7 +40,7 @@ test "six calls read the countries in pairs, from the bottom to the top" {
   var read = List<Text>()
   for calls in 0..6 {
     expect shown(tab, ".progress") == "{calls} of 6 calls"
-    make_calls(tab, 1)
+    hear_rounds(tab, 1)
     read.push(shown(tab, ".envelope b, .envelope strong").replace(" | ", " "))
   }
 
@@ -53,11 +53,11 @@ test "six calls read the countries in pairs, from the bottom to the top" {
   expect tab.is_visible("90 points to Fjorland. Elsinia wins!")
 }
 
-test "a call is ticked off in the row of flags, and saved as one more jury" {
+test "a call is ticked off in the row of flags, and saved as one more round" {
   set_time_limit(120s)
   tab = open_night(7)
   buy(tab, "Fjorland", 20)
-  hear_juries(tab, 13)
+  hear_rounds(tab, 13)
   buy(tab, "Elsinia", 5)
   expect shown(tab, "#cash") == "♪416.22"
   to_come: List<Text> = [
@@ -116,7 +116,7 @@ test "a leader that's out is explained, and the chart, the slip and the hedge le
   buy(tab, "Elsinia", 6)
   buy(tab, "Galdova", 20)
   expect shown(tab, ".doomed").starts_with("Corvenna leads, but is out.")
-  make_calls(tab, 1)
+  hear_rounds(tab, 1)
   expect shown(tab, ".doomed")
     == "Galdova leads, but is out. It has had its televote, and however the remaining awards fall, "
       + "someone finishes ahead of it."
@@ -130,7 +130,7 @@ test "a leader that's out is explained, and the chart, the slip and the hedge le
   expect shown(tab, "#row-galdova .held") == "20 tickets"
   tab.reload()
   expect tab.value("Country") != "galdova"
-  make_calls(tab, 1)
+  hear_rounds(tab, 1)
   expect tab.count(css(".doomed")) == 0
 }
 
@@ -147,13 +147,13 @@ test "a reload doesn't take back a call that has begun" {
   expect shown(tab, "#row-drumlia .held") == "5 tickets"
   expect shown(tab, "#row-fjorland .points, #row-halcyra .points") == "31 | 31"
   reloaded = shown(tab, market)
-  make_calls(tab, 1)
+  hear_rounds(tab, 1)
   expect shown(tab, ".envelope b") == "Halcyra | Fjorland"
 
   tab.close()
   patient = open_after(4242, 12)
   buy(patient, "Drumlia", 5)
-  make_calls(patient, 1)
+  hear_rounds(patient, 1)
   expect shown(patient, market) == reloaded
 }
 
@@ -175,7 +175,7 @@ test "the televote has room at every width" {
   set_time_limit(120s)
   tab = open_after(7, 16)
   buy(tab, "Fjorland", 10)
-  make_calls(tab, 1)
+  hear_rounds(tab, 1)
   wait(2s)
   for width in [320, 379, 380, 459, 460, 819, 820, 1179, 1180, 1600] {
     tab.resize(width, 700)

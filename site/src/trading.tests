@@ -2,7 +2,7 @@
 // 7's forecasts. With no televote, those give Fjorland 165 chances in 1,012 at first, then 467, and
 // then 769.
 import test_tabs { BrowserTab, css }
-import ./playing { buy, hear_juries, open_night, open_old_night, shown }
+import ./playing { buy, hear_rounds, open_night, open_old_night, shown }
 import ./rules/countries { Country }
 
 with test_tabs
@@ -18,7 +18,7 @@ test "a purchase costs what its button said, and moves the prices" {
   expect shown(tab, ".purse dd") == "♪638.28 | −♪361.72 | +♪1,638.28"
   expect shown(tab, "#row-fjorland .held") == "20 tickets"
   expect shown(tab, "#row-fjorland .price, #row-kestria .price") == "♪19.22 | ♪13.35"
-  hear_juries(tab, 1)
+  hear_rounds(tab, 1)
   expect shown(tab, "#row-fjorland .quote > *") == "♪51.14 | ▲ 31.92"
 }
 
@@ -33,7 +33,7 @@ test "selling straight back loses the two fees" {
 test "selling half after good news leaves a sure profit" {
   tab = open_old_night(7)
   buy(tab, "Fjorland", 20)
-  hear_juries(tab, 2)
+  hear_rounds(tab, 2)
   expect not tab.is_visible("Sure profit")
   tab.click("Sell")
   tab.click("Half")
@@ -118,7 +118,7 @@ test "a country that can't catch the leader loses its price and its bar" {
   buy(tab, "Jorvania", 20)
 
   // Fjorland then has 68 points, and Jorvania has 6 with five juries to go.
-  hear_juries(tab, 7)
+  hear_rounds(tab, 7)
   expect shown(tab, "#row-jorvania .price, #payoff-jorvania .result") == "out | out"
   expect tab.count(css(".payoffs .out")) == 1 and shown(tab, "#best") == shown(tab, "#worst")
   expect tab.is_visible("Jorvania can no longer win.")
@@ -130,7 +130,7 @@ test "a hedge locks in the profit that it names, once, and later juries can't ta
   tab.click("Hedge")
   expect shown(tab, ".terms").ends_with("nothing to hedge.") and tab.is_disabled(css("#deal"))
   buy(tab, "Fjorland", 20)
-  hear_juries(tab, 2)
+  hear_rounds(tab, 2)
   tab.click("Hedge")
   expect shown(tab, ".slip dd") == "−♪361.72 → +♪420.08 | +♪1,638.28 → +♪1,420.08"
   expect shown(tab, ".terms") == "Buys 110 tickets across 11 countries. Fees are included."
@@ -140,14 +140,14 @@ test "a hedge locks in the profit that it names, once, and later juries can't ta
   tab.type("How much to hedge", "50")
   tab.double_click(css("#deal"))
   expect shown(tab, ".purse dd") == "♪420.08 | +♪420.08 | +♪1,420.08"
-  hear_juries(tab, 9)
+  hear_rounds(tab, 9)
   expect shown(tab, "#worst") == "+♪420.08" and tab.is_visible("All green. You win whoever wins.")
 }
 
 test "the slip warns when the fee makes a ticket cost more than it could pay" {
   tab = open_old_night(7)
   buy(tab, "Fjorland", 20)
-  hear_juries(tab, 6)
+  hear_rounds(tab, 6)
   tab.type("Tickets", "1")
   expect shown(tab, ".terms") == "Pays ♪100.00 if Fjorland wins. That’s less than it costs!"
 }
@@ -158,7 +158,7 @@ test "a country that could only tie, and would lose the tiebreak, is out" {
   buy(tab, "Istrel", 20)
 
   // Istrel then has 91 points and three twelves, and Brisavia has 79 and one.
-  hear_juries(tab, 11)
+  hear_rounds(tab, 11)
   expect shown(tab, "#row-brisavia .price, #payoff-brisavia .result") == "out | out"
   expect tab.is_visible("Sure profit") and shown(tab, "#worst") == shown(tab, "#best")
 }
@@ -197,8 +197,8 @@ test "the slip names a country's friends until they've voted" {
   expect shown(tab, ".friends") == "No friendly neighbors tonight"
   tab.type("Country", "Aldmark")
   expect shown(tab, ".friends") == "♥ Still to vote: Elsinia, Fjorland"
-  hear_juries(tab, 1)
+  hear_rounds(tab, 1)
   expect shown(tab, ".friends") == "♥ Still to vote: Fjorland"
-  hear_juries(tab, 7)
+  hear_rounds(tab, 7)
   expect shown(tab, ".friends") == "♥ Its friends have all voted"
 }

@@ -1,6 +1,6 @@
 // Night 7 from its first bet to its final screen, with all that a player reads on the way.
 import test_tabs { BrowserTab, css, wait }
-import ./playing { buy, hear_juries, open_night, shown }
+import ./playing { buy, hear_rounds, open_night, shown }
 
 with test_tabs
 
@@ -29,7 +29,7 @@ test "the chart, the slip and the stage guide a player through a night" {
     "Ten to Aldmark. And twelve to…", "Fjorland, douze points!",
   ]
 
-  hear_juries(tab, 2)
+  hear_rounds(tab, 2)
   tab.click("Sell")
   tab.click("A quarter")
   expect shown(tab, ".terms")
@@ -45,7 +45,7 @@ test "the chart, the slip and the stage guide a player through a night" {
   tab.type("How much to hedge", "0")
   expect shown(tab, ".terms")
     == "Slide right to give up some of your best case for a better worst case."
-  hear_juries(tab, 15)
+  hear_rounds(tab, 15)
   expect tab.is_visible("The votes are in.")
   tab.click("See how you did")
   expect shown(tab, ".figure") == "+♪945.16 | −♪400.84"

@@ -1,7 +1,7 @@
 // The welcome offer, as the page shows it. rules/offer.tests explains night 7's amounts.
 import test_tabs { BrowserTab, css, open_tab }
 import ./playing {
-  buy, hear_juries, open_after, open_night, open_on_save, save_key, shown, start_night,
+  buy, hear_rounds, open_after, open_night, open_on_save, save_key, shown, start_night,
 }
 
 with test_tabs
@@ -63,7 +63,7 @@ test "a sale after the first jury keeps the discount, and a new night has the of
   tab = open_night(4242)
   buy(tab, "Kestria", 20)
   expect shown(tab, "#cash") == "♪633.84"
-  hear_juries(tab, 1)
+  hear_rounds(tab, 1)
   tab.click("Sell")
   expect shown(tab, ".terms").ends_with("with the fee.")
   tab.click("Sell 20 for ♪395.00")
@@ -136,7 +136,7 @@ test "a night saved before the offer finishes without it, and keeps its televote
   }
 
   expect shown(tab, "#cash") == "♪554.63"
-  hear_juries(tab, 12)
+  hear_rounds(tab, 12)
   expect tab.is_enabled("Start the televote")
 }
 

@@ -136,7 +136,7 @@ class Browser:
         self.type("[aria-label=Tickets]", str(count))
         self.click("#deal")
 
-    def hear_juries(self, count):
+    def hear_rounds(self, count):
         for _ in range(count):
             self.click("#call")
             self.click("button", "Skip")

@@ -1,5 +1,5 @@
 import ./night { Night }
-import ./samples { board_after, leader_goes_out, make_calls }
+import ./samples { board_after, leader_goes_out, record_calls }
 
 fn ranked(shown: [Row]) -> List<Country> {
   shown.sorted_by(row => row.place).map(row => row.country)
@@ -33,6 +33,6 @@ test "drawing level is enough to lead only for a country that would win the tie"
   expect points_to_lead(board, [], :jorvania) == 83 and points_to_lead(board, [], :fjorland) == 0
 
   // Galdova's 188 has 120 from them.
-  make_calls(edit board, 5, leader_goes_out)
+  record_calls(edit board, 5, leader_goes_out)
   expect points_to_lead(board, board.televotes, :elsinia) == 91
 }

@@ -6,20 +6,22 @@ import ./lineup { Edition }
 import ./market { Order }
 import ./night { Night, NightNumber }
 
-// In `juries` and `juries_called`, a call of the televote counts as one more jury.
-pub data Entry { juries: Int, country: Country, change: Int }
+// A round is a jury, or a call of the televote. Saves still say "juries", as they did before there
+// were calls.
+pub data Entry { rounds: Int, country: Country, change: Int }
+pub Entry is Json { rounds as "juries" }
 
 pub data Diary {
   number: NightNumber,
-  juries_called: Size,
+  rounds_called: Size,
   trades: List<Entry>,
   edition: Edition = :first,  // The first edition's saves didn't say.
 }
 
-pub Diary is Json
+pub Diary is Json { rounds_called as "juries_called" }
 
 fn Entry.new(trade: Trade) -> Entry {
-  Entry { juries: trade.rounds, country: trade.order.country, change: trade.order.change }
+  Entry { rounds: trade.rounds, country: trade.order.country, change: trade.order.change }
 }
 
 fn Entry.order(self) -> Order { Order { country: @country, change: @change } }
@@ -28,7 +30,7 @@ fn Entry.order(self) -> Order { Order { country: @country, change: @change } }
 pub fn Diary.new(secrets: Night, played: Game, is_speaking: Bool) -> Diary {
   Diary {
     number: secrets.number,
-    juries_called: played.board.rounds() + if is_speaking { 1 } else { 0 },
+    rounds_called: played.board.rounds() + if is_speaking { 1 } else { 0 },
     trades: played.trades.map(trade => Entry(trade)),
     edition: secrets.edition(),
   }
@@ -36,7 +38,7 @@ pub fn Diary.new(secrets: Night, played: Game, is_speaking: Bool) -> Diary {
 
 // Returns none if the diary tells of something that the rules don't allow.
 pub fn Diary.replay(self) -> Game? {
-  claim identical(result, retold(Night(@number, @edition), @trades, @juries_called))
+  claim identical(result, retold(Night(@number, @edition), @trades, @rounds_called))
 
   secrets = Night(@number, @edition)
   var played = try opening_game(secrets)
@@ -44,11 +46,11 @@ pub fn Diary.replay(self) -> Game? {
     invariant identical(some(played), after_entries(secrets, @trades[..at]))
 
     proof a_bad_entry_spoils_the_rest(secrets, @trades, at + 1)
-    played = try catch_up(played, secrets, entry.juries)
+    played = try catch_up(played, secrets, entry.rounds)
     played = try played.after_order(entry.order())
   }
 
-  catch_up(played, secrets, @juries_called)
+  catch_up(played, secrets, @rounds_called)
 }
 
 // This is optional only so that a proof can call it without knowing that it returns.
@@ -98,7 +100,7 @@ pub spec fn retold(secrets: Night, trades: [Entry], rounds: Int) -> Game? {
 spec fn after_entries(secrets: Night, trades: [Entry]) -> Game? {
   last = trades.last() else return opening_game(secrets)
   before = try after_entries(secrets, trades[..trades.size - 1])
-  (try caught_up(before, secrets, last.juries)).after_order(last.order())
+  (try caught_up(before, secrets, last.rounds)).after_order(last.order())
 }
 
 spec fn caught_up(played: Game, secrets: Night, rounds: Int) -> Game? {
@@ -143,7 +145,7 @@ pub proof fn retelling_is_faithful(secrets: Night, trades: [Entry], rounds: Int)
   }
 
   if trades.last() is some(last) {
-    retelling_is_faithful(secrets, trades[..trades.size - 1], last.juries)
+    retelling_is_faithful(secrets, trades[..trades.size - 1], last.rounds)
   }
 
   if after_entries(secrets, trades) is some(played) {

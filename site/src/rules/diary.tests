@@ -1,4 +1,4 @@
-fn fjorland(juries: Int, change: Int) -> Entry { Entry { juries, country: :fjorland, change } }
+fn fjorland(rounds: Int, change: Int) -> Entry { Entry { rounds, country: :fjorland, change } }
 
 test "a save from the first version still gives the same cash and tickets" {
   saved = json.decode<Diary>(
@@ -53,6 +53,6 @@ test "a diary is refused if its trades couldn't have been made" {
     [fjorland(0, Int.min_value())],
   ]
   for trades in impossible {
-    expect Diary { number: 7, juries_called: last_round, trades, edition }.replay() is none
+    expect Diary { number: 7, rounds_called: last_round, trades, edition }.replay() is none
   }
 }

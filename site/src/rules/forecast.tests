@@ -1,7 +1,7 @@
 import ./countries { Border }
 import ./lineup { Edition }
 import ./night { Night, NightNumber }
-import ./samples { board_after, even_board, make_calls, vote }
+import ./samples { board_after, even_board, record_calls, vote }
 
 test "songs that nobody can tell apart have about the same chance" {
   expect forecast(even_board(edition: each(Edition.second, Edition.third)))
@@ -77,7 +77,7 @@ fn play_out(take board: Scoreboard, surprises: [F64], edit rng: random.Rng) -> C
     left = televote.awards_left(rest.given())
     ending = rest.given()
       + unread.map(singer => left[unread.count(other => marks[Int(other)] > marks[Int(singer)])])
-    make_calls(edit rest, unread.size / 2, ending)
+    record_calls(edit rest, unread.size / 2, ending)
   }
 
   rest.winner() else panic("everyone has voted")
@@ -145,8 +145,8 @@ test "prices allow for the televote from the start, and then for the awards that
 
   // Galdova, fourth with the juries, needs one of the large awards.
   var small_left = board_after(7, 12), large_left = board_after(7, 12)
-  make_calls(edit small_left, 4, [120, 100, 90, 80, 70, 60, 0, 10])
-  make_calls(edit large_left, 4, [0, 10, 20, 30, 40, 50, 60, 70])
+  record_calls(edit small_left, 4, [120, 100, 90, 80, 70, 60, 0, 10])
+  record_calls(edit large_left, 4, [0, 10, 20, 30, 40, 50, 60, 70])
   expect forecast(small_left)[Int(Country.galdova)] == 0.0
   expect forecast(large_left)[Int(Country.galdova)] > 0.0
 }

@@ -215,7 +215,7 @@ fn hear_call(edit show: Show, call: Call, edit points: [Int; 12], books: Books) 
 }
 
 fn fresh_show(number: NightNumber, edition: Edition) -> Show {
-  Show.resumed(Diary { number, juries_called: 0, trades: [], edition }) else panic("it's allowed")
+  Show.resumed(Diary { number, rounds_called: 0, trades: [], edition }) else panic("it's allowed")
 }
 
 // Returns the night as it ended.

@@ -3,7 +3,7 @@ import ./ballots { Ballot }
 import ./countries { Country }
 import ./lineup { Edition, Lineup }
 import ./night { Night, NightNumber }
-import ./scoreboard { Scoreboard }
+import ./scoreboard { Scoreboard, calls_among, jury_count }
 import ./televote { Award, Call }
 
 // The press can't tell the songs apart, nobody has friends, and the juries go in order. Unless
@@ -29,8 +29,8 @@ pub fn vote(edit board: Scoreboard, juries: Int, favorites: [Country]) {
 pub fn board_after(number: NightNumber, rounds: Int, edition: Edition = :third) -> Scoreboard {
   played = Night(number, edition: edition)
   var board = copy played.opening
-  for ballot in played.ballots[..min(rounds, 12)] { board.record(ballot) }
-  make_calls(edit board, rounds - 12, played.televotes.map(award => award.points))
+  for ballot in played.ballots[..min(rounds, jury_count)] { board.record(ballot) }
+  record_calls(edit board, calls_among(rounds), played.televotes.map(award => award.points))
   board
 }
 
@@ -47,6 +47,6 @@ pub fn call_for(board: Scoreboard, ending: [Int]) -> Call {
   }
 }
 
-pub fn make_calls(edit board: Scoreboard, calls: Int, ending: [Int]) {
+pub fn record_calls(edit board: Scoreboard, calls: Int, ending: [Int]) {
   for _ in 0..calls { board.record_call(call_for(board, ending)) }
 }

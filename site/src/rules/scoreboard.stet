@@ -48,6 +48,14 @@ pub fn Scoreboard.is_final(self) -> Bool {
 // A round is one jury, or one call of the televote.
 pub fn Scoreboard.rounds(self) -> Size { @ballots.size + @televotes.size / 2 }
 
+pub const jury_count = Country.all.size
+
+// How many of a night's first rounds are calls.
+pub fn calls_among(rounds: Int) -> Int { max(0, rounds - jury_count) }
+
+// Calls and rounds are both counted from 1.
+pub fn round_of_call(call: Int) -> Int { jury_count + call }
+
 pub fn Scoreboard.record(edit self, ballot: Ballot) {
   require @next_jury() == ballot.jury
   claim @ballots == old @ballots + [ballot] and @televotes == old @televotes

@@ -1,5 +1,5 @@
 import ./samples {
-  board_after, call_for, ends_in_a_tie, even_board, leader_goes_out, make_calls, vote,
+  board_after, call_for, ends_in_a_tie, even_board, leader_goes_out, record_calls, vote,
 }
 
 test "points add up, and nobody has won until the last jury has voted" {
@@ -86,14 +86,14 @@ test "after the last jury, a country is out if someone must pass it, though it c
 
 test "a leader can be out, and the highest total wins" {
   var board = board_after(7, 12)
-  make_calls(edit board, 4, leader_goes_out)
+  record_calls(edit board, 4, leader_goes_out)
   expect board.leader() == :istrel and board.points(:istrel) == 132
   expect board.contenders() == [:aldmark, :elsinia, :fjorland, :galdova]
   expect board.viewer_points(:jorvania) == 0 and board.viewer_points(:galdova) is none
-  make_calls(edit board, 1, leader_goes_out)
+  record_calls(edit board, 1, leader_goes_out)
   expect board.leader() == :galdova and board.points(:galdova) == 188
   expect board.contenders() == [:elsinia, :fjorland] and board.winner() is none
-  make_calls(edit board, 1, leader_goes_out)
+  record_calls(edit board, 1, leader_goes_out)
   expect board.winner() == :elsinia and board.contenders() == [:elsinia]
   expect (board.points(:elsinia), board.jury_points(:elsinia)) == (198, 98)
   expect Country.all.sum(country => board.points(country)) == 1366
@@ -101,9 +101,9 @@ test "a leader can be out, and the highest total wins" {
 
 test "a tie goes to more televote points, before twelves" {
   var board = board_after(7, 12)
-  make_calls(edit board, 5, ends_in_a_tie)
+  record_calls(edit board, 5, ends_in_a_tie)
   expect board.contenders() == [:fjorland, :galdova]
-  make_calls(edit board, 1, ends_in_a_tie)
+  record_calls(edit board, 1, ends_in_a_tie)
   expect board.winner() == :galdova and board.standings()[1] == :elsinia
   expect board.points(:galdova) == 168 and board.points(:elsinia) == 168
   expect board.twelves(:elsinia) > board.twelves(:galdova)

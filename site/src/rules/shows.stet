@@ -71,7 +71,7 @@ pub fn Show.resumed(saved: Diary) -> Show? {
   }
 
   secrets = Night(saved.number, saved.edition)
-  proof diary.retelling_is_faithful(secrets, saved.trades, saved.juries_called)
+  proof diary.retelling_is_faithful(secrets, saved.trades, saved.rounds_called)
   Show { secrets, play: try saved.replay() }
 }
 

@@ -11,8 +11,8 @@ test "betting closes when a jury is called, and opens only when the game has hea
   expect show.trade([order]) and show.play.trades.map(trade => trade.rounds) == [1]
 }
 
-fn night_7(edition: lineup.Edition, juries_called: Size) -> Show {
-  Show.resumed(Diary { number: 7, juries_called, trades: [], edition }) else panic("it's allowed")
+fn night_7(edition: lineup.Edition, rounds_called: Size) -> Show {
+  Show.resumed(Diary { number: 7, rounds_called, trades: [], edition }) else panic("it's allowed")
 }
 
 test "there's no thirteenth jury" {

@@ -2,6 +2,7 @@
 import ../evening
 import ../rules/payoffs { Scale }
 import ../rules/review { Review }
+import ../rules/scoreboard { round_of_call }
 import ./flags { Cloth }
 import ./money
 
@@ -41,7 +42,7 @@ pub view CourseChart(summary: Review) {
         </g>
       }
       for call in 1..=evening.calls_heard {
-        <g class="call" transform="translate({x(12 + call) - 15},236)">
+        <g class="call" transform="translate({x(round_of_call(call)) - 15},236)">
           <title>"Call {call} of the televote"</title>
           <rect width="30" height="20" rx="10"/>
           <text x="15" y="10">"{call}"</text>

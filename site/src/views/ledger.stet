@@ -5,6 +5,7 @@ import ../evening
 import ../rules/countries { Country }
 import ../rules/game { Trade }
 import ../rules/review
+import ../rules/scoreboard { calls_among, jury_count }
 import ./money
 
 const usual_page_size = data_table.Query {}.page_size
@@ -42,7 +43,7 @@ pub view Ledger(winner: Country) {
     >
       view cell(entry, field) {
         match field {
-          "rounds" if entry.rounds > 12 => "12 + {(entry.rounds - 12).with_noun("call", "calls")}"
+          "rounds" => "{juries_and_calls(entry.rounds)}"
           "cash" => "{money.signed(entry.cash)}"
           "outcome" => <b class={money.tone(entry.outcome)}>{money.signed(entry.outcome)}</b>
           else => "{@table.cell_text(entry, field)}"
@@ -54,3 +55,10 @@ pub view Ledger(winner: Country) {
     }
   </section>
 }
+
+fn juries_and_calls(rounds: Int) -> Text {
+  calls = calls_among(rounds)
+  if calls == 0 { "{rounds}" } else { "{jury_count} + {calls.with_noun("call", "calls")}" }
+}
+
+expect [0, 12, 13, 17].map(juries_and_calls) == ["0", "12", "12 + 1 call", "12 + 5 calls"]
