@@ -1,10 +1,11 @@
 // These play night 7. Its first two juries give these points, from Aldmark to Lumeria:
 //   Elsinia  10  1  6  0  0  12  8  4  5  2  3   7
 //   Istrel    7  6  1  5  8  12  4  3  0  2  0  10
-import json
 import test_tabs { css, open_tab, wait }
-import ./playing { buy, hear_rounds, open_night, open_old_night, open_on_save, shown, start_night }
-import ./rules/diary { Diary, Entry }
+import ./playing {
+  buy, hear_rounds, open_night, open_on_save, open_second_edition, save_of, shown, start_night,
+  traded,
+}
 import ./rules/lineup { Edition }
 import ./views/atlas
 
@@ -115,7 +116,7 @@ test "the sound stays off after a reload" {
 }
 
 test "a row's line follows its price" {
-  tab = open_old_night(7)
+  tab = open_second_edition(7)
   hear_rounds(tab, 2)
 
   // Fjorland's price goes from 16.30 to 46.15, and then to 75.99 at the top of the box.
@@ -173,9 +174,9 @@ test "the stage asks for a first bet only until it's been placed" {
 test "in every edition, the stage's headline follows the trades until a jury is called" {
   set_time_limit(120s)
   changes = [5, -2, -3].first_items(each(0..=3))
-  trades = changes.map(change => Entry { rounds: 0, country: :fjorland, change })
+  trades = changes.map(change => traded(:fjorland, change))
   edition = Edition.all[each(0..Edition.all.size)]
-  tab = open_on_save(json.encode(Diary { number: 7, rounds_called: 0, trades, edition }))
+  tab = open_on_save(save_of(7, edition, trades: trades))
   expected = if trades.is_empty() { "Place your first bet" } else { "Over to the juries" }
   expect shown(tab, ".caption h2") == expected
   tab.click(css("#call"))

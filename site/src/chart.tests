@@ -1,5 +1,5 @@
 import test_tabs { BoundingBox, BrowserTab, css, wait }
-import ./playing { buy, hear_rounds, open_night, open_old_night, shown }
+import ./playing { buy, hear_rounds, open_night, open_second_edition, shown }
 
 with test_tabs
 
@@ -17,7 +17,7 @@ fn crossed_amounts(tab: BrowserTab) -> Int {
 
 test "the old bar's outline doesn't cross out a hedge's best case" {
   set_time_limit(120s)
-  tab = open_old_night(4242)
+  tab = open_second_edition(4242)
   buy(tab, "Kestria", 30)
   hear_rounds(tab, 7)
   tab.click("Hedge")

@@ -2,7 +2,7 @@
 // copies come to differ, and test/crash.py has a backup that the browser won't open.
 import json
 import test_tabs { BrowserTab, open_tab, role }
-import ./playing { backup_key, save_key, shown }
+import ./playing { backup_key, backup_of, save_key, save_of, shown }
 
 with test_tabs
 
@@ -11,11 +11,8 @@ const monday = "2026-01-05T00:00:00Z"
 const tuesday = "2026-01-06T00:00:00Z"
 const wednesday = "2026-01-07T00:00:00Z"
 
-// The page wouldn't write these spaces, so a test can tell whether it has written over them.
-const night_7 = `{"number": 7, "juries_called": 1, "trades": [], "edition": "fourth"}`
-const night_8 = `{"number": 8, "juries_called": 1, "trades": [], "edition": "fourth"}`
-
-fn tuesdays_backup(night: Str) -> Text { "\{\"night\": {night}, \"saved_at\": \"{tuesday}\"}" }
+const night_7 = save_of(7, :fourth, rounds: 1)
+const night_8 = save_of(8, :fourth, rounds: 1)
 
 // A tab can't be given a file until it has opened the page once.
 fn open_on_copies(in_slot: Str?, date: Str?, in_backup: Str?) -> BrowserTab {
@@ -49,7 +46,7 @@ test "the backup is opened and saved again if the slot is earlier, undated, dama
     ("nonsense", wednesday),
     (none, wednesday),
   )
-  tab = open_on_copies(in_slot, date, tuesdays_backup(night_8))
+  tab = open_on_copies(in_slot, date, backup_of(night_8, tuesday))
   expect shown(tab, "h1 small") == "Betting Night 8" and tab.count(role(:alert)) == 0
   expect_copies_agree(tab)
 }
@@ -57,9 +54,9 @@ test "the backup is opened and saved again if the slot is earlier, undated, dama
 test "the slot is opened, kept as it is and backed up, unless a sound backup is later" {
   set_time_limit(120s)
   (date, in_backup) = each<(Text?, Text?)>(
-    (wednesday, tuesdays_backup(night_8)),
-    (tuesday, tuesdays_backup(night_8)),
-    (monday, tuesdays_backup(`{"number":8,"juries_called":99,"trades":[]}`)),
+    (wednesday, backup_of(night_8, tuesday)),
+    (tuesday, backup_of(night_8, tuesday)),
+    (monday, backup_of(save_of(8, :fourth, rounds: 99), tuesday)),
     (monday, "nonsense"),
     (none, none),
   )
@@ -70,9 +67,9 @@ test "the slot is opened, kept as it is and backed up, unless a sound backup is 
 }
 
 test "nothing is written if the backup already has the slot's night" {
-  tab = open_on_copies(night_7, wednesday, tuesdays_backup(night_7))
+  tab = open_on_copies(night_7, wednesday, backup_of(night_7, tuesday))
   expect tab.stored(:local, save_key) == night_7 and tab.stored(:local, saved_at_key) == wednesday
-  expect backup_text(tab) == tuesdays_backup(night_7)
+  expect backup_text(tab) == backup_of(night_7, tuesday)
 }
 
 test "with no sound copy, a fresh night goes in both, with an alert if there was any copy" {

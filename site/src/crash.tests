@@ -2,7 +2,8 @@
 // kills a real one.
 import test_tabs { BrowserTab, css, open_blank_tab, open_tab, role, wait }
 import ./playing {
-  backup_key, buy, hear_rounds, open_after, open_night, open_on_save, save_key, shown, start_night,
+  backup_key, backup_of, buy, hear_rounds, open_night, open_on_save, open_third_edition, save_key,
+  shown, start_night,
 }
 
 with test_tabs
@@ -42,7 +43,7 @@ fn make(tab: BrowserTab, move: Move) {
 
 test "whatever was played, and however much of it a crash takes, the latest night comes back" {
   set_time_limit(120s)
-  tab = each(open_night(4242), open_after(7, 0), open_after(7, 12))
+  tab = each(open_night(4242), open_third_edition(7), open_third_edition(7, rounds: 12))
   var history: List<Map<Text, Text?>> = [Map(), local_texts(tab)]
   for move in [:buy, Move.all[each(0..Move.all.size)]] {
     make(tab, move)
@@ -86,6 +87,8 @@ test "a crash doesn't take back a call that has begun, or the end of the night" 
   expect shown(crash(reopened, on_disk), ".trading .figure") == "−♪83.78"
 }
 
+const far_future = "2099-01-01T00:00:00Z"
+
 const older_save = `{"number":7,"juries_called":3,`
   + `"trades":[{"juries":0,"country":"fjorland","change":20}],"edition":"fourth"}`
 
@@ -120,10 +123,7 @@ test "a backup that has fallen behind doesn't replace the later save, and catche
 test "a move is later than the one before, though the clock has been put back" {
   set_time_limit(120s)
   tab = open_night(4242)
-  tab.store_file(
-    backup_key,
-    (`{"saved_at":"2099-01-01T00:00:00Z","night":` + "{older_save}}").bytes,
-  )
+  tab.store_file(backup_key, backup_of(older_save, far_future).bytes)
   tab.reload()
   on_disk = local_texts(tab)
   hear_rounds(tab, 1)
@@ -149,11 +149,8 @@ test "if one copy of the night is damaged, the other takes its place" {
   tab = open_night(7)
   buy(tab, "Fjorland", 20)
   against_the_rules = `{"number":7,"juries_called":99,"trades":[]}`
-  damaged = each(
-    Text("nonsense"),
-    Text(against_the_rules),
-    `{"saved_at":"2099-01-01T00:00:00Z","night":` + "{against_the_rules}}",
-  )
+  damaged =
+    each(Text("nonsense"), Text(against_the_rules), backup_of(against_the_rules, far_future))
   each(tab.store(:local, save_key, damaged), tab.store_file(backup_key, damaged.bytes))
   tab.reload()
   expect shown(tab, "#cash") == "♪599.16" and tab.count(role(:alert)) == 0

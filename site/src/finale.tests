@@ -1,11 +1,10 @@
 // Night 7's juries end with Fjorland on 103 points and Elsinia on 98. trading.tests explains the
 // amounts, and televote.tests has its televote.
-import json
 import test_tabs { BrowserTab, css }
 import ./playing {
-  buy, hear_rounds, open_after, open_night, open_old_night, open_on_save, save_key, shown,
+  buy, hear_rounds, open_night, open_on_save, open_second_edition, open_third_edition, save_key,
+  save_of, shown, traded,
 }
-import ./rules/diary { Diary, Entry }
 
 with test_tabs
 
@@ -20,7 +19,7 @@ fn line(heights: [Int]) -> Text {
 
 test "selling half of the winner does worse than holding it" {
   set_time_limit(120s)
-  tab = open_old_night(7)
+  tab = open_second_edition(7)
   buy(tab, "Fjorland", 20)
   hear_rounds(tab, 2)
   tab.click("Sell")
@@ -38,9 +37,9 @@ test "selling half of the winner does worse than holding it" {
     "Sold 10 on Fjorland", "2", "+♪770.40", "−♪229.60",
   ]
 
-  traded = line([220, 145, 76, 62, 56, 53, 50, 57, 61, 54, 56, 79, 48])
+  trading = line([220, 145, 76, 62, 56, 53, 50, 57, 61, 54, 56, 79, 48])
   held = line([220, 145, 74, 47, 35, 29, 25, 37, 46, 31, 35, 81, 20])
-  expect tab.attribute(css("polyline.trading"), "points") == traded
+  expect tab.attribute(css("polyline.trading"), "points") == trading
   expect tab.attribute(css("polyline.holding"), "points") == held
   expect shown(tab, ".course text") == "+1,638 | 0"
 
@@ -50,7 +49,7 @@ test "selling half of the winner does worse than holding it" {
 
 test "switching to the winner beats a first bet that lost" {
   set_time_limit(120s)
-  tab = open_old_night(7)
+  tab = open_second_edition(7)
   buy(tab, "Elsinia", 5)
   buy(tab, "Fjorland", 20)
   finish(tab, 12)
@@ -66,7 +65,7 @@ fn amount(text: Str) -> Int {
 
 test "a hedge's trades add up to what it gave away, before and after a reload" {
   set_time_limit(120s)
-  tab = open_old_night(7)
+  tab = open_second_edition(7)
   buy(tab, "Fjorland", 20)
   hear_rounds(tab, 2)
   tab.click("Hedge")
@@ -113,7 +112,7 @@ test "a rumor that was wrong is exposed" {
 
 test "the winner's total is split, and the lines, trades and rumors cover the televote" {
   set_time_limit(120s)
-  tab = open_after(7, 12)
+  tab = open_third_edition(7, rounds: 12)
   buy(tab, "Elsinia", 5)
   hear_rounds(tab, 1)
   buy(tab, "Galdova", 20)
@@ -135,9 +134,9 @@ test "the winner's total is split, and the lines, trades and rumors cover the te
   ]
   expect shown(tab, ".figure") == "+♪103.04 | +♪321.73"
   expect shown(tab, ".call text") == "1 | 2 | 3 | 4 | 5 | 6"
-  traded = (tab.attribute(css("polyline.trading"), "points") else "").split(' ').list()
-  expect traded.size == 19
-  expect traded[11..].join(" ") == "436,204 470,206 503,192 536,206 570,212 603,220 636,216 670,145"
+  course = (tab.attribute(css("polyline.trading"), "points") else "").split(' ').list()
+  expect course.size == 19
+  expect course[11..].join(" ") == "436,204 470,206 503,192 536,206 570,212 603,220 636,216 670,145"
 }
 
 test "the results go by what was really paid, and the offer's saving is named" {
@@ -180,12 +179,12 @@ test "the saving leaves out what a sale gave back" {
 
 test "a tiebreak is named, and so is the juries' winner only if it's another country" {
   set_time_limit(120s)
-  tied = open_after(10, 18)
+  tied = open_third_edition(10, rounds: 18)
   expect tied.is_visible("Aldmark wins with 201 points")
   expect shown(tied, ".champion p")
     .contains("ahead of Kestria on a tiebreak, by 120 televote points to 100")
   tied.close()
-  expect shown(open_after(5, 18), ".sources").ends_with("from the viewers.")
+  expect shown(open_third_edition(5, rounds: 18), ".sources").ends_with("from the viewers.")
 }
 
 test "with 37 trades, a choice of 50 rows a page can be undone" {
@@ -201,8 +200,7 @@ test "with 37 trades, a choice of 50 rows a page can be undone" {
 }
 
 fn finished_night(trades: Int) -> Text {
-  entries = List.filled(trades, Entry { rounds: 0, country: :jorvania, change: 1 })
-  json.encode(Diary { number: 7, rounds_called: 18, trades: entries, edition: :fourth })
+  save_of(7, :fourth, rounds: 18, trades: List.filled(trades, traded(:jorvania, 1)))
 }
 
 test "the choice of rows a page is there just when there are over 25 trades, whatever is chosen" {

@@ -1,12 +1,12 @@
 // The amounts here are the owner's, for nights with no televote. Each first purchase is made before
 // any jury votes.
 import test_tabs { BrowserTab, css }
-import ./playing { buy, hear_rounds, open_old_night, shown }
+import ./playing { buy, hear_rounds, open_second_edition, shown }
 
 with test_tabs
 
 fn open_hedge(night: Int, country: Str, tickets: Int, juries: Int) -> BrowserTab {
-  tab = open_old_night(night)
+  tab = open_second_edition(night)
   buy(tab, country, tickets)
   hear_rounds(tab, juries)
   tab.click("Hedge")

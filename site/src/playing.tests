@@ -1,9 +1,38 @@
 // Steps that the page tests share.
+import json
 import test_tabs { BrowserTab, css, open_blank_tab, open_tab }
+import ./rules/countries { Country }
+import ./rules/diary { Diary, Entry }
+import ./rules/lineup { Edition }
+import ./rules/night { NightNumber }
 
 pub const save_key = "douze-points-night"
 pub const backup_key = "douze-points-backup"
 
+// An ordinary save. It's indented, which the page's own saves aren't, so that a test can tell when
+// the page has written over it, even with the same night.
+pub fn save_of(
+  number: NightNumber,
+  edition: Edition,
+  rounds: Size = 0,
+  trades: [Entry] = [],
+) -> Text {
+  json.pretty(json.encode(Diary { number, rounds_called: rounds, trades, edition }))
+}
+
+expect save_of(7, :fourth).has('\n')
+
+// A trade for a save, which was made once this many rounds had been heard.
+pub fn traded(country: Country, change: Int, rounds: Int = 0) -> Entry {
+  Entry { rounds, country, change }
+}
+
+// The text of a backup that holds this save.
+pub fn backup_of(save: Str, saved_at: Str) -> Text {
+  "\{\"night\": {save}, \"saved_at\": \"{saved_at}\"}"
+}
+
+// A fresh night in the latest edition, as a player would start it.
 pub fn open_night(number: Int) -> BrowserTab {
   tab = open_tab("/")
   tab.click("Let’s play")
@@ -19,16 +48,14 @@ pub fn open_on_save(text: Str) -> BrowserTab {
   tab
 }
 
-// A night that was begun before the televote was added, and has had no moves.
-pub fn open_old_night(number: Int) -> BrowserTab {
-  open_on_save(`{"edition":"second","trades":[],"juries_called":0,"number":` + "{number}}")
+// A night with no televote and no welcome offer, before its first move.
+pub fn open_second_edition(number: NightNumber) -> BrowserTab {
+  open_on_save(save_of(number, :second))
 }
 
-// A night with a televote and no trades, after this many juries and calls.
-pub fn open_after(number: Int, rounds: Int) -> BrowserTab {
-  open_on_save(
-    `{"edition":"third","trades":[],` + "\"number\":{number},\"juries_called\":{rounds}}"
-  )
+// A night with a televote but no welcome offer, after this many rounds with no trades.
+pub fn open_third_edition(number: NightNumber, rounds: Size = 0) -> BrowserTab {
+  open_on_save(save_of(number, :third, rounds: rounds))
 }
 
 pub fn start_night(tab: BrowserTab, number: Int) {

@@ -1,10 +1,9 @@
-import json
 import test_tabs { css, open_tab, role, wait }
 import ./playing {
-  buy, hear_rounds, open_night, open_old_night, open_on_save, save_key, shown, start_night,
+  buy, hear_rounds, open_night, open_on_save, open_second_edition, save_key, save_of, shown,
+  start_night, traded,
 }
 import ./rules/countries { Country }
-import ./rules/diary { Diary, Entry }
 import ./rules/lineup { Edition }
 
 with test_tabs
@@ -24,7 +23,7 @@ test "a reload brings back the night as it was" {
 
 test "a sale and a hedge each survive a reload, and so do the lines of prices" {
   set_time_limit(120s)
-  tab = open_old_night(7)
+  tab = open_second_edition(7)
   buy(tab, "Fjorland", 20)
   hear_rounds(tab, 2)
   tab.click("Sell")
@@ -54,7 +53,7 @@ test "a reload doesn't take back a jury that has begun to speak" {
 
 test "two tabs share one purse, and hear each jury once" {
   set_time_limit(120s)
-  first = open_old_night(7)
+  first = open_second_edition(7)
   second = open_tab("/")
   buy(first, "Fjorland", 20)
   buy(second, "Elsinia", 5)
@@ -68,7 +67,7 @@ test "two tabs share one purse, and hear each jury once" {
 
 test "a second tab can't bet at the old prices while the first hears a jury" {
   set_time_limit(120s)
-  first = open_old_night(7)
+  first = open_second_edition(7)
   second = open_tab("/")
   first.click(css("#call"))
   wait(1s)
@@ -84,7 +83,7 @@ test "a second tab can't bet at the old prices while the first hears a jury" {
 test "a tab that slept through two juries can't bet at the old prices, or erase a bet" {
   tab = open_night(7)
   tab.type("Country", "Fjorland")
-  later = `{"number":7,"juries_called":2,"trades":[{"juries":0,"country":"elsinia","change":5}]}`
+  later = save_of(7, :first, rounds: 2, trades: [traded(:elsinia, 5)])
   tab.store(:local, save_key, later, is_heard: false)
   tab.click(css("#deal"))
   expect shown(tab, "#cash, .progress") == "♪976.77 | 2 of 12 juries"
@@ -95,11 +94,11 @@ test "no move in a tab that slept overwrites what was saved meanwhile" {
   set_time_limit(120s)
   tab = open_night(7)
   buy(tab, "Fjorland", 20)
-  bet = `{"juries":0,"country":"fjorland","change":20}`
+  bet = traded(:fjorland, 20)
   later = each(
-    `{"number":7,"juries_called":0,"trades":[` + "{bet},{bet}]}",
-    `{"number":7,"juries_called":1,"trades":[` + "{bet}]}",
-    `{"number":8,"juries_called":0,"trades":[` + "{bet}]}",
+    save_of(7, :first, trades: [bet, bet]),
+    save_of(7, :first, rounds: 1, trades: [bet]),
+    save_of(8, :first, trades: [bet]),
   )
   (rounds, opener, move) = each(
     (0, "Sell", css("#deal")),
@@ -134,7 +133,7 @@ test "with no room to save, the night goes on and the player is told" {
 test "a tab catches up as soon as it's looked at" {
   tab = open_night(7)
   tab.hide()
-  tab.store(:local, save_key, `{"number":7,"juries_called":2,"trades":[]}`, is_heard: false)
+  tab.store(:local, save_key, save_of(7, :first, rounds: 2), is_heard: false)
   tab.show()
   expect tab.is_visible("2 of 12 juries")
 }
@@ -161,8 +160,9 @@ test "a night from the first edition is played to its end at that edition's pric
   tab = open_night(7)
 
   // Today these tickets would cost far more than the stake.
-  bet = `{"juries":11,"country":"drumlia","change":400}`
-  tab.store(:local, save_key, `{"number":54,"juries_called":11,"trades":[` + "{bet}]}")
+  old_save =
+    `{"number":54,"juries_called":11,"trades":[{"juries":11,"country":"drumlia","change":400}]}`
+  tab.store(:local, save_key, old_save)
   tab.reload()
   expect shown(tab, "#cash, .held") == "♪468.47 | 400 tickets"
   hear_rounds(tab, 1)
@@ -203,10 +203,8 @@ test "a night saved before the televote finishes without one, and a fresh night 
 test "a saved hedge comes back with the trades that it made, though there's a better one" {
   set_time_limit(120s)
   tab = open_night(7)
-  bet = `{"juries":0,"country":"fjorland","change":48}`
-  hedge = `{"juries":7,"country":"fjorland","change":-48}`
-  opening = `{"number":7,"juries_called":7,"edition":"second","trades":[`
-  tab.store(:local, save_key, "{opening}{bet},{hedge}]}", is_heard: false)
+  trades = [traded(:fjorland, 48), traded(:fjorland, -48, rounds: 7)]
+  tab.store(:local, save_key, save_of(7, :second, rounds: 7, trades: trades), is_heard: false)
   tab.reload()
   expect shown(tab, ".purse dd, .held") == "♪4,431.32 | +♪3,431.32 | +♪3,431.32"
 }
@@ -293,10 +291,9 @@ test "the slip names the largest holding in the race, and of equals the highest 
 
   // On night 4242, Corvenna is the first to go out.
   bets = each([Country.corvenna, :corvenna, :jorvania], [Country.aldmark, :drumlia, :jorvania])
-  trades = bets.map(country => Entry { rounds: 0, country, change: 1 })
+  trades = bets.map(country => traded(country, 1))
   (edition, rounds) = each((Edition.second, 12), (Edition.third, 18))
-  saved = Diary { number: 4242, rounds_called: each(0..rounds), trades, edition }
-  tab = open_on_save(json.encode(saved))
+  tab = open_on_save(save_of(4242, edition, rounds: each(0..rounds), trades: trades))
   in_the_race = Country.all.filter(country => shown(tab, "#row-{country.name} .price") != "out")
   expected = in_the_race.min_by(country => {
     place = shown(tab, "#row-{country.name} .place").to_int() else panic("a place is a number")
@@ -307,7 +304,7 @@ test "the slip names the largest holding in the race, and of equals the highest 
 }
 
 test "a jury, or another tab's move, leaves the country on the slip" {
-  tab = open_on_save(`{"number":4242,"juries_called":6,"trades":[]}`)
+  tab = open_on_save(save_of(4242, :first, rounds: 6))
   tab.type("Country", "Istrel")
   hear_rounds(tab, 1)
   buy(open_tab("/"), "Drumlia", 5)

@@ -3,7 +3,7 @@
 //   Juries    20   28   32   41   43   60   62   62   68   79   98  103
 //   Viewers   10   40    0   70   30   80   50   60  120   20  100   90
 import test_tabs { BrowserTab, css, open_tab, wait }
-import ./playing { buy, hear_rounds, open_after, open_night, save_key, shown }
+import ./playing { buy, hear_rounds, open_night, open_third_edition, save_key, shown }
 
 with test_tabs
 
@@ -16,7 +16,7 @@ fn points(tab: BrowserTab) -> List<Int> {
 
 test "the last jury leaves the race open, and brings the fifth rumor" {
   set_time_limit(120s)
-  tab = open_after(7, 11)
+  tab = open_third_edition(7, rounds: 11)
   tab.click(css("#call"))
   wait(5s)
   expect tab.count(css("q")) == 4 and tab.count(css(".prospects")) == 0
@@ -36,7 +36,7 @@ test "the last jury leaves the race open, and brings the fifth rumor" {
 
 test "six calls read the countries in pairs, from the bottom to the top" {
   set_time_limit(120s)
-  tab = open_after(7, 12)
+  tab = open_third_edition(7, rounds: 12)
   var read = List<Text>()
   for calls in 0..6 {
     expect shown(tab, ".progress") == "{calls} of 6 calls"
@@ -75,7 +75,7 @@ test "a call is ticked off in the row of flags, and saved as one more round" {
 
 test "a call pauses before each award, and the market waits until it has finished" {
   set_time_limit(120s)
-  tab = open_after(7, 13)
+  tab = open_third_edition(7, rounds: 13)
   buy(tab, "Drumlia", 5)
   before = shown(tab, market)
   tab.click("Make the next call")
@@ -99,7 +99,7 @@ test "a call pauses before each award, and the market waits until it has finishe
 
 test "the last call has the longest pauses" {
   set_time_limit(120s)
-  tab = open_after(7, 17)
+  tab = open_third_edition(7, rounds: 17)
   expect shown(tab, ".next") == "Next: Elsinia, which needs 91 points to lead. Then Fjorland."
   tab.click("Make the last call")
   wait(5500ms)
@@ -112,7 +112,7 @@ test "the last call has the longest pauses" {
 
 test "a leader that's out is explained, and the chart, the slip and the hedge leave it out" {
   set_time_limit(120s)
-  tab = open_after(7, 16)
+  tab = open_third_edition(7, rounds: 16)
   buy(tab, "Elsinia", 6)
   buy(tab, "Galdova", 20)
   expect shown(tab, ".doomed").starts_with("Corvenna leads, but is out.")
@@ -136,7 +136,7 @@ test "a leader that's out is explained, and the chart, the slip and the hedge le
 
 test "a reload doesn't take back a call that has begun" {
   set_time_limit(120s)
-  tab = open_after(4242, 12)
+  tab = open_third_edition(4242, rounds: 12)
   buy(tab, "Drumlia", 5)
   tab.click("Start the televote")
   wait(3s)
@@ -151,7 +151,7 @@ test "a reload doesn't take back a call that has begun" {
   expect shown(tab, ".envelope b") == "Halcyra | Fjorland"
 
   tab.close()
-  patient = open_after(4242, 12)
+  patient = open_third_edition(4242, rounds: 12)
   buy(patient, "Drumlia", 5)
   hear_rounds(patient, 1)
   expect shown(patient, market) == reloaded
@@ -159,7 +159,7 @@ test "a reload doesn't take back a call that has begun" {
 
 test "a second tab can't bet at the old prices during a call, or make it twice" {
   set_time_limit(120s)
-  first = open_after(7, 16)
+  first = open_third_edition(7, rounds: 16)
   second = open_tab("/")
   first.click(css("#call"))
   wait(3s)
@@ -173,7 +173,7 @@ test "a second tab can't bet at the old prices during a call, or make it twice" 
 
 test "the televote has room at every width" {
   set_time_limit(120s)
-  tab = open_after(7, 16)
+  tab = open_third_edition(7, rounds: 16)
   buy(tab, "Fjorland", 10)
   hear_rounds(tab, 1)
   wait(2s)
@@ -189,7 +189,7 @@ test "the televote has room at every width" {
 
 test "on a phone, a call brings the stage into view" {
   set_time_limit(120s)
-  tab = open_after(7, each(12, 17))
+  tab = open_third_edition(7, rounds: each(12, 17))
   tab.resize(390, 700)
   each(tab.click(css("#row-jorvania button")), tab.focus("Rules"))
   tab.click(css("#call"))
@@ -201,7 +201,7 @@ test "on a phone, a call brings the stage into view" {
 
 test "the Rules fit a small phone, from their heading to their button" {
   set_time_limit(120s)
-  tab = each(open_after(7, 0), open_night(7))
+  tab = each(open_third_edition(7), open_night(7))
   tab.resize(360, 640)
   tab.click("Rules")
   wait(1s)
@@ -210,5 +210,5 @@ test "the Rules fit a small phone, from their heading to their button" {
 
 test "clicking and typing at random in the televote breaks nothing" {
   set_time_limit(120s)
-  open_after(7, 15).run_random_steps(60)
+  open_third_edition(7, rounds: 15).run_random_steps(60)
 }

@@ -2,13 +2,13 @@
 // 7's forecasts. With no televote, those give Fjorland 165 chances in 1,012 at first, then 467, and
 // then 769.
 import test_tabs { BrowserTab, css }
-import ./playing { buy, hear_rounds, open_night, open_old_night, shown }
+import ./playing { buy, hear_rounds, open_night, open_second_edition, shown }
 import ./rules/countries { Country }
 
 with test_tabs
 
 test "a purchase costs what its button said, and moves the prices" {
-  tab = open_old_night(7)
+  tab = open_second_edition(7)
   expect shown(tab, "#row-fjorland .price, #row-kestria .price") == "♪16.30 | ♪13.83"
   tab.click(css("#row-fjorland button"))
   tab.type("Tickets", "20")
@@ -23,7 +23,7 @@ test "a purchase costs what its button said, and moves the prices" {
 }
 
 test "selling straight back loses the two fees" {
-  tab = open_old_night(7)
+  tab = open_second_edition(7)
   buy(tab, "Fjorland", 20)
   tab.click("Sell")
   tab.click("Sell 20 for ♪347.52")
@@ -31,7 +31,7 @@ test "selling straight back loses the two fees" {
 }
 
 test "selling half after good news leaves a sure profit" {
-  tab = open_old_night(7)
+  tab = open_second_edition(7)
   buy(tab, "Fjorland", 20)
   hear_rounds(tab, 2)
   expect not tab.is_visible("Sure profit")
@@ -42,7 +42,7 @@ test "selling half after good news leaves a sure profit" {
 }
 
 test "the map, the presets and the slider fill in the slip" {
-  tab = open_old_night(7)
+  tab = open_second_edition(7)
   tab.click(css("#land-fjorland"))
   expect shown(tab, ".friends") == "♥ Still to vote: Aldmark"
   tab.click("♪100")
@@ -54,7 +54,7 @@ test "the map, the presets and the slider fill in the slip" {
 }
 
 test "a slip that can't be taken says why, and Enter doesn't send it" {
-  tab = open_old_night(7)
+  tab = open_second_edition(7)
   tab.type("Country", "Fjorland")
   for typed in ["0", "-3", "2.5", "abc", "49", "9999999"] {
     tab.type("Tickets", typed)
@@ -96,7 +96,7 @@ fn has_style(tab: BrowserTab, selector: Str, parts: [Str]) -> Bool {
 }
 
 test "the chart previews a trade, and then shows the result under every winner" {
-  tab = open_old_night(7)
+  tab = open_second_edition(7)
   buy(tab, "Fjorland", 20)
   tab.type("Country", "Elsinia")
   tab.type("Tickets", "5")
@@ -114,7 +114,7 @@ test "the chart previews a trade, and then shows the result under every winner" 
 }
 
 test "a country that can't catch the leader loses its price and its bar" {
-  tab = open_old_night(7)
+  tab = open_second_edition(7)
   buy(tab, "Jorvania", 20)
 
   // Fjorland then has 68 points, and Jorvania has 6 with five juries to go.
@@ -126,7 +126,7 @@ test "a country that can't catch the leader loses its price and its bar" {
 
 test "a hedge locks in the profit that it names, once, and later juries can't take it away" {
   set_time_limit(120s)
-  tab = open_old_night(7)
+  tab = open_second_edition(7)
   tab.click("Hedge")
   expect shown(tab, ".terms").ends_with("nothing to hedge.") and tab.is_disabled(css("#deal"))
   buy(tab, "Fjorland", 20)
@@ -145,7 +145,7 @@ test "a hedge locks in the profit that it names, once, and later juries can't ta
 }
 
 test "the slip warns when the fee makes a ticket cost more than it could pay" {
-  tab = open_old_night(7)
+  tab = open_second_edition(7)
   buy(tab, "Fjorland", 20)
   hear_rounds(tab, 6)
   tab.type("Tickets", "1")
@@ -154,7 +154,7 @@ test "the slip warns when the fee makes a ticket cost more than it could pay" {
 
 test "a country that could only tie, and would lose the tiebreak, is out" {
   set_time_limit(120s)
-  tab = open_old_night(11)
+  tab = open_second_edition(11)
   buy(tab, "Istrel", 20)
 
   // Istrel then has 91 points and three twelves, and Brisavia has 79 and one.

@@ -1,7 +1,8 @@
 // The welcome offer, as the page shows it. rules/offer.tests explains night 7's amounts.
 import test_tabs { BrowserTab, css, open_tab }
 import ./playing {
-  buy, hear_rounds, open_after, open_night, open_on_save, save_key, shown, start_night,
+  buy, hear_rounds, open_night, open_on_save, open_third_edition, save_key, save_of, shown,
+  start_night, traded,
 }
 
 with test_tabs
@@ -115,11 +116,10 @@ test "a tab that slept through the offer's end neither takes it nor charges more
   set_time_limit(120s)
   tab = open_night(7)
   expect slip_for(tab, "Elsinia", 20).starts_with(offer)
-  (moves, cash) = each(
-    (`"juries_called":0,"trades":[{"juries":0,"country":"fjorland","change":20}]}`, "♪599.16"),
-    (`"juries_called":1,"trades":[]}`, "♪1,000.00"),
+  (later, cash) = each(
+    (save_of(7, :fourth, trades: [traded(:fjorland, 20)]), "♪599.16"),
+    (save_of(7, :fourth, rounds: 1), "♪1,000.00"),
   )
-  later = `{"number":7,"edition":"fourth",` + moves
   tab.store(:local, save_key, later, is_heard: false)
   tab.click(css("#deal"))
   expect shown(tab, ".offer, #cash") == cash and tab.stored(:local, save_key) == later
@@ -127,9 +127,9 @@ test "a tab that slept through the offer's end neither takes it nor charges more
 
 test "a night saved before the offer finishes without it, and keeps its televote" {
   set_time_limit(120s)
-  bet = each(`{"juries":0,"country":"fjorland","change":20}`, "")
-  tab = open_on_save(`{"number":7,"juries_called":0,"trades":[` + bet + `],"edition":"third"}`)
-  if bet.is_empty() {
+  bets = [traded(:fjorland, 20)].first_items(each(1, 0))
+  tab = open_on_save(save_of(7, :third, trades: bets))
+  if bets.is_empty() {
     expect slip_for(tab, "Fjorland", 20) == "Buy 20 for ♪445.37"
     tab.click(css("#deal"))
     tab.reload()
@@ -156,7 +156,7 @@ test "the offer and its longest costs fit the slip at every width" {
 
 test "the Rules give the offer, unless the night began before it" {
   set_time_limit(120s)
-  tab = open_after(7, 0)
+  tab = open_third_edition(7)
   for has_offer in [false, true] {
     tab.click("Rules")
     tab.click(css("summary"))
