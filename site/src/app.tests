@@ -3,8 +3,8 @@
 //   Istrel    7  6  1  5  8  12  4  3  0  2  0  10
 import test_tabs { css, open_tab, wait }
 import ./playing {
-  buy, hear_rounds, open_night, open_on_save, open_second_edition, save_of, shown, start_night,
-  traded,
+  buy, cramped_parts, hear_rounds, open_night, open_on_save, open_second_edition, save_of, shown,
+  start_night, traded,
 }
 import ./rules/lineup { Edition }
 import ./views/atlas
@@ -140,13 +140,9 @@ test "names, holdings, prices and the order of juries have room at every width" 
   hear_rounds(tab, 2)
   buy(tab, "Drumlia", 100)  // It has five stars, which leave the least room.
   wait(2s)
-  for width in [320, 340, 360, 379, 380, 459, 460, 819, 820, 1179, 1180, 1600] {
-    tab.resize(width, 700)
-    cramped = ["html", ".entry", ".name", ".quote", ".roll", ".purse dd"].filter(
-      part => tab.overflows_horizontally(css(part))
-    )
-    expect "{width}: {cramped.join(" ")}" == "{width}: "
-  }
+  widths = [320, 340, 360, 379, 380, 459, 460, 819, 820, 1179, 1180, 1600]
+  parts = ["html", ".entry", ".name", ".quote", ".roll", ".purse dd"]
+  expect cramped_parts(tab, widths, parts) == []
 }
 
 test "clicking and typing at random breaks nothing" {

@@ -2,13 +2,11 @@
 // kills a real one.
 import test_tabs { BrowserTab, css, open_blank_tab, open_tab, role, wait }
 import ./playing {
-  backup_key, backup_of, buy, hear_rounds, open_night, open_on_save, open_third_edition, save_key,
-  shown, start_night,
+  backup_key, backup_of, buy, figures, hear_rounds, open_night, open_on_save, open_third_edition,
+  save_key, shown, start_night,
 }
 
 with test_tabs
-
-const figures = "h1 small, .purse dd, .points, .quote, .held, .progress, .offer"
 
 fn local_texts(tab: BrowserTab) -> Map<Text, Text?> {
   Map.of(tab.stored_keys(:local), key => (key, tab.stored(:local, key)))

@@ -1,5 +1,5 @@
-// The amounts here are the owner's, for nights with no televote. Each first purchase is made before
-// any jury votes.
+// These hedges are made on nights with no televote, after one purchase before any jury. Their
+// amounts are fixed examples of README.md's rule, which rules/model.tests tries on any night.
 import test_tabs { BrowserTab, css }
 import ./playing { buy, hear_rounds, open_second_edition, shown }
 

@@ -9,6 +9,9 @@ import ./rules/night { NightNumber }
 pub const save_key = "douze-points-night"
 pub const backup_key = "douze-points-backup"
 
+// All the figures by which two views of a night can be compared.
+pub const figures = "h1 small, .purse dd, .points, .quote, .held, .result, .progress, .offer"
+
 // An ordinary save. It's indented, which the page's own saves aren't, so that a test can tell when
 // the page has written over it, even with the same night.
 pub fn save_of(
@@ -74,6 +77,19 @@ pub fn hear_rounds(tab: BrowserTab, count: Int) {
 
 // The texts of all that a selector matches, with a bar between them.
 pub fn shown(tab: BrowserTab, selector: Str) -> Text { tab.texts(css(selector)).join(" | ") }
+
+// Tries the window at each width, and names the parts that are too narrow there for what they hold.
+pub fn cramped_parts(tab: BrowserTab, widths: [Int], parts: [Str]) -> List<Text> {
+  var cramped = List<Text>()
+  for width in widths {
+    tab.resize(width, 700)
+    for part in parts {
+      if tab.overflows_horizontally(css(part)) { cramped.push("{part} at {width}") }
+    }
+  }
+
+  cramped
+}
 
 pub fn buy(tab: BrowserTab, country: Str, count: Int) {
   tab.click("Buy")

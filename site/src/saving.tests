@@ -1,14 +1,13 @@
 import test_tabs { css, open_tab, role, wait }
 import ./playing {
-  buy, hear_rounds, open_night, open_on_save, open_second_edition, save_key, save_of, shown,
-  start_night, traded,
+  buy, figures, hear_rounds, open_night, open_on_save, open_second_edition, save_key, save_of,
+  shown, start_night, traded,
 }
 import ./rules/countries { Country }
 import ./rules/lineup { Edition }
 
 with test_tabs
 
-const figures = "h1 small, .purse dd, .points, .quote, .held, .result, .progress"
 const lost_save = "Your saved night couldn’t be loaded, so a new one has begun."
 
 test "a reload brings back the night as it was" {

@@ -3,7 +3,9 @@
 //   Juries    20   28   32   41   43   60   62   62   68   79   98  103
 //   Viewers   10   40    0   70   30   80   50   60  120   20  100   90
 import test_tabs { BrowserTab, css, open_tab, wait }
-import ./playing { buy, hear_rounds, open_night, open_third_edition, save_key, shown }
+import ./playing {
+  buy, cramped_parts, hear_rounds, open_night, open_third_edition, save_key, shown,
+}
 
 with test_tabs
 
@@ -177,14 +179,12 @@ test "the televote has room at every width" {
   buy(tab, "Fjorland", 10)
   hear_rounds(tab, 1)
   wait(2s)
-  for width in [320, 379, 380, 459, 460, 819, 820, 1179, 1180, 1600] {
-    tab.resize(width, 700)
-    cramped = [
-      "html", ".entry", ".name", ".award", ".board header", ".envelope", ".prospects li", ".rumor",
-      ".stage footer",
-    ].filter(part => tab.overflows_horizontally(css(part)))
-    expect "{width}: {cramped.join(" ")}" == "{width}: "
-  }
+  widths = [320, 379, 380, 459, 460, 819, 820, 1179, 1180, 1600]
+  parts = [
+    "html", ".entry", ".name", ".award", ".board header", ".envelope", ".prospects li", ".rumor",
+    ".stage footer",
+  ]
+  expect cramped_parts(tab, widths, parts) == []
 }
 
 test "on a phone, a call brings the stage into view" {

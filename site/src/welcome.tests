@@ -1,8 +1,8 @@
 // The welcome offer, as the page shows it. rules/offer.tests explains night 7's amounts.
 import test_tabs { BrowserTab, css, open_tab }
 import ./playing {
-  buy, hear_rounds, open_night, open_on_save, open_third_edition, save_key, save_of, shown,
-  start_night, traded,
+  buy, cramped_parts, hear_rounds, open_night, open_on_save, open_third_edition, save_key, save_of,
+  shown, start_night, traded,
 }
 
 with test_tabs
@@ -146,10 +146,7 @@ test "the offer and its longest costs fit the slip at every width" {
   tab.type("Country", "Jorvania")
   tab.click("All in")
   for width in [320, 360, 390, 819, 820, 1180, 1600] {
-    tab.resize(width, 700)
-    cramped =
-      ["html", ".slip", ".offer", "#deal"].filter(part => tab.overflows_horizontally(css(part)))
-    expect "{width}: {cramped.join(" ")}" == "{width}: "
+    expect cramped_parts(tab, [width], ["html", ".slip", ".offer", "#deal"]) == []
     expect tab.bounding_box(css("#deal")).height < 40.0
   }
 }

@@ -12,7 +12,7 @@ import ./lineup { Edition }
 import ./night { NightNumber }
 import ./payoffs
 import ./review { Review }
-import ./samples { board_after }
+import ./samples { board_after, show_after }
 import ./scoreboard { Scoreboard }
 import ./shows { Show }
 import ./televote { Call }
@@ -214,14 +214,10 @@ fn hear_call(edit show: Show, call: Call, edit points: [Int; 12], books: Books) 
   show.finish_reading()
 }
 
-fn fresh_show(number: NightNumber, edition: Edition) -> Show {
-  Show.resumed(Diary { number, rounds_called: 0, trades: [], edition }) else panic("it's allowed")
-}
-
 // Returns the night as it ended.
 fn play_beside_the_model(number: NightNumber, edition: Edition, moves: [(Turn, Move)]) -> Show {
   last = if edition == :second { 12 } else { 18 }
-  var show = fresh_show(number, edition)
+  var show = show_after(number, 0, edition)
   var board = copy show.secrets.opening, points = [0; 12]
   var books = Books { chances: forecast.forecast(board), is_early: edition == :fourth }
   var idle = copy books  // This player stops after the first bet.
@@ -289,7 +285,7 @@ test "any trading before the first jury agrees with the model" (
   moves: [Move; 6],
 ) {
   set_time_limit(120s)
-  var show = fresh_show(number, :fourth)
+  var show = show_after(number, 0, :fourth)
   var books = Books { chances: show.play.chances, is_early: true }
   make_move(edit show, edit books, :buy(bet.0, bet.1), true)
   for move in moves {
@@ -329,7 +325,7 @@ test "a bold player's hedge is the model's" (
   percent: Percent,
 ) {
   set_time_limit(120s)
-  var show = fresh_show(number, :third)
+  var show = show_after(number, 0, :third)
   for (country, share) in side_bets { _ = show.trade(orders_for(:buy(country, share / 10), show)) }
 
   // The rest of the cash goes on the country that will be leading, so that a hedge has to sell.

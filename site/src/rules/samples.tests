@@ -1,9 +1,11 @@
 // Simple contests for the other tests to use.
 import ./ballots { Ballot }
 import ./countries { Country }
+import ./diary { Diary }
 import ./lineup { Edition, Lineup }
 import ./night { Night, NightNumber }
 import ./scoreboard { Scoreboard, calls_among, jury_count }
+import ./shows { Show }
 import ./televote { Award, Call }
 
 // The press can't tell the songs apart, nobody has friends, and the juries go in order. Unless
@@ -34,7 +36,14 @@ pub fn board_after(number: NightNumber, rounds: Int, edition: Edition = :third) 
   board
 }
 
-// The ticket's two televotes for night 7, from the bottom of the juries' standings to the top.
+// A night in progress, after this many rounds with no trades.
+pub fn show_after(number: NightNumber, rounds: Size, edition: Edition) -> Show {
+  saved = Diary { number, rounds_called: rounds, trades: [], edition }
+  Show.resumed(saved) else panic("the night has that many rounds")
+}
+
+// Two made-up televotes for night 7, from the bottom of the juries' standings to the top. In the
+// first, Galdova leads before the last call but can't win. In the second, it ties with Elsinia.
 pub const leader_goes_out = [0, 10, 20, 30, 40, 50, 60, 70, 120, 90, 100, 80]
 pub const ends_in_a_tie = [120, 90, 80, 0, 10, 20, 30, 40, 100, 50, 70, 60]
 

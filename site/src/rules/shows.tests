@@ -1,3 +1,5 @@
+import ./samples { show_after }
+
 test "betting closes when a jury is called, and opens only when the game has heard it" {
   var show = Show(7)
   order = Order { country: :fjorland, change: 5 }
@@ -11,12 +13,8 @@ test "betting closes when a jury is called, and opens only when the game has hea
   expect show.trade([order]) and show.play.trades.map(trade => trade.rounds) == [1]
 }
 
-fn night_7(edition: lineup.Edition, rounds_called: Size) -> Show {
-  Show.resumed(Diary { number: 7, rounds_called, trades: [], edition }) else panic("it's allowed")
-}
-
 test "there's no thirteenth jury" {
-  var show = night_7(:second, 0)
+  var show = show_after(7, 0, :second)
   for _ in 0..12 {
     expect show.call_next()
     show.finish_reading()
@@ -27,7 +25,7 @@ test "there's no thirteenth jury" {
 
 test "betting closes for each of the six calls, whose awards are read one at a time" {
   set_time_limit(120s)
-  var show = night_7(:third, 12)
+  var show = show_after(7, 12, :third)
   for calls in 0..6 {
     order = Order { country: show.play.board.contenders()[0], change: 1 }
     expect show.trade([order]) and show.call_next() and not show.call_next()
