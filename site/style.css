@@ -52,21 +52,6 @@ body {
 :where(.panel) :where(h2, p, dl), .purse, .rumor { margin: 0; }
 :where(.panel) h2 { font-size: 12px; font-weight: 700; letter-spacing: 0.1em; text-transform: uppercase; }
 
-.slip [role="tab"] { flex: 1; justify-content: center; }
-.slip [role="tabpanel"] { display: grid; flex: 1; margin: 0; padding: 4px 0 0; }
-.slip form { display: flex; flex-direction: column; align-items: stretch; justify-content: space-between; gap: 8px; max-width: none; }
-.payout { --flag-width: 120px; display: grid; justify-items: center; gap: 10px; margin: auto; text-align: center; animation: pop 0.5s; }
-.payout h3 { color: var(--gold); font-size: 26px; }
-.offer { padding: 2px 8px; border-radius: 6px; background: var(--raised); font-size: 12px; text-align: center; }
-.offer b { color: var(--gold); }
-.presets { display: flex; gap: 6px; }
-.presets button { flex: 1; }
-.terms { min-height: 2lh; color: var(--muted-foreground); font-size: 13px; }
-.terms b { color: var(--foreground); }
-.deal { width: 100%; border: 0; background: var(--gold); color: var(--ink); font-weight: 700; }
-.deal .usual { color: inherit; font-size: 12px; font-weight: 400; }
-.deal:disabled { background: var(--border); color: var(--foreground); }
-
 .rumor { display: flex; align-items: center; justify-content: start; gap: 10px; padding: 8px 12px; border: 1px solid #67307c; border-radius: 14px 14px 14px 3px; background: #33164f; font-size: 13px; line-height: 1.25; text-align: start; white-space: normal; }
 
 .ledger { --background: var(--card); }
@@ -82,41 +67,10 @@ body {
 }
 
 @media (width < 820px) {
-  :root { scroll-padding-block: 72px; }
-  .arena { padding: 8px 8px 72px; }
+  /* The purse stays at the top of the screen, and the jury's button at the bottom. Each gets this much room. */
+  :root { --bar-room: 72px; scroll-padding-block: var(--bar-room); }
+  .arena { padding: 8px 8px var(--bar-room); }
   .floor { grid-template: "rumors" "stage" "board" "slip" "payoffs" / minmax(0, 1fr); }
-
-  /* Scrolling to the slip brings as much of the chart below it as the screen has room for. */
-  .slip { scroll-margin-block: 8px max(100px, 100dvh - 490px); }
-}
-
-/* On a phone held sideways the slip is wide and low, so that it fits between the purse and the jury's button. */
-@media (568px <= width < 900px) and (height < 560px), (width >= 900px) and (height < 440px) {
-  :root { scroll-padding-block: 56px 66px; }
-  .slip:has(form) { flex-flow: row wrap; align-items: center; gap: 0 12px; padding-block: 0 4px; scroll-margin-block: 0; }
-  .slip [role="tablist"] { flex: 1; }
-  .slip [role="tabpanel"] { flex-basis: 100%; }
-  .slip form:has(.dial) { display: grid; grid-template-columns: 1fr 1fr; align-items: start; gap: 4px 12px; }
-
-  /* The lines that can wrap come last, where they can't push the button out of sight. */
-  .slip form:has(.song) { display: grid; grid-template-columns: auto minmax(0, 1fr) 60%; align-items: center; gap: 4px 8px; }
-  .slip .song { display: contents; }
-  .slip .presets { grid-area: 2 / 1 / auto / 3; gap: 4px; }
-  .slip .presets button { flex: auto; padding-inline: 0; }
-  .slip .song ~ .deal { grid-area: 2 / 3; }
-  .slip .song ~ .terms { grid-area: 3 / 1 / auto / -1; min-height: 0; }
-  .slip .song p { grid-area: 4 / 1 / auto / 3; }
-  .slip .song .friends { grid-area: 4 / 3; }
-}
-
-/* There it needs the whole width, even where the scoreboard and the stage are side by side. */
-@media (820px <= width < 900px) and (height < 560px), (width >= 900px) and (height < 440px) {
-  .floor { grid-template: "rumors rumors" "board stage" "slip slip" "payoffs payoffs" 260px / 420px minmax(0, 1fr); }
-}
-
-/* Without its gold, the button needs an edge. */
-@media (forced-colors: active) {
-  .deal { border: 1px solid; }
 }
 
 @media (prefers-reduced-motion: reduce) {

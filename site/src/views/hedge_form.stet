@@ -2,8 +2,8 @@
 import ../draft
 import ../evening
 import ../rules/market { Order }
+import ./deal
 import ./money
-import ./slip
 
 pub view HedgeForm() {
   live hedged = draft.preview else evening.play
@@ -27,14 +27,14 @@ pub view HedgeForm() {
       <Change label="Worst case" from={evening.play.worst_profit()} to={@hedged.worst_profit()}/>
       <Change label="Best case" from={evening.play.best_profit()} to={@hedged.best_profit()}/>
     </dl>
-    <p class="terms" role="status">{terms()}<slip.GivenBack/></p>
-    <button id="deal" class="deal" disabled={draft.preview is none}>
+    <deal.Terms>{terms()}</deal.Terms>
+    <deal.Button is_allowed={draft.preview is not none}>
       if draft.preview is not none and @hedged.worst_profit() > 0 {
         "Lock in {money.signed(@hedged.worst_profit())}"
       } else {
         "Hedge my bets"
       }
-    </button>
+    </deal.Button>
   </form>
 }
 
@@ -47,7 +47,7 @@ view Change(label: Str, from: Int, to: Int) {
 }
 
 fn terms() -> Text {
-  if evening.speaking is not none { return slip.why_closed() }
+  if evening.speaking is not none { return deal.why_closed() }
   if evening.play.worst_profit() == evening.play.best_profit() {
     return "Your result is the same whoever wins, so there’s nothing to hedge."
   }

@@ -5,3 +5,8 @@
 
 .amount { display: grid; grid-template-columns: 84px 1fr; align-items: center; gap: 12px; }
 .amount input { width: 100%; min-width: 0; }
+
+.presets { display: flex; gap: 6px; }
+.presets button { flex: 1; }
+
+.usual { color: inherit; font-size: 12px; font-weight: 400; }

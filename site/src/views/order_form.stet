@@ -4,9 +4,9 @@ import ../evening
 import ../rules/countries { Country }
 import ../rules/game { Refusal }
 import ../rules/market { note, payout }
+import ./deal
 import ./flags { Flag }
 import ./money
-import ./slip
 
 pub view OrderForm() {
   live refusal: Refusal? = if evening.speaking is none {
@@ -18,10 +18,10 @@ pub view OrderForm() {
   <form on.submit={draft.submit()}>
     <Song country={draft.country}/>
     <Amount/>
-    <p class="terms" role="status">
-      if @refusal is some(reason) { {explanation(reason)} } else { <Terms/><slip.GivenBack/> }
-    </p>
-    <button id="deal" class="deal" disabled={@refusal is not none}>
+    <deal.Terms>
+      if @refusal is some(reason) { {explanation(reason)} } else { <Stakes/> }
+    </deal.Terms>
+    <deal.Button is_allowed={@refusal is none}>
       if @refusal is none {
         "{draft.mode.label} {draft.count} for {money.exact(evening.play.quote(draft.order))}"
         if evening.is_offer_open {
@@ -33,7 +33,7 @@ pub view OrderForm() {
       } else {
         "{draft.mode.label} tickets"
       }
-    </button>
+    </deal.Button>
   </form>
 }
 
@@ -103,7 +103,7 @@ view Preset(label: Str, count: Int) {
   </button>
 }
 
-view Terms() {
+view Stakes() {
   charge = evening.play.quote(draft.order)
   prize = draft.count * payout
 
@@ -120,7 +120,7 @@ fn explanation(reason: Refusal) -> Text {
   name = draft.country.title
   holding = "You hold {evening.play.held(draft.country).with_noun("ticket", "tickets")} on {name}."
   match reason {
-    :closed => slip.why_closed()
+    :closed => deal.why_closed()
     :out_of_the_race => "{name} can no longer win."
     :no_tickets if draft.typed_count.is_blank() => "{holding} Each pays ♪100 if it wins."
     :no_tickets => "Enter a whole number of tickets, from 1 up."

@@ -50,19 +50,3 @@ pub fn open_for(country: Country) {
   draft.pick(country)
   Window.scroll_into_view("slip")
 }
-
-// Warns if the sales on the slip would give back some of the welcome offer's discount.
-pub view GivenBack() {
-  amount = evening.play.saving - (draft.preview?.saving else return)
-
-  if amount > 0 {
-    " This includes giving back "
-    <b>{money.exact(amount)}</b>
-    " of your discount, as no jury has voted."
-  }
-}
-
-pub fn why_closed() -> Str {
-  if evening.speaking is some(:viewers(_)) { return "Betting is closed while a call is read." }
-  "Betting is closed while a jury speaks."
-}
