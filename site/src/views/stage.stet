@@ -7,73 +7,102 @@ import ./continent { Continent }
 import ./flags { Flag }
 import ./viewers { Envelopes, Prospects }
 
-// The last jury's points stay on the stage until the televote's first call.
-pub view Stage() {
-  live has_reached_televote = evening.play.board.has_reached_televote()
-  live is_televote_on = @has_reached_televote and evening.latest is none
+// How far the voting has got. The interval runs from the last jury to the televote's first call,
+// and that jury's points stay on the stage through it. A night with no televote ends in `juries`.
+type Phase = opening | juries(Reading) | interval(Reading) | televote
 
+live phase: Phase = match (evening.play.board.has_reached_televote(), evening.latest) {
+  (false, none) => :opening
+  (false, some(reading)) => :juries(reading)
+  (true, some(reading)) => :interval(reading)
+  (true, none) => :televote
+}
+
+live is_past_the_juries = @phase is :interval(_) | :televote
+live is_speaking = evening.speaking is not none
+
+pub view Stage() {
   <section id="stage" class="panel stage" aria-label="The voting">
-    if @has_reached_televote { <RunningOrder/> } else { <RollCall/> }
+    <Roll/>
     <div class="caption">
-      if evening.latest is some(reading) {
-        jury = reading.jury
-        <p><Flag country={jury}/><span><b>"{jury.title}: "</b>"“{greeting(jury)}”"</span></p>
-      } else if @is_televote_on {
-        <p><span><b>"The televote: "</b>"call {viewers.call_number} of 6"</span></p>
-      } else {
-        <p>"Twelve songs have been sung. Twelve juries are on the line."</p>
-      }
-      <h2 aria-live="polite">
-        if @is_televote_on {
-          {viewers.headline()}
-        } else if evening.latest is some(reading) {
-          {headline(reading)}
-        } else if evening.play.trades.is_empty() {
-          "Place your first bet"
-        } else {
-          "Over to the juries"
-        }
-      </h2>
+      <Speaker/>
+      <h2 aria-live="polite">{headline()}</h2>
     </div>
-    if @is_televote_on { <Envelopes/> } else { <Continent/> }
-    if @has_reached_televote { <Prospects/> }
+    if @phase is :televote { <Envelopes/> } else { <Continent/> }
+    if @is_past_the_juries { <Prospects/> }
     <Controls/>
   </section>
 }
 
-// The juries, in the order in which they're called.
-view RollCall() {
+view Roll() {
   live board = evening.play.board
 
-  <ol class="roll" aria-label="Order of the juries">
-    for jury in @board.ballots.map(ballot => ballot.jury) + @board.waiting {
-      has_voted = not @board.waiting.has(jury)
-      status = "{jury.title} {if has_voted { "has voted" } else { "is still to vote" }}"
-      <li class.voted={has_voted} aria-current={@board.next_jury() == jury} data-tip={status}>
-        <Flag country={jury}/><span class="sr-only">{status}</span>
-      </li>
-    }
-  </ol>
+  if @is_past_the_juries {
+    <Turns
+      label="Order of the televote"
+      order={evening.running_order}
+      done={evening.televotes.size}
+      done_words="has had its televote"
+      waiting_words="is still to come"
+    />
+  } else {
+    <Turns
+      label="Order of the juries"
+      order={@board.ballots.map(ballot => ballot.jury) + @board.waiting}
+      done={@board.ballots.size}
+      done_words="has voted"
+      waiting_words="is still to vote"
+    />
+  }
 }
 
-view RunningOrder() {
-  <ol class="roll" aria-label="Order of the televote">
-    for turn, country in evening.running_order key turn {
-      is_read = turn < evening.televotes.size
-      status = "{country.title} {if is_read { "has had its televote" } else { "is still to come" }}"
-      <li class.voted={is_read} aria-current={turn == evening.televotes.size} data-tip={status}>
+// A row of flags, of which the first `done` have had their turn.
+view Turns(label: Str, order: [Country], done: Int, done_words: Str, waiting_words: Str) {
+  <ol class="roll" aria-label={label}>
+    for turn, country in order key country {
+      status = "{country.title} {if turn < done { done_words } else { waiting_words }}"
+      <li class.voted={turn < done} aria-current={turn == done} data-tip={status}>
         <Flag country={country}/><span class="sr-only">{status}</span>
       </li>
     }
   </ol>
 }
 
-view Controls() {
-  live is_speaking = evening.speaking is not none
+view Speaker() {
+  match @phase {
+    :opening => <p>"Twelve songs have been sung. Twelve juries are on the line."</p>
+    :juries(reading) | :interval(reading) => <Greeting jury={reading.jury}/>
+    :televote => <p><span><b>"The televote: "</b>"call {viewers.call_number} of 6"</span></p>
+  }
+}
 
+view Greeting(jury: Country) {
+  <p><Flag country={jury}/><span><b>"{jury.title}: "</b>"“{greeting(jury)}”"</span></p>
+}
+
+fn headline() -> Text {
+  match @phase {
+    :opening if evening.play.trades.is_empty() => "Place your first bet"
+    :opening => "Over to the juries"
+    :juries(reading) | :interval(reading) => jury_headline(reading)
+    :televote => viewers.headline()
+  }
+}
+
+fn jury_headline(reading: Reading) -> Text {
+  named = reading.named.last() else return "{reading.jury.capital} calling!"
+  match reading.award_to(named) {
+    8 => "Eight points to {named.title}"
+    10 => "Ten to {named.title}. And twelve to…"
+    12 => "{named.title}, douze points!"
+    else => "Here are our points…"
+  }
+}
+
+view Controls() {
   <footer>
     <span class="progress">
-      if evening.play.board.has_reached_televote() {
+      if @is_past_the_juries {
         "{evening.calls_heard} of 6 calls"
       } else {
         "{evening.play.board.ballots.size} of 12 juries"
@@ -82,7 +111,7 @@ view Controls() {
     if not evening.play.board.is_final() {
       // A button that's disabled loses the focus, and this one is pressed many times running.
       <button id="call" class="primary" aria-disabled={@is_speaking} on.click={call_next()}>
-        {call_label(@is_speaking)}
+        {call_label()}
       </button>
     } else {
       <button class="primary" autofocus on.click={evening.set_reviewing(true)}>
@@ -95,16 +124,16 @@ view Controls() {
   </footer>
 }
 
-fn call_label(is_speaking: Bool) -> Text {
-  if evening.play.board.next_jury() is some(jury) {
-    return if is_speaking { "{jury.title} is voting…" } else { "Call {jury.title}’s jury" }
-  }
-
-  if is_speaking { return "Reading the televote…" }
-  match evening.calls_heard {
-    0 => "Start the televote"
-    5 => "Make the last call"
-    else => "Make the next call"
+fn call_label() -> Text {
+  match @phase {
+    :opening | :juries(_) => {
+      jury = evening.play.board.next_jury() else panic("the button goes when everyone has voted")
+      if @is_speaking { "{jury.title} is voting…" } else { "Call {jury.title}’s jury" }
+    }
+    :interval(_) => "Start the televote"
+    :televote if @is_speaking => "Reading the televote…"
+    :televote if evening.calls_heard == 5 => "Make the last call"
+    :televote => "Make the next call"
   }
 }
 
@@ -116,16 +145,6 @@ fn call_next() {
 
   // On a phone, the button can be pressed from anywhere on the page.
   if evening.speaking is some(:viewers(_)) { Window.scroll_into_view("stage") }
-}
-
-fn headline(reading: Reading) -> Text {
-  named = reading.named.last() else return "{reading.jury.capital} calling!"
-  match reading.award_to(named) {
-    8 => "Eight points to {named.title}"
-    10 => "Ten to {named.title}. And twelve to…"
-    12 => "{named.title}, douze points!"
-    else => "Here are our points…"
-  }
 }
 
 table greeting(jury: Country) -> Str {
