@@ -52,3 +52,23 @@ test "the chart, the slip and the stage guide a player through a night" {
   for _ in 0..2 { tab.click("In hindsight") }
   expect shown(tab, ".ledger td b") == "+♪979.12 | +♪366.88 | −♪400.84"
 }
+
+test "README.md's example plays as it says" {
+  set_time_limit(120s)
+  tab = open_night(7)
+  tab.click(css("#row-fjorland button"))
+  tab.type("Tickets", "20")
+  tab.click("Buy 20 for ♪400.84 usually ♪445.37")
+  expect shown(tab, ".purse dd") == "♪599.16 | −♪400.84 | +♪1,599.16"
+  hear_rounds(tab, 3)
+  expect shown(tab, "#row-fjorland :is(.place, .points, .price)") == "1 | 36 | ♪75.34"
+  tab.click("Hedge")
+  tab.type("How much to hedge", "100")
+  expect shown(tab, ".terms") == "Buys 220 tickets across 11 countries. Fees are included."
+  tab.click("Lock in +♪1,056.93")
+  expect tab.texts(css(".result")) == List.filled(12, Text("+1,057"))
+  hear_rounds(tab, 15)
+  tab.click("See how you did")
+  expect tab.is_visible("Elsinia wins with 198 points")
+  expect shown(tab, ".figure") == "+♪1,056.93 | −♪400.84"
+}
